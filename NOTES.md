@@ -1,0 +1,32 @@
+# Notes
+
+## Open questions
+1. **What do the two servers' APIs look like?** SPEC.md doesn't say, so API.md defines both, along
+   with what makes a label name legal. Real providers will need src/old_server.stet and
+   src/new_server.stet adapted.
+2. **Do staff work on the new server before the move ends?** We assume that they stay on the old
+   one, which therefore wins: a pass puts back the date, read mark and labels of moved mail, and
+   copies again what was deleted only on the new server.
+3. **What if other mail is filed under a folder's label on the new server?** The counts have to
+   match, so a pass takes that label off. The message itself stays, with its other labels.
+4. **What if true copies disagree?** The message is read if any copy is, and has the earliest date.
+
+## Rules that must always hold
+1. Two messages become one only if their contents match exactly, whatever their identifiers say.
+   Messages that do match are stored once.
+2. Two different folders never end up as one label, and every label has a legal name.
+3. When the command says that it's done, each label holds exactly the distinct messages of its
+   folder, with their dates and read marks.
+4. No mail is lost. The old server is only read, and a moved message is deleted from the new one
+   only when it's known to be gone from the old one.
+5. Mail and labels that this move didn't create are never deleted or renamed, and that mail keeps
+   its date and read mark.
+6. A run that fails or is killed can simply be run again, and nothing is stored twice.
+
+## Other rules
+- Contents are compared by the SHA-256 of all their bytes, so even a different line ending or
+  `Received` header makes a different message.
+- Mail that reached the new server some other way isn't combined with moved mail. Nor is mail that
+  was moved there from another old mailbox.
+- A message that's deleted from the old server is kept on the new one if someone has given it a
+  label of their own there. It only loses its folders' labels.
