@@ -1,0 +1,99 @@
+// Turns folder paths into label names that the new server accepts (see API.md).
+import unicode
+
+const max_name_bytes = 200
+const forbidden = ascii_set_where(c => c < ' ' or c == 127 or c is '\\' | '"' | '*' | '%' | '^')
+
+pub type Name = Text where is_legal(it)
+
+fn is_legal(name: Str) -> Bool {
+  name.size <= max_name_bytes
+    and name.find_in(forbidden) is none
+    and name.split('/').all(level => not level.is_empty() and level.trim_chars(" ") == level)
+}
+
+fn level_name(folder_name: Str) -> Text {
+  var level = ""
+  for c in folder_name.trim_chars(" ").chars {
+    // A slash in a folder's own name would look like another level.
+    is_allowed = c != '/' and not (u8.of(Int(c)) is some(byte) and forbidden.has(byte))
+    level.push_char(if is_allowed { c } else { '_' })
+  }
+
+  if level.is_empty() { "_" } else { level }
+}
+
+const separators = ascii_set("/ ")
+
+// The name that a folder would like, or with a `number` above 1, one that it can fall back on.
+fn candidate(path: [Text], number: Int) -> Name {
+  suffix = if number > 1 { " ({number})" } else { "" }
+  whole = if path.is_empty() { "_" } else { path.map(name => level_name(name)).join("/") }
+  "{whole.first_bytes(max_name_bytes - suffix.size).trim_chars(separators)}{suffix}"
+}
+
+// The number in a name such as "Clients (2)".
+fn number_in(name: Str) -> Int? {
+  (_, ending) = name.cut_last('(')
+  (try (try ending).strip_suffix(")")).to_int()
+}
+
+// The names that are in use on the new server, or have been promised to a label. A name that a
+// label gives up stays reserved, so renames can be sent in any order.
+type Registry { label_by_key: Map<Text, Text>, name_by_label: Map<Text, Text> }
+
+// `existing` has the name of every label on the new server, by its id.
+fn Registry.new(existing: Map<Text, Text>) -> Registry {
+  var label_by_key = Map<Text, Text>()
+  for label, name in existing { label_by_key[unicode.name_key(name)] = label }
+  Registry { label_by_key, name_by_label: existing }
+}
+
+fn Registry.is_free_for(self, label: Str, name: Str) -> Bool {
+  @label_by_key.get(unicode.name_key(name)) is not some(holder) or holder == label
+}
+
+fn Registry.choose(self, label: Str, path: [Text]) -> Name {
+  claim @is_free_for(label, result)
+
+  plain = candidate(path, 1)
+  if @is_free_for(label, plain) { return plain }
+
+  // A label keeps its number, or each deleted folder would renumber all that came after it.
+  if @name_by_label.get(label) is some(current) and number_in(current) is some(number) {
+    kept = candidate(path, number)
+    if kept == current and @is_free_for(label, kept) { return kept }
+  }
+
+  var number = 2
+  loop {
+    numbered = candidate(path, number)
+    if @is_free_for(label, numbered) { return numbered }
+    number += 1
+  }
+}
+
+// Names each folder's label. `paths` and the result are by label id, as `existing` is.
+pub fn assign(paths: Map<Text, List<Text>>, existing: Map<Text, Text>) -> Map<Text, Name> {
+  claim every label: Text { result.has(label) == paths.has(label) }
+
+  // No two folders get names that the new server would take for the same one.
+  claim every a, a_name in result {
+    every b, b_name in result {
+      a == b or unicode.name_key(a_name) != unicode.name_key(b_name)
+    }
+  }
+
+  var registry = Registry.new(existing), names = Map<Text, Name>()
+  for label, path in paths {
+    invariant every named, name in names {
+      registry.label_by_key.get(unicode.name_key(name)) == named
+    }
+
+    name = registry.choose(label, path)
+    registry.label_by_key[unicode.name_key(name)] = label
+    names[label] = name
+  }
+
+  names
+}

@@ -1,0 +1,66 @@
+// Names the folders f0, f1 and so on.
+fn names_for(paths: [List<Text>], existing: [(Text, Text)] = []) -> List<Text> {
+  var by_label = Map<Text, List<Text>>()
+  for i, path in paths { by_label["f{i}"] = path }
+  assign(by_label, Map.of_pairs(existing)).map((_, name) => "{name}")
+}
+
+test "an ordinary path keeps its spelling" {
+  expect names_for([["Inbox"], ["Clients", "Müller & Söhne"]])
+    == ["Inbox", "Clients/Müller & Söhne"]
+}
+
+test "what the new server forbids is replaced" {
+  expect names_for([["50% \"off\"", "a\\b*^\t\u{7f}"]]) == ["50_ _off_/a_b____"]
+  expect names_for([[" a ", "", "  ", "b/c"]]) == ["a/_/_/b_c"]
+  expect names_for([[], [""]]) == ["_", "_ (2)"]
+}
+
+test "folders that would get the same name are numbered" {
+  expect names_for([["a/b"], ["a", "b"], ["a_b"], ["a*b"]]) == ["a_b", "a/b", "a_b (2)", "a_b (3)"]
+  expect names_for([["Tax"], ["TAX"], ["Tax (2)"], ["Tax"]])
+    == ["Tax", "TAX (2)", "Tax (2) (2)", "Tax (3)"]
+  expect names_for([["caf\u{e9}"], ["cafe\u{301}"]]) == ["caf\u{e9}", "cafe\u{301} (2)"]
+}
+
+test "a long path is cut between characters, with room for its number" {
+  long = "é".repeat(150)
+  expect names_for([[long, "a"], [long, "b"]]) == ["é".repeat(100), "{"é".repeat(98)} (2)"]
+  expect names_for([["x{long}"]]) == ["x{"é".repeat(99)}"]
+  expect names_for([["x".repeat(199), "y"]]) == ["x".repeat(199)]
+}
+
+test "a name that another label has is left to it" {
+  expect names_for([["Inbox"]], [("system", "INBOX")]) == ["Inbox (2)"]
+  expect names_for([["b"], ["a"]], [("f0", "a"), ("f1", "b")]) == ["b (2)", "a (2)"]
+}
+
+test "a label keeps its number until the plain name is free" {
+  expect names_for([["a"], ["A"]], [("f0", "a (7)"), ("f1", "A")]) == ["a (7)", "A"]
+  expect names_for([["a"]], [("f0", "a (7)")]) == ["a"]
+  expect names_for([["Tax"]], [("f0", "tax")]) == ["Tax"]
+}
+
+test is_legal {
+  "a/b c"         => true
+  "x".repeat(200) => true
+  "x".repeat(201) => false
+  ""              => false
+  "a//b"          => false
+  "a/"            => false
+  "a /b"          => false
+  "a/ b"          => false
+  "100%"          => false
+  "a\nb"          => false
+}
+
+test "any folders get legal names that no other label has" (
+  paths: List<List<Text>>,
+  other: Text,
+  padding: u8,
+) {
+  padded = paths.map(path => ["x".repeat(padding)] + path)
+  for name in names_for(paths + padded + padded, [("other", other)]) {
+    expect is_legal(name) and unicode.name_key(name) != unicode.name_key(other)
+  }
+}
