@@ -1,0 +1,35 @@
+// The ids that a move gives to what it creates on the new server. They're worked out afresh each
+// time, so a repeated call or a second run finds the same message and doesn't add another.
+import codec
+import sha256
+
+// The move of one old mailbox. All of its ids share a prefix, which tells them from everything else
+// on the new server, including what was moved there from another mailbox.
+pub type Owner { prefix: Text }
+
+pub fn Owner.new(mailbox_id: Str) -> Owner {
+  Owner { prefix: "moved-{codec.hex(sha256.sha256(mailbox_id)[..8])}-" }
+}
+
+pub fn Owner.owns(self, id: Str) -> Bool { id.starts_with(@prefix) }
+
+// Nothing but the contents goes into this, so true copies get one id wherever they're filed.
+pub fn Owner.message_id(self, contents: [u8]) -> Text {
+  claim @owns(result)
+
+  @prefix + codec.hex(sha256.sha256(contents))
+}
+
+pub fn Owner.label_id(self, folder_id: Str) -> Text {
+  claim @owns(result)
+
+  @prefix + codec.hex(folder_id)
+}
+
+pub proof fn folders_never_share_a_label(owner: Owner, a: Str, b: Str) {
+  claim if owner.label_id(a) == owner.label_id(b) { a == b }
+}
+
+pub proof fn only_equal_hashes_share_a_message(owner: Owner, a: [u8], b: [u8]) {
+  claim (owner.message_id(a) == owner.message_id(b)) == (sha256.sha256(a) == sha256.sha256(b))
+}
