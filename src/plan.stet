@@ -1,0 +1,91 @@
+// Decides how the messages that are already on the new server have to change.
+import ./ids { Owner }
+import ./mail { Filing }
+
+// What a pass saw on the old server. It `is_complete` if all of it was read and nothing changed
+// meanwhile. Otherwise a message that isn't here may only have moved to a folder that had been
+// read.
+pub data Wanted { messages: Map<Text, Filing>, is_complete: Bool }
+
+pub type Change = refile(Filing) | delete
+
+fn other_labels(owner: Owner, filing: Filing) -> Set<Text> {
+  claim every label: Text {
+    result.has(label) == (filing.labels.has(label) and not owner.owns(label))
+  }
+
+  var labels = filing.labels
+  labels.retain(label => not owner.owns(label))
+  labels
+}
+
+// Returns none if the message, which is filed as `held`, should stay as it is.
+fn change_for(owner: Owner, wanted: Wanted, id: Text, held: Filing) -> Change? {
+  claim if result is some(change) { is_harmless(owner, wanted, id, held, change) }
+  claim if result is none and wanted.is_complete { is_up_to_date(owner, wanted, id, held) }
+  claim if result is some(:refile(filing)) {
+    filing != held and is_up_to_date(owner, wanted, id, filing)
+  }
+
+  var target = Filing { ..held, labels: other_labels(owner, held) }
+  if owner.owns(id) {
+    if wanted.messages.get(id) is some(filing) {
+      target = Filing { ..filing, labels: target.labels.union(filing.labels) }
+    } else if not wanted.is_complete {
+      return none
+    } else if target.labels.is_empty() {
+      return :delete
+    }
+  }
+
+  if target == held { none } else { :refile(target) }
+}
+
+// Returns the changes to make, by message id. `held` has every message on the new server.
+pub fn changes(owner: Owner, wanted: Wanted, held: Map<Text, Filing>) -> Map<Text, Change> {
+  claim every id, change in result {
+    held.get(id) is some(filing) and is_harmless(owner, wanted, id, filing, change)
+  }
+
+  claim if result.is_empty() and wanted.is_complete {
+    every id, filing in held { is_up_to_date(owner, wanted, id, filing) }
+  }
+
+  var planned = Map<Text, Change>()
+  for id, filing in held {
+    if change_for(owner, wanted, id, filing) is some(change) { planned[id] = change }
+  }
+
+  planned
+}
+
+// A message has the labels of exactly the folders that it's in, and its date and read mark.
+pub spec fn is_up_to_date(owner: Owner, wanted: Wanted, id: Text, held: Filing) -> Bool {
+  if owner.owns(id) and wanted.messages.get(id) is some(filing) {
+    held.date == filing.date and held.is_read == filing.is_read and every label: Text {
+      if owner.owns(label) { held.labels.has(label) == filing.labels.has(label) }
+    }
+  } else {
+    every label in held.labels { not owner.owns(label) }
+  }
+}
+
+// Only moved mail that's known to be gone is deleted, and only if nobody has labeled it. No message
+// loses a label that isn't the move's, and other mail keeps its date and read mark.
+pub spec fn is_harmless(
+  owner: Owner,
+  wanted: Wanted,
+  id: Text,
+  held: Filing,
+  change: Change,
+) -> Bool {
+  match change {
+    :delete => owner.owns(id)
+      and wanted.is_complete
+      and not wanted.messages.has(id)
+      and every label in held.labels { owner.owns(label) }
+    :refile(filing) => (every label in held.labels {
+      owner.owns(label) or filing.labels.has(label)
+    }) and (owner.owns(id) or (filing.date == held.date and filing.is_read == held.is_read))
+  }
+}

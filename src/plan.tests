@@ -1,0 +1,38 @@
+const ann = Owner("ann")
+const inbox = ann.label_id("inbox")
+const archive = ann.label_id("archive")
+const moved = ann.message_id("hello")
+
+fn filed(labels: [Text], is_read: Bool = false) -> Filing {
+  Filing { labels: Set.of(labels), date: Moment.epoch(), is_read }
+}
+
+fn seen(filing: Filing) -> Wanted {
+  Wanted { messages: Map.of_pairs([(moved, filing)]), is_complete: true }
+}
+
+fn nothing(is_complete: Bool) -> Wanted { Wanted { messages: Map(), is_complete } }
+
+test "a message that's in step is left alone" {
+  expect change_for(ann, seen(filed([inbox])), moved, filed(["starred", inbox])) is none
+}
+
+test "a move and a read mark are carried over, beside someone's own label" {
+  expect change_for(ann, seen(filed([archive], true)), moved, filed([inbox, "starred"]))
+    == :refile(filed([archive, "starred"], true))
+}
+
+test "a message is deleted only after a complete look at the old server" {
+  held = Map.of_pairs([(moved, filed([inbox]))])
+  expect changes(ann, nothing(true), held) == Map.of_pairs([(moved, Change.delete)])
+  expect changes(ann, nothing(false), held).is_empty()
+}
+
+test "a deleted message that someone has labeled only leaves its folders" {
+  expect change_for(ann, nothing(true), moved, filed([inbox, "keep"])) == :refile(filed(["keep"]))
+}
+
+test "other mail is never deleted, but can't stay under a folder's label" {
+  expect change_for(ann, nothing(true), "native", filed([])) is none
+  expect change_for(ann, nothing(true), "native", filed([inbox], true)) == :refile(filed([], true))
+}
