@@ -1,0 +1,31 @@
+// What the calls to both servers have in common.
+import error
+import json { Json }
+import web
+
+// Every call is safe to repeat, since ids are ours and changes are conditional.
+pub fn with_retries(api: web.Client) -> web.Client {
+  statuses: List<u16> = [429, 500, 502, 503, 504]
+  retry = web.Retry { max_attempts: 5, statuses, first_delay: 1s, keep_last_response: true }
+  web.Client { ..api, timeout: 60s, retry }
+}
+
+// The time limit for sending or fetching a message, which allows for a line as slow as 10 KB/s.
+pub fn transfer_time(bytes: Size) -> Duration { 60s + 1s * (bytes / 10_000) }
+
+// `items` has no default, so that some other JSON can't pass for an empty mailbox.
+data Page<T> { items: List<T>, next: Text? }
+
+Page<T: Json> is Json
+
+// Reads every page of a list.
+pub fn list<T: Json + Owned>(api: web.Client, path: Url) -> List<T> {
+  var items = List<T>(), cursors = Set<Text>(), address = path
+  loop {
+    Page { items: more, next } = api.get_json<Page<T>>(address)
+    items.append(more)
+    cursor = next else return items
+    if not cursors.add(cursor) { fail error.other("the pages of a list go round in a circle") }
+    address = "{path}?after={cursor}"
+  }
+}

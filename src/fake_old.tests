@@ -1,0 +1,81 @@
+// The old server, as API.md describes it.
+import json
+import server/scenarios { FakeResponse, PeerRequest }
+
+pub data OldMessage { id: Text, contents: List<u8>, date: Moment, is_read: Bool, version: Int }
+pub data OldFolder { path: List<Text>, messages: List<OldMessage> = [] }
+
+pub data FakeOld { mailbox_id: Text = "ann", folders: Map<Text, OldFolder> = Map(), state: Int = 0 }
+
+pub fn day(number: Int) -> Moment { Moment.epoch() + 24h * number }
+
+// Creates a folder, or renames it.
+pub fn FakeOld.put_folder(edit self, id: Str, path: [Text]) {
+  @folders.get_or_insert(id, OldFolder { path: [] }).path = copy path
+  @state += 1
+}
+
+// A new message gets the lowest id that's free in its folder, so ids are shared and used again.
+pub fn FakeOld.add(
+  edit self,
+  folder_id: Str,
+  contents: [u8],
+  date: Moment = day(1),
+  is_read: Bool = false,
+) {
+  @state += 1
+  edit messages = @folders[folder_id].messages
+  var number = 1
+  while messages.any(message => message.id == "{number}") { number += 1 }
+  messages.push(OldMessage {
+    id: "{number}",
+    contents: copy contents,
+    date,
+    is_read,
+    version: @state,
+  })
+}
+
+// Answers with one page of a list. Pages are tiny, so that most lists have several.
+pub fn page(items: [Text], request: PeerRequest) -> FakeResponse {
+  cursor = request.query.get("after") else "at 0"
+  start = min(cursor.trim_prefix("at ").to_int() else panic("a cursor was changed"), items.size)
+  end = min(start + 2, items.size)
+  next = if end < items.size { `,"next":` + json.quote("at {end}") } else { "" }
+  FakeResponse { body: "\{\"items\":[{items[start..end].join(",")}]{next}}" }
+}
+
+fn OldMessage.listed(self) -> Text {
+  json.object()
+    .put("id", @id)
+    .put("size", @contents.size)
+    .put("date", @date)
+    .put("read", @is_read)
+    .finish()
+}
+
+pub fn FakeOld.respond(self, request: PeerRequest) -> FakeResponse {
+  expect request.route[0] == "GET"  // The old server is never changed.
+  if request.header("authorization") != "Bearer old-token" { return FakeResponse { status: 401 } }
+
+  missing = FakeResponse { status: 404 }
+  match request.route {
+    ["GET", "mailbox"] => FakeResponse {
+      body: json.object().put("id", @mailbox_id).put("state", "{@state}").finish(),
+    }
+    ["GET", "folders"] => page(
+      @folders.map((id, folder) => json.object().put("id", id).put("path", folder.path).finish()),
+      request,
+    )
+    ["GET", "folders", folder_id, "messages"] => {
+      folder = @folders.get(folder_id) else return missing
+      page(folder.messages.map(message => message.listed()), request)
+    }
+    ["GET", "folders", folder_id, "messages", id] => {
+      folder = @folders.get(folder_id) else return missing
+      message = folder.messages.first_where(message => message.id == id) else return missing
+      FakeResponse { binary_body: message.contents }
+    }
+    else => missing
+  }
+}

@@ -1,0 +1,68 @@
+// The server with folders (see API.md). It's only ever read.
+import error
+import json { Json }
+import web
+import ./calls
+
+pub type OldServer { api: web.Client }
+
+pub data Mailbox is Json { id: Text, state: Text }
+pub data Folder is Json { id: Text, path: List<Text> }
+
+// How a folder is shown to the user. A slash wouldn't do, since names may have one.
+pub fn Folder.title(self) -> Text { @path.join(" > ") }
+
+// One copy of a message, as its folder lists it.
+pub data Entry { id: Text, size: Size, date: Moment, is_read: Bool }
+Entry is Json { is_read as "read" }
+
+// Says what went wrong, and on which server.
+pub type OldServerError { pub readonly message: LogLine, pub readonly is_missing: Bool = false }
+
+fn explain(action: LogLine, e: error.Error) -> OldServerError {
+  OldServerError {
+    message: "can't {action} on the old server: {e}",
+    is_missing: e.cause is :missing,
+  }
+}
+
+pub fn from_env() -> OldServer {
+  OldServer { api: calls.with_retries(web.from_env(url: "OLD_URL", bearer: "OLD_TOKEN")) }
+}
+
+pub fn OldServer.mailbox(self) -> Mailbox {
+  @api.get_json<Mailbox>("/mailbox") catch e { fail explain("read the mailbox", e) }
+}
+
+pub fn OldServer.folders(self) -> List<Folder> {
+  folders = calls.list<Folder>(@api, "/folders") catch e { fail explain("list the folders", e) }
+
+  // A closed account may look like this, and following it would delete all that was moved.
+  if folders.is_empty() {
+    fail OldServerError { message: "the old server lists no folders at all" }
+  }
+
+  // A folder can be on two pages if the list changes while it's read.
+  Map.of(folders, folder => (folder.id, folder)).values()
+}
+
+pub fn OldServer.entries(self, folder: Folder) -> List<Entry> {
+  calls.list<Entry>(@api, "/folders/{folder.id}/messages") catch e {
+    fail explain("list {folder.title()}", e)
+  }
+}
+
+pub fn OldServer.download(self, folder: Folder, entry: Entry) -> List<u8> {
+  action: LogLine = "fetch message {entry.id} of {folder.title()}"
+  call = web.Request { max_body: entry.size + 1, timeout: calls.transfer_time(entry.size) }
+  response = @api.request("/folders/{folder.id}/messages/{entry.id}", call) catch e {
+    fail explain(action, e)
+  }
+
+  // A body with no length of its own looks whole even when it was cut off.
+  if response.body.size != entry.size {
+    fail explain(action, error.other("it has {response.body.size} bytes, not {entry.size}"))
+  }
+
+  response.body
+}
