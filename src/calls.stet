@@ -3,6 +3,9 @@ import error
 import json { Json }
 import web
 
+// `message` says what went wrong, and on which server.
+pub data CallFailure { message: LogLine, is_missing: Bool = false }
+
 // Every call is safe to repeat, since ids are ours and changes are conditional.
 pub fn with_retries(api: web.Client) -> web.Client {
   statuses: List<u16> = [429, 500, 502, 503, 504]

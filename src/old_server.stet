@@ -2,7 +2,7 @@
 import error
 import json { Json }
 import web
-import ./calls
+import ./calls { CallFailure }
 
 pub type OldServer { api: web.Client }
 
@@ -16,14 +16,8 @@ pub fn Folder.title(self) -> Text { @path.join(" > ") }
 pub data Entry { id: Text, size: Size, date: Moment, is_read: Bool }
 Entry is Json { is_read as "read" }
 
-// Says what went wrong, and on which server.
-pub type OldServerError { pub readonly message: LogLine, pub readonly is_missing: Bool = false }
-
-fn explain(action: LogLine, e: error.Error) -> OldServerError {
-  OldServerError {
-    message: "can't {action} on the old server: {e}",
-    is_missing: e.cause is :missing,
-  }
+fn explain(action: LogLine, e: error.Error) -> CallFailure {
+  CallFailure { message: "can't {action} on the old server: {e}", is_missing: e.cause is :missing }
 }
 
 pub fn from_env() -> OldServer {
@@ -39,7 +33,7 @@ pub fn OldServer.folders(self) -> List<Folder> {
 
   // A closed account may look like this, and following it would delete all that was moved.
   if folders.is_empty() {
-    fail OldServerError { message: "the old server lists no folders at all" }
+    fail CallFailure { message: "the old server lists no folders at all" }
   }
 
   // A folder can be on two pages if the list changes while it's read.

@@ -1,0 +1,114 @@
+// The new server, as API.md describes it.
+import json
+import time
+import unicode
+import server/scenarios { FakeResponse, PeerRequest }
+import ./fake_old { page }
+
+pub data NewMessage {
+  contents: List<u8>,
+  labels: List<Text>,
+  date: Moment,
+  is_read: Bool,
+  version: Int,
+}
+
+// `labels` has each label's name by its id, and `writes` counts the calls that changed something.
+pub data FakeNew {
+  labels: Map<Text, Text> = Map(),
+  messages: Map<Text, NewMessage> = Map(),
+  writes: Int = 0,
+}
+
+// A sorted line for each message.
+pub fn FakeNew.summary(self) -> List<Text> {
+  lines = @messages.map((_, message) => {
+    days = (message.date - Moment.epoch()).seconds() / 86_400
+    mark = if message.is_read { "read" } else { "unread" }
+    names = message.labels.map(label => @labels[label]).sorted().join(" + ")
+    "{message.contents.utf8_lossy()}: day {days}, {mark}, {names}"
+  })
+
+  lines.sorted()
+}
+
+fn status(code: Int) -> FakeResponse { FakeResponse { status: code } }
+
+fn NewMessage.etag(self) -> Text { "\"{@version}\"" }
+
+fn NewMessage.listed(self, id: Str) -> Text {
+  json.object()
+    .put("id", id)
+    .put("etag", @etag())
+    .put("labels", @labels)
+    .put("date", @date)
+    .put("read", @is_read)
+    .finish()
+}
+
+fn FakeNew.put_label(edit self, id: Text, name: Text) -> FakeResponse {
+  expect name.size <= 200 and not name.bytes.any(c => c < 32 or c == 127 or `\"*%^`.has(c))
+  expect name.split('/').all(level => level != "" and level.trim() == level)
+  if @labels.any(
+    (other, taken) => other != id and unicode.name_key(taken) == unicode.name_key(name)
+  ) {
+    return status(409)
+  }
+
+  @labels[id] = name
+  @writes += 1
+  status(200)
+}
+
+fn FakeNew.put_message(edit self, id: Text, request: PeerRequest) -> FakeResponse {
+  expect request.header("if-none-match") == "*"
+  if @messages.has(id) { return status(412) }
+  label = request.query["label"]
+  if not @labels.has(label) { return status(409) }
+
+  @writes += 1
+  @messages[id] = NewMessage {
+    contents: request.binary_body else copy request.body.bytes,
+    labels: [label],
+    date: time.parse(request.query["date"]) else panic("not a date"),
+    is_read: request.query["read"] == "true",
+    version: @writes,
+  }
+
+  status(201)
+}
+
+data Patch is json.Json { labels: List<Text>, date: Moment, read: Bool }
+
+fn FakeNew.patch_message(edit self, id: Text, request: PeerRequest) -> FakeResponse {
+  edit message = @messages.get(id) else return status(404)
+  if request.header("if-match") != message.etag() { return status(412) }
+  patch = json.try_decode<Patch>(request.body) else panic("not a patch")
+  if not patch.labels.all(label => @labels.has(label)) { return status(409) }
+
+  @writes += 1
+  message = NewMessage {
+    ..message,
+    labels: patch.labels,
+    date: patch.date,
+    is_read: patch.read,
+    version: @writes,
+  }
+
+  status(200)
+}
+
+pub fn FakeNew.respond(edit self, request: PeerRequest) -> FakeResponse {
+  if request.header("authorization") != "Bearer new-token" { return status(401) }
+  match request.route {
+    ["GET", "labels"] => page(
+      @labels.map((id, name) => json.object().put("id", id).put("name", name).finish()),
+      request,
+    )
+    ["PUT", "labels", id] => @put_label(id, request.text_at("name"))
+    ["GET", "messages"] => page(@messages.map((id, message) => message.listed(id)), request)
+    ["PUT", "messages", id] => @put_message(id, request)
+    ["PATCH", "messages", id] => @patch_message(id, request)
+    else => status(404)
+  }
+}

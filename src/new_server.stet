@@ -1,0 +1,81 @@
+// The server with labels (see API.md).
+import error
+import json { Json }
+import time
+import web
+import ./calls { CallFailure }
+import ./label_names { Name }
+import ./mail { Filing, Found }
+
+pub type NewServer { api: web.Client }
+
+// The messages on the server at one time. Both Maps are by message id.
+pub type Listing { pub readonly filings: Map<Text, Filing>, etags: Map<Text, Text> }
+
+data Label is Json { id: Text, name: Text }
+data LabelBody is Json { name: Text }
+
+data Message { id: Text, etag: Text, labels: Set<Text>, date: Moment, is_read: Bool }
+Message is Json { is_read as "read" }
+
+fn explain(action: LogLine, e: error.Error) -> CallFailure {
+  CallFailure { message: "can't {action} on the new server: {e}" }
+}
+
+pub fn from_env() -> NewServer {
+  NewServer { api: calls.with_retries(web.from_env(url: "NEW_URL", bearer: "NEW_TOKEN")) }
+}
+
+// Returns each label's name, by its id.
+pub fn NewServer.labels(self) -> Map<Text, Text> {
+  labels = calls.list<Label>(@api, "/labels") catch e { fail explain("list the labels", e) }
+  Map.of(labels, label => (label.id, label.name))
+}
+
+pub fn NewServer.put_label(self, id: Str, name: Name) {
+  call = web.Request { method: "PUT", body: :json(json.encode(LabelBody { name })) }
+  _ = @api.request("/labels/{id}", call) catch e { fail explain("name a label {name}", e) }
+}
+
+pub fn NewServer.messages(self) -> Listing {
+  messages = calls.list<Message>(@api, "/messages") catch e { fail explain("list the messages", e) }
+  var filings = Map<Text, Filing>(), etags = Map<Text, Text>()
+  for Message { id, etag, labels, date, is_read } in take messages {
+    filings[id] = Filing { labels, date, is_read }
+    etags[id] = etag
+  }
+
+  Listing { filings, etags }
+}
+
+// Stores a message as this copy is filed, unless it's there already.
+pub fn NewServer.upload(self, found: Found, contents: [u8]) {
+  call = web.Request {
+    method: "PUT",
+    headers: [("if-none-match", "*")],
+    body: :bytes("message/rfc822", contents),
+    timeout: calls.transfer_time(contents.size),
+  }
+
+  date = time.format(found.date)
+  path: Url = "/messages/{found.message_id}?label={found.label}&date={date}&read={found.is_read}"
+  _ = @api.request(path, call) catch e {
+    if e.code == "412" { return }
+    fail explain("store a message", e)
+  }
+}
+
+// Changes a message only if it's still as it was listed, so that a call that arrives late can't
+// undo a newer one. If it isn't, that's no failure, since the next pass looks at the message again.
+fn NewServer.change(self, listing: Listing, id: Str, method: Str, body: web.Body) {
+  headers: [(Str, Str)] = [("if-match", listing.etags[id])]
+  call = web.Request { method, headers, body, effect: :repeatable }
+  _ = @api.request("/messages/{id}", call) catch e {
+    if e.code == "404" or e.code == "412" { return }
+    fail explain("change message {id}", e)
+  }
+}
+
+pub fn NewServer.refile(self, listing: Listing, id: Str, filing: Filing) {
+  @change(listing, id, "PATCH", :json(json.encode(filing)))
+}
