@@ -26,6 +26,10 @@
 ## Other rules
 - Contents are compared by the SHA-256 of all their bytes, so even a different line ending or
   `Received` header makes a different message.
+- Deletions wait for a pass that read all of the old server while nothing on it changed. Until then,
+  a message that seems gone may only have been moved.
+- A folder that's renamed keeps its label, which is renamed too. A deleted folder's label is deleted.
+- If the old server lists no folders at all, the run fails and changes nothing.
 - Mail that reached the new server some other way isn't combined with moved mail. Nor is mail that
   was moved there from another old mailbox.
 - A message that's deleted from the old server is kept on the new one if someone has given it a

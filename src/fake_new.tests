@@ -98,6 +98,26 @@ fn FakeNew.patch_message(edit self, id: Text, request: PeerRequest) -> FakeRespo
   status(200)
 }
 
+fn FakeNew.delete_message(edit self, id: Text, request: PeerRequest) -> FakeResponse {
+  message = @messages.get(id) else return status(404)
+  if request.header("if-match") != message.etag() { return status(412) }
+  @messages.retain((other, _) => other != id)
+  @writes += 1
+  status(204)
+}
+
+fn FakeNew.delete_label(edit self, id: Text) -> FakeResponse {
+  if @labels.swap_remove(id) is none { return status(404) }
+  @writes += 1
+  for message_id in @messages.keys() {
+    edit message = @messages[message_id]
+    if message.labels.has(id) { message.version = @writes }
+    message.labels.retain(label => label != id)
+  }
+
+  status(204)
+}
+
 pub fn FakeNew.respond(edit self, request: PeerRequest) -> FakeResponse {
   if request.header("authorization") != "Bearer new-token" { return status(401) }
   match request.route {
@@ -109,6 +129,8 @@ pub fn FakeNew.respond(edit self, request: PeerRequest) -> FakeResponse {
     ["GET", "messages"] => page(@messages.map((id, message) => message.listed(id)), request)
     ["PUT", "messages", id] => @put_message(id, request)
     ["PATCH", "messages", id] => @patch_message(id, request)
+    ["DELETE", "messages", id] => @delete_message(id, request)
+    ["DELETE", "labels", id] => @delete_label(id)
     else => status(404)
   }
 }

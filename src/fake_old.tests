@@ -36,6 +36,40 @@ pub fn FakeOld.add(
   })
 }
 
+// What staff can do to the mailbox. An action on something that isn't there does nothing.
+pub type Action =
+  | put_folder(folder: Text, path: List<Text>)
+  | delete_folder(folder: Text)
+  | deliver(folder: Text, contents: Text, date: Moment)
+  | mark(folder: Text, contents: Text, is_read: Bool)
+  | move(from: Text, contents: Text, to: Text)
+  | delete(folder: Text, contents: Text)
+
+fn FakeOld.remove(edit self, folder_id: Str, contents: Str) -> OldMessage? {
+  edit folder = @folders.get(folder_id) else return none
+  folder.messages.remove(
+    try folder.messages.find_where(message => message.contents == contents.bytes)
+  )
+}
+
+pub fn FakeOld.apply(edit self, action: Action) {
+  @state += 1
+  match action {
+    :put_folder(id, path) => @put_folder(id, path)
+    :delete_folder(id) => if @folders.size > 1 { @folders.retain((other, _) => other != id) }
+    :deliver(id, contents, date) => if @folders.has(id) { @add(id, contents, date) }
+    :mark(id, contents, is_read) => if edit @folders.get(id) is some(folder) {
+      for edit message in folder.messages {
+        if message.contents == contents.bytes { message.is_read = is_read }
+      }
+    }
+    :move(from, contents, to) => if @folders.has(to) and @remove(from, contents) is some(message) {
+      @add(to, message.contents, message.date, message.is_read)
+    }
+    :delete(id, contents) => _ = @remove(id, contents)
+  }
+}
+
 // Answers with one page of a list. Pages are tiny, so that most lists have several.
 pub fn page(items: [Text], request: PeerRequest) -> FakeResponse {
   cursor = request.query.get("after") else "at 0"

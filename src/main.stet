@@ -3,20 +3,63 @@ import cli
 import io
 import ./new_server
 import ./old_server
-import ./passes { Move }
-import ./report
+import ./passes { Move, Pass }
+import ./report { FolderCount }
 
 // Moves the mailbox at OLD_URL to NEW_URL, signing in with OLD_TOKEN and NEW_TOKEN.
-data Options is cli.Cli {}
+data Options is cli.Cli {
+  passes: PassLimit = 10,  // stop after this many passes, even if none was quiet
+}
 
-fn run(move: Move) { Console.print(report.table_of(move.count(move.run_pass()))) }
+type PassLimit = Int where it >= 1
+
+// Returns the last pass.
+fn catch_up(move: Move, limit: PassLimit) -> Pass {
+  var number = 1
+  loop {
+    pass = move.run_pass()
+    Console.print(report.pass_line(number, pass.work, pass.is_steady))
+    if pass.is_quiet() or number == limit { return pass }
+    number += 1
+  }
+}
+
+// Returns none if the move is done.
+fn why_unfinished(last: Pass, counts: [FolderCount]) -> LogLine? {
+  claim (result is none)
+    == (last.is_quiet()
+      and last.problems.is_empty()
+      and every count in counts { count.in_label == count.distinct })
+
+  if not last.is_quiet() {
+    "no pass was quiet, so run it again once the mailbox has stopped changing"
+  } else if not last.problems.is_empty() {
+    "some mail couldn't be moved"
+  } else if counts.any(count => count.in_label != count.distinct) {
+    "some labels don't match their folders, so run it again"
+  } else {
+    none
+  }
+}
+
+fn run(move: Move, limit: PassLimit) -> u8 {
+  last = catch_up(move, limit)
+  counts = move.count(last)
+  Console.print("\n{report.table_of(counts)}\n")
+  for problem in last.problems { Log.line("mailmove: {problem}") }
+  if why_unfinished(last, counts) is some(reason) {
+    return io.report(1, "mailmove: not finished: {reason}")
+  }
+
+  Console.print("Done. Every label matches its folder.")
+  0
+}
 
 fn main() -> u8 {
-  _ = cli.read<Options>("mailmove") catch e { return cli.report(e) }
+  options = cli.read<Options>("mailmove") catch e { return cli.report(e) }
   move = Move(old_server.from_env(), new_server.from_env()) catch e {
     return io.report(2, "mailmove: {e}")
   }
 
-  run(move) catch e { return io.report(3, "mailmove: {e.message}") }
-  0
+  run(move, options.passes) catch e { io.report(3, "mailmove: {e.message}") }
 }

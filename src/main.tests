@@ -1,17 +1,33 @@
 // These tests run the real main against fakes of the two servers.
 import server/scenarios {
-  Behavior, FakeResponse, PeerRequest, Peers, peer_address, run_command, set_peer_behavior,
+  Behavior, FakeResponse, PeerRequest, Peers, checkpoint, peer_address, run_command,
+  set_peer_behavior,
 }
 import ./fake_new { FakeNew }
-import ./fake_old { FakeOld, day }
+import ./fake_old { Action, FakeOld, day }
 
-shared type Servers { source: FakeOld, target: FakeNew = FakeNew {} }
+// Staff take each action in `script` just before the old server answers its call of that number.
+shared type Servers {
+  source: FakeOld,
+  target: FakeNew = FakeNew {},
+  script: List<(Int, Action)> = [],
+  old_calls: Int = 0,
+}
 
 Servers is Peers {
   fn respond(edit self, request: PeerRequest) -> FakeResponse {
-    if request.peer == "old" { @source.respond(request) } else { @target.respond(request) }
+    if request.peer == "new" { return @target.respond(request) }
+    for (call, action) in @script {
+      if call == @old_calls { @source.apply(action) }
+    }
+
+    @old_calls += 1
+    @source.respond(request)
   }
 }
+
+const yes = "Message-ID: <1@x>\r\n\r\nyes"
+const no = "Message-ID: <1@x>\r\n\r\nno!"
 
 // The invoice is filed three times. The two letters have the same Message-ID, and the same size.
 fn office_mail() -> FakeOld {
@@ -20,8 +36,8 @@ fn office_mail() -> FakeOld {
   source.put_folder("acme", ["Clients", "Acme"])
   source.put_folder("empty", ["100% done"])
   source.add("in", "invoice", day(3))
-  source.add("in", "Message-ID: <1@x>\r\n\r\nyes", day(4), is_read: true)
-  source.add("in", "Message-ID: <1@x>\r\n\r\nno!", day(5))
+  source.add("in", yes, day(4), is_read: true)
+  source.add("in", no, day(5))
   source.add("acme", "invoice", day(2), is_read: true)
   source.add("acme", "invoice", day(6))
   source
@@ -45,15 +61,20 @@ test "true copies are stored once, and it ends with a count for every folder" {
     run = run_command("")
     expect run.exit_code == 0
     expect run.stdout == """
+      Pass 1: 3 copied, 1 updated, 0 deleted, 3 labels changed.
+      Pass 2: 0 copied, 0 updated, 0 deleted, 0 labels changed.
+
       Folder          Label         Copies  Distinct  In label
       Inbox           Inbox              3         3         3
       Clients > Acme  Clients/Acme       2         1         1
       100% done       100_ done          0         0         0
 
+      Done. Every label matches its folder.
+
       """
     expect Peers.target.summary() == [
-      "Message-ID: <1@x>\r\n\r\nno!: day 5, unread, Inbox",
-      "Message-ID: <1@x>\r\n\r\nyes: day 4, read, Inbox",
+      "{no}: day 5, unread, Inbox",
+      "{yes}: day 4, read, Inbox",
       "invoice: day 2, read, Clients/Acme + Inbox",
     ]
   })
@@ -73,5 +94,50 @@ test "a list of folders that can't be right stops the run" {
     body = each(`{"items":[]}`, `{}`, `<html>`, `{"items":[{"id":"in","path":[]}],"next":"at 2"}`)
     set_peer_behavior("old", Behavior { path: "/folders", body })
     expect run_command("").exit_code == 3
+  })
+}
+
+test "a second run changes nothing" {
+  with_servers(() => {
+    expect run_command("").exit_code == 0
+    writes = Peers.target.writes
+    expect run_command("--passes 1").exit_code == 0 and Peers.target.writes == writes
+  })
+}
+
+test "later moves, deletions, read marks and changes to folders are picked up" {
+  with_servers(() => {
+    expect run_command("").exit_code == 0
+    Peers.source.apply(:move("in", no, "empty"))
+    Peers.source.apply(:mark("empty", no, true))
+    Peers.source.apply(:delete("in", yes))
+    Peers.source.apply(:put_folder("empty", ["Done"]))
+    Peers.source.apply(:delete_folder("acme"))
+    expect run_command("").exit_code == 0
+    expect Peers.target.summary() == ["{no}: day 5, read, Done", "invoice: day 3, unread, Inbox"]
+    expect Peers.target.labels.values().sorted() == ["Done", "Inbox"]
+  })
+}
+
+test "a message that moves at any point in a pass is never deleted" {
+  with_servers(() => {
+    Peers.source.add("acme", "contract")
+    expect run_command("").exit_code == 0
+    Peers.script = [(Peers.old_calls + each(0..15), :move("acme", "contract", "in"))]
+    since = checkpoint()
+    expect run_command("").exit_code == 0
+    expect Peers.target.summary().has("contract: day 1, unread, Inbox")
+    expect since.outgoing_calls("DELETE").is_empty()
+  })
+}
+
+test "a mailbox that never stands still is copied and counted, but isn't called done" {
+  with_servers(() => {
+    Peers.script = List.filled_by(100, call => (call, Action.mark("in", yes, true)))
+    run = run_command("--passes 3")
+    expect run.exit_code == 1 and run.stderr.contains("no pass was quiet")
+    expect run.stdout.count("The old server changed meanwhile.") == 3
+    expect run.stdout.contains("Clients/Acme") and not run.stdout.contains("Done")
+    expect Peers.target.messages.size == 3
   })
 }

@@ -37,6 +37,13 @@ pub fn NewServer.put_label(self, id: Str, name: Name) {
   _ = @api.request("/labels/{id}", call) catch e { fail explain("name a label {name}", e) }
 }
 
+pub fn NewServer.delete_label(self, id: Str) {
+  _ = @api.request("/labels/{id}", web.Request { method: "DELETE" }) catch e {
+    if e.code == "404" { return }
+    fail explain("delete label {id}", e)
+  }
+}
+
 pub fn NewServer.messages(self) -> Listing {
   messages = calls.list<Message>(@api, "/messages") catch e { fail explain("list the messages", e) }
   var filings = Map<Text, Filing>(), etags = Map<Text, Text>()
@@ -79,3 +86,5 @@ fn NewServer.change(self, listing: Listing, id: Str, method: Str, body: web.Body
 pub fn NewServer.refile(self, listing: Listing, id: Str, filing: Filing) {
   @change(listing, id, "PATCH", :json(json.encode(filing)))
 }
+
+pub fn NewServer.delete(self, listing: Listing, id: Str) { @change(listing, id, "DELETE", :empty) }

@@ -6,7 +6,7 @@ import ./mail { Found }
 import ./new_server { NewServer }
 import ./old_server { Entry, Folder, OldServer }
 import ./plan { Wanted }
-import ./report { FolderCount }
+import ./report { FolderCount, Work }
 
 const calls_at_once = 8
 
@@ -17,63 +17,125 @@ pub fn Move.new(take source: OldServer, take target: NewServer) -> Move { Move {
 // What a pass found in one folder.
 data FolderTally { folder: Folder, label: Text, copies: Size, distinct: Size }
 
-// What a pass has found so far. `stored` has the ids of the messages on the new server.
+// What a pass has found and done so far.
+// - `stored` has the ids of the messages on the new server.
+// - `problems` says which folders and copies couldn't be read.
+// - `is_steady` is set once the old server is known not to have changed while it was read.
 pub type Pass {
   owner: Owner,
   stored: Set<Text>,
   copies: List<Found> = [],
   tallies: List<FolderTally> = [],
+  pub readonly problems: List<LogLine> = [],
+  pub readonly work: Work = Work {},
+  pub readonly is_steady: Bool = false,
 }
 
+// A quiet pass found nothing to do, on an old server that stood still.
+pub fn Pass.is_quiet(self) -> Bool { @is_steady and @work == Work {} }
+
 pub fn Move.run_pass(self) -> Pass {
-  owner = Owner(@source.mailbox().id)
+  mailbox = @source.mailbox()
+  owner = Owner(mailbox.id)
   folders = @source.folders()
-  @name_labels(owner, folders)
+  paths = Map.of(folders, folder => (owner.label_id(folder.id), folder.path))
+  labels = @target.labels()
 
   var pass = Pass { owner, stored: Set.of(@target.messages().filings.keys()) }
+  @name_labels(edit pass.work, paths, labels)
   for folder in folders { @copy_folder(edit pass, folder) }
 
-  @change_messages(owner, Wanted { messages: mail.combine(pass.copies), is_complete: false })
+  pass.is_steady = @source.mailbox() == mailbox
+  is_complete = pass.is_steady and pass.problems.is_empty()
+  wanted = Wanted { messages: mail.combine(pass.copies), is_complete }
+  @change_messages(edit pass.work, owner, wanted)
+  if is_complete { @delete_labels(edit pass.work, owner, paths, labels) }
   pass
 }
 
-fn Move.name_labels(self, owner: Owner, folders: [Folder]) {
-  existing = @target.labels()
-  paths = Map.of(folders, folder => (owner.label_id(folder.id), folder.path))
-  for label, name in label_names.assign(paths, existing) {
-    if existing.get(label) != name { @target.put_label(label, name) }
+// `paths` has each folder's path, and `labels` each existing label's name, both by label id.
+fn Move.name_labels(self, edit work: Work, paths: Map<Text, List<Text>>, labels: Map<Text, Text>) {
+  for label, name in label_names.assign(paths, labels) {
+    if labels.get(label) == name { continue }
+    @target.put_label(label, name)
+    work.labels_changed += 1
+  }
+}
+
+fn Move.delete_labels(
+  self,
+  edit work: Work,
+  owner: Owner,
+  paths: Map<Text, List<Text>>,
+  labels: Map<Text, Text>,
+) {
+  claim before NewServer.delete_label(_, id) { owner.owns(id) and not paths.has(id) }
+
+  for label, _ in labels {
+    if not owner.owns(label) or paths.has(label) { continue }
+    @target.delete_label(label)
+    work.labels_changed += 1
   }
 }
 
 fn Move.copy_folder(self, edit pass: Pass, folder: Folder) {
   label = pass.owner.label_id(folder.id)
-  entries = @source.entries(folder)
-  copies = tasks.map(entries, max_tasks: calls_at_once, entry => {
+  entries = @source.entries(folder) catch e {
+    if not e.is_missing { fail e }
+    pass.problems.push(e.message)
+    return
+  }
+
+  outcomes = tasks.map(entries, max_tasks: calls_at_once, entry => {
     @copy_message(pass, folder, label, entry)
   })
 
-  message_ids = Set.of(copies.map(found => found.message_id))
+  var message_ids = Set<Text>()
+  for outcome in take outcomes {
+    match take outcome {
+      :unread(problem) => pass.problems.push(problem)
+      :stored(found) => {
+        message_ids.add(found.message_id)
+        if pass.stored.add(found.message_id) { pass.work.copied += 1 }
+        pass.copies.push(found)
+      }
+    }
+  }
+
   pass.tallies.push(FolderTally { folder, label, copies: entries.size, distinct: message_ids.size })
-  pass.stored.add_all(message_ids)
-  pass.copies.append(copies)
 }
+
+type CopyOutcome = stored(Found) | unread(LogLine)
 
 // A message is uploaded as soon as it's fetched, so that only a few are in memory at a time. The
 // labels of its other copies are added once every folder has been read.
-fn Move.copy_message(self, pass: Pass, folder: Folder, label: Text, entry: Entry) -> Found {
-  contents = @source.download(folder, entry)
+fn Move.copy_message(self, pass: Pass, folder: Folder, label: Text, entry: Entry) -> CopyOutcome {
+  contents = @source.download(folder, entry) catch e {
+    // One damaged message shouldn't hold up the rest, but if the whole server is down, this fails.
+    if not e.is_missing { _ = @source.mailbox() }
+    return :unread(e.message)
+  }
+
   message_id = pass.owner.message_id(contents)
   found = Found { message_id, label, date: entry.date, is_read: entry.is_read }
   if not pass.stored.has(message_id) { @target.upload(found, contents) }
-  found
+  :stored(found)
 }
 
-fn Move.change_messages(self, owner: Owner, wanted: Wanted) {
+fn Move.change_messages(self, edit work: Work, owner: Owner, wanted: Wanted) {
+  claim before NewServer.delete(_, _, id) {
+    owner.owns(id) and wanted.is_complete and not wanted.messages.has(id)
+  }
+
   listing = @target.messages()
   changes = plan.changes(owner, wanted, listing.filings)
-  _ = tasks.map(changes.entry_list(), max_tasks: calls_at_once, change => {
-    if change.value is :refile(filing) { @target.refile(listing, change.key, filing) }
+  _ = tasks.map(changes.keys(), max_tasks: calls_at_once, id => match changes[id] {
+    :refile(filing) => @target.refile(listing, id, filing)
+    :delete => @target.delete(listing, id)
   })
+
+  work.deleted = changes.count((_, change) => change is :delete)
+  work.updated = changes.size - work.deleted
 }
 
 // Sets what a pass found in each folder beside what the new server now says that its label holds.

@@ -1,5 +1,15 @@
-// The count for every folder, with which a run ends.
+// What the user is told: a line for each pass, and at the end a count for every folder.
 import unicode
+
+// The changes that one pass sent to the new server.
+pub data Work { copied: Int = 0, updated: Int = 0, deleted: Int = 0, labels_changed: Int = 0 }
+
+pub fn pass_line(number: Int, work: Work, is_steady: Bool) -> Text {
+  messages = "{work.copied} copied, {work.updated} updated, {work.deleted} deleted"
+  labels = work.labels_changed.with_noun("label", "labels")
+  note = if is_steady { "" } else { " The old server changed meanwhile." }
+  "Pass {number}: {messages}, {labels} changed.{note}"
+}
 
 // `label` is the label's name, or none if someone has just deleted it.
 pub data FolderCount { folder: Text, label: Text?, copies: Int, distinct: Int, in_label: Int }
