@@ -29,6 +29,8 @@
 - Deletions wait for a pass that read all of the old server while nothing on it changed. Until then,
   a message that seems gone may only have been moved.
 - A folder that's renamed keeps its label, which is renamed too. A deleted folder's label is deleted.
+- A message that can't be fetched, or that the new server refuses, doesn't stop the others. It's
+  named at the end, and the move isn't done.
 - If the old server lists no folders at all, the run fails and changes nothing.
 - Mail that reached the new server some other way isn't combined with moved mail. Nor is mail that
   was moved there from another old mailbox.

@@ -1,4 +1,4 @@
-// The new server, as API.md describes it.
+// The new server, as API.md describes it. It refuses any message that says "huge" or "virus".
 import json
 import time
 import unicode
@@ -65,6 +65,8 @@ fn FakeNew.put_message(edit self, id: Text, request: PeerRequest) -> FakeRespons
   if @messages.has(id) { return status(412) }
   label = request.query["label"]
   if not @labels.has(label) { return status(409) }
+  if request.body.contains("huge") { return status(413) }
+  if request.body.contains("virus") { return status(422) }
 
   @writes += 1
   @messages[id] = NewMessage {

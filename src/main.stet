@@ -28,12 +28,12 @@ fn catch_up(move: Move, limit: PassLimit) -> Pass {
 fn why_unfinished(last: Pass, counts: [FolderCount]) -> LogLine? {
   claim (result is none)
     == (last.is_quiet()
-      and last.problems.is_empty()
+      and last.problems().is_empty()
       and every count in counts { count.in_label == count.distinct })
 
   if not last.is_quiet() {
     "no pass was quiet, so run it again once the mailbox has stopped changing"
-  } else if not last.problems.is_empty() {
+  } else if not last.problems().is_empty() {
     "some mail couldn't be moved"
   } else if counts.any(count => count.in_label != count.distinct) {
     "some labels don't match their folders, so run it again"
@@ -46,7 +46,7 @@ fn run(move: Move, limit: PassLimit) -> u8 {
   last = catch_up(move, limit)
   counts = move.count(last)
   Console.print("\n{report.table_of(counts)}\n")
-  for problem in last.problems { Log.line("mailmove: {problem}") }
+  for problem in last.problems() { Log.line("mailmove: {problem}") }
   if why_unfinished(last, counts) is some(reason) {
     return io.report(1, "mailmove: not finished: {reason}")
   }

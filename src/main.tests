@@ -1,6 +1,6 @@
 // These tests run the real main against fakes of the two servers.
 import server/scenarios {
-  Behavior, FakeResponse, PeerRequest, Peers, checkpoint, peer_address, run_command,
+  Behavior, FakeResponse, PeerRequest, Peers, checkpoint, peer_address, run_command, set_peer,
   set_peer_behavior,
 }
 import ./fake_new { FakeNew }
@@ -139,5 +139,55 @@ test "a mailbox that never stands still is copied and counted, but isn't called 
     expect run.stdout.count("The old server changed meanwhile.") == 3
     expect run.stdout.contains("Clients/Acme") and not run.stdout.contains("Done")
     expect Peers.target.messages.size == 3
+  })
+}
+
+test "a message that the new server refuses is named, and the rest are moved" {
+  with_servers(() => {
+    Peers.source.add("empty", each("huge", "virus"))
+    run = run_command("")
+    expect run.exit_code == 1 and run.stderr.contains(`won't take message 1 of "100% done"`)
+    expect run.stdout.contains("100% done       100_ done          1         1         0")
+    expect Peers.target.messages.size == 3 and not run.stdout.contains("Pass 3")
+  })
+}
+
+test "a message that can't be fetched, or is cut short, isn't taken for deleted or changed" {
+  with_servers(() => {
+    expect run_command("").exit_code == 0
+    before = Peers.target.summary()
+    path = "/folders/in/messages/2"
+    set_peer_behavior(
+      "old",
+      each(
+        Behavior { path, response: :status(500) },
+        Behavior { path, response: :status(404) },
+        Behavior { path, body: "Message-ID" },
+        Behavior { path, body: "{yes} and more" },
+      ),
+    )
+    run = run_command("")
+    expect run.exit_code == 1 and run.stderr.contains("can't fetch message 2 of Inbox")
+    expect Peers.target.summary() == before
+  })
+}
+
+test "a folder that can't be listed isn't taken for empty" {
+  with_servers(() => {
+    expect run_command("").exit_code == 0
+    (status, exit_code) = each((404, 1), (500, 3))
+    set_peer_behavior("old", Behavior { path: "/folders/in/messages", response: :status(status) })
+    run = run_command("")
+    expect run.exit_code == exit_code and run.stderr.contains("can't list Inbox")
+    expect Peers.target.messages.size == 3 and Peers.target.labels.size == 3
+  })
+}
+
+test "a server that's down stops the run" {
+  with_servers(() => {
+    server = each("old", "new")
+    set_peer(server, :down)
+    run = run_command("")
+    expect run.exit_code == 3 and run.stderr.contains("on the {server} server")
   })
 }

@@ -55,8 +55,10 @@ pub fn NewServer.messages(self) -> Listing {
   Listing { filings, etags }
 }
 
+pub type Upload = stored | refused(LogLine)
+
 // Stores a message as this copy is filed, unless it's there already.
-pub fn NewServer.upload(self, found: Found, contents: [u8]) {
+pub fn NewServer.upload(self, found: Found, contents: [u8]) -> Upload {
   call = web.Request {
     method: "PUT",
     headers: [("if-none-match", "*")],
@@ -67,9 +69,13 @@ pub fn NewServer.upload(self, found: Found, contents: [u8]) {
   date = time.format(found.date)
   path: Url = "/messages/{found.message_id}?label={found.label}&date={date}&read={found.is_read}"
   _ = @api.request(path, call) catch e {
-    if e.code == "412" { return }
+    if e.code == "412" { return :stored }
+    if e.code == "413" { return :refused("it's too large") }
+    if e.code == "422" { return :refused("it doesn't accept the contents") }
     fail explain("store a message", e)
   }
+
+  :stored
 }
 
 // Changes a message only if it's still as it was listed, so that a call that arrives late can't

@@ -19,20 +19,24 @@ data FolderTally { folder: Folder, label: Text, copies: Size, distinct: Size }
 
 // What a pass has found and done so far.
 // - `stored` has the ids of the messages on the new server.
-// - `problems` says which folders and copies couldn't be read.
+// - `unread` says which folders and copies couldn't be read, and `refused` which couldn't be
+//   stored.
 // - `is_steady` is set once the old server is known not to have changed while it was read.
 pub type Pass {
   owner: Owner,
   stored: Set<Text>,
   copies: List<Found> = [],
   tallies: List<FolderTally> = [],
-  pub readonly problems: List<LogLine> = [],
+  unread: List<LogLine> = [],
+  refused: List<LogLine> = [],
   pub readonly work: Work = Work {},
   pub readonly is_steady: Bool = false,
 }
 
 // A quiet pass found nothing to do, on an old server that stood still.
 pub fn Pass.is_quiet(self) -> Bool { @is_steady and @work == Work {} }
+
+pub fn Pass.problems(self) -> List<LogLine> { @unread + @refused }
 
 pub fn Move.run_pass(self) -> Pass {
   mailbox = @source.mailbox()
@@ -46,7 +50,7 @@ pub fn Move.run_pass(self) -> Pass {
   for folder in folders { @copy_folder(edit pass, folder) }
 
   pass.is_steady = @source.mailbox() == mailbox
-  is_complete = pass.is_steady and pass.problems.is_empty()
+  is_complete = pass.is_steady and pass.unread.is_empty()
   wanted = Wanted { messages: mail.combine(pass.copies), is_complete }
   @change_messages(edit pass.work, owner, wanted)
   if is_complete { @delete_labels(edit pass.work, owner, paths, labels) }
@@ -82,7 +86,7 @@ fn Move.copy_folder(self, edit pass: Pass, folder: Folder) {
   label = pass.owner.label_id(folder.id)
   entries = @source.entries(folder) catch e {
     if not e.is_missing { fail e }
-    pass.problems.push(e.message)
+    pass.unread.push(e.message)
     return
   }
 
@@ -90,22 +94,28 @@ fn Move.copy_folder(self, edit pass: Pass, folder: Folder) {
     @copy_message(pass, folder, label, entry)
   })
 
+  pass.record(folder, label, outcomes)
+}
+
+fn Pass.record(edit self, folder: Folder, label: Text, outcomes: [CopyOutcome]) {
   var message_ids = Set<Text>()
-  for outcome in take outcomes {
-    match take outcome {
-      :unread(problem) => pass.problems.push(problem)
-      :stored(found) => {
-        message_ids.add(found.message_id)
-        if pass.stored.add(found.message_id) { pass.work.copied += 1 }
-        pass.copies.push(found)
-      }
+  for outcome in outcomes {
+    match outcome {
+      :stored(found) => if @stored.add(found.message_id) { @work.copied += 1 }
+      :refused(_, problem) => @refused.push(problem)
+      :unread(problem) => @unread.push(problem)
+    }
+
+    if outcome is :stored(found) | :refused(found, _) {
+      message_ids.add(found.message_id)
+      @copies.push(found)
     }
   }
 
-  pass.tallies.push(FolderTally { folder, label, copies: entries.size, distinct: message_ids.size })
+  @tallies.push(FolderTally { folder, label, copies: outcomes.size, distinct: message_ids.size })
 }
 
-type CopyOutcome = stored(Found) | unread(LogLine)
+type CopyOutcome = stored(Found) | refused(Found, LogLine) | unread(LogLine)
 
 // A message is uploaded as soon as it's fetched, so that only a few are in memory at a time. The
 // labels of its other copies are added once every folder has been read.
@@ -118,8 +128,12 @@ fn Move.copy_message(self, pass: Pass, folder: Folder, label: Text, entry: Entry
 
   message_id = pass.owner.message_id(contents)
   found = Found { message_id, label, date: entry.date, is_read: entry.is_read }
-  if not pass.stored.has(message_id) { @target.upload(found, contents) }
-  :stored(found)
+  if pass.stored.has(message_id) { return :stored(found) }
+  match @target.upload(found, contents) {
+    :stored => :stored(found)
+    :refused(why) =>
+      :refused(found, "the new server won't take message {entry.id} of {folder.title()}: {why}")
+  }
 }
 
 fn Move.change_messages(self, edit work: Work, owner: Owner, wanted: Wanted) {
