@@ -5,7 +5,12 @@ import server/scenarios { FakeResponse, PeerRequest }
 pub data OldMessage { id: Text, contents: List<u8>, date: Moment, is_read: Bool, version: Int }
 pub data OldFolder { path: List<Text>, messages: List<OldMessage> = [] }
 
-pub data FakeOld { mailbox_id: Text = "ann", folders: Map<Text, OldFolder> = Map(), state: Int = 0 }
+pub data FakeOld {
+  mailbox_id: Text = "ann",
+  folders: Map<Text, OldFolder> = Map(),
+  has_etags: Bool = true,
+  state: Int = 0,
+}
 
 pub fn day(number: Int) -> Moment { Moment.epoch() + 24h * number }
 
@@ -79,12 +84,15 @@ pub fn page(items: [Text], request: PeerRequest) -> FakeResponse {
   FakeResponse { body: "\{\"items\":[{items[start..end].join(",")}]{next}}" }
 }
 
-fn OldMessage.listed(self) -> Text {
+fn OldMessage.etag(self) -> Text { "\"{@version}\"" }
+
+fn OldMessage.listed(self, has_etags: Bool) -> Text {
   json.object()
     .put("id", @id)
     .put("size", @contents.size)
     .put("date", @date)
     .put("read", @is_read)
+    .put(if has_etags { "etag" } else { "unknown" }, @etag())
     .finish()
 }
 
@@ -103,12 +111,12 @@ pub fn FakeOld.respond(self, request: PeerRequest) -> FakeResponse {
     )
     ["GET", "folders", folder_id, "messages"] => {
       folder = @folders.get(folder_id) else return missing
-      page(folder.messages.map(message => message.listed()), request)
+      page(folder.messages.map(message => message.listed(@has_etags)), request)
     }
     ["GET", "folders", folder_id, "messages", id] => {
       folder = @folders.get(folder_id) else return missing
       message = folder.messages.first_where(message => message.id == id) else return missing
-      FakeResponse { binary_body: message.contents }
+      FakeResponse { headers: [("etag", message.etag())], binary_body: message.contents }
     }
     else => missing
   }

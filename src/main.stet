@@ -14,7 +14,7 @@ data Options is cli.Cli {
 type PassLimit = Int where it >= 1
 
 // Returns the last pass.
-fn catch_up(move: Move, limit: PassLimit) -> Pass {
+fn catch_up(edit move: Move, limit: PassLimit) -> Pass {
   var number = 1
   loop {
     pass = move.run_pass()
@@ -42,8 +42,8 @@ fn why_unfinished(last: Pass, counts: [FolderCount]) -> LogLine? {
   }
 }
 
-fn run(move: Move, limit: PassLimit) -> u8 {
-  last = catch_up(move, limit)
+fn run(edit move: Move, limit: PassLimit) -> u8 {
+  last = catch_up(edit move, limit)
   counts = move.count(last)
   Console.print("\n{report.table_of(counts)}\n")
   for problem in last.problems() { Log.line("mailmove: {problem}") }
@@ -57,9 +57,9 @@ fn run(move: Move, limit: PassLimit) -> u8 {
 
 fn main() -> u8 {
   options = cli.read<Options>("mailmove") catch e { return cli.report(e) }
-  move = Move(old_server.from_env(), new_server.from_env()) catch e {
+  var move = Move(old_server.from_env(), new_server.from_env()) catch e {
     return io.report(2, "mailmove: {e}")
   }
 
-  run(move, options.passes) catch e { io.report(3, "mailmove: {e.message}") }
+  run(edit move, options.passes) catch e { io.report(3, "mailmove: {e.message}") }
 }

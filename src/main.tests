@@ -156,6 +156,7 @@ test "a message that can't be fetched, or is cut short, isn't taken for deleted 
   with_servers(() => {
     expect run_command("").exit_code == 0
     before = Peers.target.summary()
+    Peers.source.has_etags = each(true, false)
     path = "/folders/in/messages/2"
     set_peer_behavior(
       "old",
@@ -189,5 +190,26 @@ test "a server that's down stops the run" {
     set_peer(server, :down)
     run = run_command("")
     expect run.exit_code == 3 and run.stderr.contains("on the {server} server")
+  })
+}
+
+test "a copy is fetched once in a run if it has an ETag, and otherwise in every pass" {
+  with_servers(() => {
+    Peers.source.has_etags = each(true, false)
+    since = checkpoint()
+    expect run_command("").exit_code == 0
+    fetches = since.outgoing_calls("GET /folders/in/messages/").size
+    expect fetches == if Peers.source.has_etags { 3 } else { 6 }
+  })
+}
+
+test "an id that's used again, with the same size and date, isn't taken for the same message" {
+  with_servers(() => {
+    Peers.source.has_etags = each(true, false)
+    call = each(0..16)
+    Peers.script = [(call, :delete("in", "invoice")), (call, :deliver("in", "receipt", day(3)))]
+    expect run_command("").exit_code == 0
+    expect Peers.target.summary()[2..]
+      == ["invoice: day 2, read, Clients/Acme", "receipt: day 3, unread, Inbox"]
   })
 }

@@ -13,7 +13,7 @@ pub data Folder is Json { id: Text, path: List<Text> }
 pub fn Folder.title(self) -> Text { @path.join(" > ") }
 
 // One copy of a message, as its folder lists it.
-pub data Entry { id: Text, size: Size, date: Moment, is_read: Bool }
+pub data Entry { id: Text, size: Size, date: Moment, is_read: Bool, etag: Text? }
 Entry is Json { is_read as "read" }
 
 fn explain(action: LogLine, e: error.Error) -> CallFailure {
@@ -56,6 +56,10 @@ pub fn OldServer.download(self, folder: Folder, entry: Entry) -> List<u8> {
   // A body with no length of its own looks whole even when it was cut off.
   if response.body.size != entry.size {
     fail explain(action, error.other("it has {response.body.size} bytes, not {entry.size}"))
+  }
+
+  if entry.etag is some(etag) and response.header("etag") != etag {
+    fail explain(action, error.other("its ETag isn't the one that was listed"))
   }
 
   response.body

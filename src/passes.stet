@@ -10,7 +10,15 @@ import ./report { FolderCount, Work }
 
 const calls_at_once = 8
 
-pub type Move { source: OldServer, target: NewServer }
+// Only an ETag says that the bytes at an address are unchanged, since a message's id can be reused.
+data Version { folder_id: Text, entry_id: Text, etag: Text }
+
+fn version_of(folder: Folder, entry: Entry) -> Version? {
+  Version { folder_id: folder.id, entry_id: entry.id, etag: try entry.etag }
+}
+
+// `fetched` has the message id of what earlier passes downloaded, which keeps later passes short.
+pub type Move { source: OldServer, target: NewServer, fetched: Map<Version, Text> = Map() }
 
 pub fn Move.new(take source: OldServer, take target: NewServer) -> Move { Move { source, target } }
 
@@ -38,7 +46,7 @@ pub fn Pass.is_quiet(self) -> Bool { @is_steady and @work == Work {} }
 
 pub fn Pass.problems(self) -> List<LogLine> { @unread + @refused }
 
-pub fn Move.run_pass(self) -> Pass {
+pub fn Move.run_pass(edit self) -> Pass {
   mailbox = @source.mailbox()
   owner = Owner(mailbox.id)
   folders = @source.folders()
@@ -82,7 +90,7 @@ fn Move.delete_labels(
   }
 }
 
-fn Move.copy_folder(self, edit pass: Pass, folder: Folder) {
+fn Move.copy_folder(edit self, edit pass: Pass, folder: Folder) {
   label = pass.owner.label_id(folder.id)
   entries = @source.entries(folder) catch e {
     if not e.is_missing { fail e }
@@ -93,6 +101,12 @@ fn Move.copy_folder(self, edit pass: Pass, folder: Folder) {
   outcomes = tasks.map(entries, max_tasks: calls_at_once, entry => {
     @copy_message(pass, folder, label, entry)
   })
+
+  for i, outcome in outcomes {
+    if outcome is :stored(found) and version_of(folder, entries[i]) is some(version) {
+      @fetched[version] = found.message_id
+    }
+  }
 
   pass.record(folder, label, outcomes)
 }
@@ -120,6 +134,12 @@ type CopyOutcome = stored(Found) | refused(Found, LogLine) | unread(LogLine)
 // A message is uploaded as soon as it's fetched, so that only a few are in memory at a time. The
 // labels of its other copies are added once every folder has been read.
 fn Move.copy_message(self, pass: Pass, folder: Folder, label: Text, entry: Entry) -> CopyOutcome {
+  if version_of(folder, entry) is some(version)
+      and @fetched.get(version) is some(known)
+      and pass.stored.has(known) {
+    return :stored(Found { message_id: known, label, date: entry.date, is_read: entry.is_read })
+  }
+
   contents = @source.download(folder, entry) catch e {
     // One damaged message shouldn't hold up the rest, but if the whole server is down, this fails.
     if not e.is_missing { _ = @source.mailbox() }
