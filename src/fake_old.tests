@@ -41,6 +41,11 @@ pub fn FakeOld.add(
   })
 }
 
+pub fn FakeOld.copies_of(self, contents: [u8]) -> List<OldMessage> {
+  @folders.values()
+    .flat_map(folder => folder.messages.filter(message => message.contents == contents))
+}
+
 // What staff can do to the mailbox. An action on something that isn't there does nothing.
 pub type Action =
   | put_folder(folder: Text, path: List<Text>)

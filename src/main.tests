@@ -1,9 +1,10 @@
 // These tests run the real main against fakes of the two servers.
+import tasks
 import server/scenarios {
   Behavior, FakeResponse, PeerRequest, Peers, checkpoint, peer_address, run_command, set_peer,
   set_peer_behavior,
 }
-import ./fake_new { FakeNew }
+import ./fake_new { FakeNew, NewMessage }
 import ./fake_old { Action, FakeOld, day }
 
 // Staff take each action in `script` just before the old server answers its call of that number.
@@ -16,7 +17,16 @@ shared type Servers {
 
 Servers is Peers {
   fn respond(edit self, request: PeerRequest) -> FakeResponse {
-    if request.peer == "new" { return @target.respond(request) }
+    if request.peer == "new" {
+      // Mail that's still on the old server is never deleted. Under a script, it may have come
+      // back.
+      if request.route is ["DELETE", "messages", id] and @target.messages.get(id) is some(message) {
+        expect not @script.is_empty() or @source.copies_of(message.contents).is_empty()
+      }
+
+      return @target.respond(request)
+    }
+
     for (call, action) in @script {
       if call == @old_calls { @source.apply(action) }
     }
@@ -211,5 +221,129 @@ test "an id that's used again, with the same size and date, isn't taken for the 
     expect run_command("").exit_code == 0
     expect Peers.target.summary()[2..]
       == ["invoice: day 2, read, Clients/Acme", "receipt: day 3, unread, Inbox"]
+  })
+}
+
+// ## Mail that isn't the move's
+
+test "mail and labels that were already on the new server are left alone" {
+  with_servers(() => {
+    Peers.target.labels["system"] = "INBOX"
+    Peers.target.messages["n1"] = NewMessage {
+      contents: copy "welcome".bytes,
+      labels: ["system"],
+      date: day(9),
+      is_read: false,
+      version: 0,
+    }
+
+    expect run_command("").exit_code == 0
+    expect Peers.target.summary()[2..]
+      == ["invoice: day 2, read, Clients/Acme + Inbox (2)", "welcome: day 9, unread, INBOX"]
+  })
+}
+
+test "moving a second mailbox to the same place takes nothing from the first" {
+  with_servers(() => {
+    expect run_command("").exit_code == 0
+    before = Peers.target.summary()
+    Peers.source = FakeOld { mailbox_id: "bo" }
+    Peers.source.put_folder("in", ["Inbox"])
+    Peers.source.add("in", "memo")
+    expect run_command("").exit_code == 0
+    expect Peers.target.summary() == before + ["memo: day 1, unread, Inbox (2)"]
+  })
+}
+
+// ## Whatever staff do, and whatever fails
+
+// Checks SPEC.md's promises against the two fakes, with none of the program's code.
+fn expect_in_step() {
+  source = Peers.source
+  messages = Peers.target.messages.values()
+  in_folders = source.folders.map((_, folder) => {
+    Set.of(folder.messages.map(message => message.contents)).keys().sorted()
+  })
+
+  in_labels = Peers.target.labels.keys().map(label => {
+    messages.filter(message => message.labels.has(label)).map(message => message.contents).sorted()
+  })
+
+  expect in_labels.sorted() == in_folders.sorted()
+
+  for message in messages {
+    copies = source.copies_of(message.contents)
+    expect messages.count(other => other.contents == message.contents) == 1
+    expect copies.map(filed => filed.date).min() == message.date
+    expect copies.any(filed => filed.is_read) == message.is_read
+  }
+}
+
+// With so few of each, steps often meet at the same folder, name or message.
+type Index = Int where 0 <= it <= 3
+type Call = Int where 0 <= it <= 40
+data Step { call: Call, kind: StepKind, folder: Index, other: Index, message: Index }
+type StepKind = put_folder | delete_folder | deliver | mark | move | delete
+type Steps = List<Step> where it.size <= 12
+
+const folder_ids: List<Text> = ["in", "acme", "empty", "new folder"]
+const folder_paths: List<List<Text>> = [["Inbox"], ["INBOX"], ["Inbox (2)"], ["100* done"]]
+const texts: List<Text> = ["invoice", yes, no, ""]
+
+fn Step.action(self) -> Action {
+  folder = folder_ids[@folder]
+  match @kind {
+    :put_folder => :put_folder(folder, folder_paths[@other])
+    :delete_folder => :delete_folder(folder)
+    :deliver => :deliver(folder, texts[@message], day(@other))
+    :mark => :mark(folder, texts[@message], @other > 1)
+    :move => :move(folder, texts[@message], folder_ids[@other])
+    :delete => :delete(folder, texts[@message])
+  }
+}
+
+test "whatever staff do meanwhile, it ends with each label matching its folder" (
+  steps: Steps,
+  has_etags: Bool,
+) {
+  set_time_limit(120s)
+  with_servers(() => {
+    Peers.source.has_etags = has_etags
+    Peers.script = steps.map(step => (step.call, step.action()))
+    expect run_command("--passes 30").exit_code == 0
+    expect_in_step()
+  })
+}
+
+// Leaves every kind of change for the next run to make.
+fn move_and_then_change() {
+  expect run_command("").exit_code == 0
+  Peers.source.apply(:move("in", no, "empty"))
+  Peers.source.apply(:delete("in", yes))
+  Peers.source.apply(:deliver("in", "memo", day(7)))
+  Peers.source.apply(:put_folder("empty", ["INBOX"]))
+  Peers.source.apply(:delete_folder("acme"))
+}
+
+test "whatever fails, it's done only if it's right, and running it again finishes the move" {
+  set_time_limit(120s)
+  with_servers(() => {
+    if each(false, true) { move_and_then_change() }
+    if simulate(() => run_command("")).exit_code == 0 { expect_in_step() }
+    expect run_command("").exit_code == 0
+    expect_in_step()
+  })
+}
+
+test "two runs at once, against servers that often fail, do no harm" {
+  set_time_limit(120s)
+  with_servers(() => {
+    move_and_then_change()
+    for server in ["old", "new"] { set_peer(server, :flaky(15)) }
+    _ = simulate(only: [], () => tasks.map_index(2, _ => run_command("")))
+
+    for server in ["old", "new"] { set_peer(server, :ok) }
+    expect run_command("").exit_code == 0
+    expect_in_step()
   })
 }
