@@ -82,6 +82,7 @@ test "true copies are stored once, and it ends with a count for every folder" {
       Done. Every label matches its folder.
 
       """
+    expect run.stderr == "copied 3 from Inbox\n"
     expect Peers.target.summary() == [
       "{no}: day 5, unread, Inbox",
       "{yes}: day 4, read, Inbox",

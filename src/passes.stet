@@ -55,7 +55,14 @@ pub fn Move.run_pass(edit self) -> Pass {
 
   var pass = Pass { owner, stored: Set.of(@target.messages().filings.keys()) }
   @name_labels(edit pass.work, paths, labels)
-  for folder in folders { @copy_folder(edit pass, folder) }
+  for folder in folders {
+    copied_before = pass.work.copied
+    @copy_folder(edit pass, folder)
+
+    // A first pass can take hours, so it shows how far it has come.
+    copied = pass.work.copied - copied_before
+    if copied > 0 { Log.line("copied {copied} from {folder.title()}") }
+  }
 
   pass.is_steady = @source.mailbox() == mailbox
   is_complete = pass.is_steady and pass.unread.is_empty()
