@@ -15,6 +15,8 @@ A list comes in pages, as `{"items": […], "next": "CURSOR"}`. The next page is
 
 - `state` takes a value that it never had before whenever anything in the mailbox changes.
 - A folder or a message that's gone is a 404.
+- A folder's `id` is its own, and stays the same when it's renamed. No id is empty, and none has `.`
+  or `..` as a whole part between slashes.
 - A message's `id` only says where to fetch it. It may be used in other folders, or used again.
 - `etag` is optional. If it's given, it's the strong ETag of that address, so it changes whenever
   the bytes there do.

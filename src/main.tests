@@ -142,6 +142,28 @@ test "a message that moves at any point in a pass is never deleted" {
   })
 }
 
+test "a folder that slips between two pages keeps its label" {
+  with_servers(() => {
+    expect run_command("").exit_code == 0
+    Peers.script = [(Peers.old_calls + 2, :delete_folder("in"))]
+    since = checkpoint()
+    expect run_command("").exit_code == 0
+    expect since.outgoing_calls("DELETE /labels").size == 1
+    expect_in_step()
+  })
+}
+
+test "odd dates and folder ids are carried over" {
+  with_servers(() => {
+    date = each(day(-30_000), day(1) + 1us, day(2_900_000))
+    Peers.source.put_folder("a/b?c=%2F#é", ["Odd"])
+    Peers.source.add("a/b?c=%2F#é", "memo", date + 1us)
+    Peers.source.add("a/b?c=%2F#é", "memo", date)
+    expect run_command("").exit_code == 0
+    expect_in_step()
+  })
+}
+
 test "a mailbox that never stands still is copied and counted, but isn't called done" {
   with_servers(() => {
     Peers.script = List.filled_by(100, call => (call, Action.mark("in", yes, true)))
