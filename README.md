@@ -48,9 +48,9 @@ taken, even by one of the server's own labels such as Inbox, it gets a number.
   earliest date, and is read if any of them is.
 - Every folder is given a label name. Folders with different ids get different label ids, and names
   that differ in more than case.
-- A message is deleted only if this move created it, and a pass that's marked complete didn't find
-  it. A label is deleted only if this move created it, and the pass didn't list its folder. Marking
-  a pass complete is only tested.
+- A message is deleted only if its id is one of this move's, and a pass that's marked complete didn't
+  find it. A label is deleted only if its id is one of this move's, and the pass didn't list its
+  folder. Marking a pass complete, and that other ids aren't taken for the move's, are only tested.
 - No planned change deletes a message that has someone else's label, takes such a label off, or
   alters the date or read mark of other mail.
 - If a complete pass plans no change, each message listed on the new server has the labels of just
