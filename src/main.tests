@@ -1,4 +1,5 @@
 // These tests run the real main against fakes of the two servers.
+import codec
 import tasks
 import server/scenarios {
   Behavior, FakeResponse, PeerRequest, Peers, checkpoint, peer_address, run_command, set_peer,
@@ -280,19 +281,31 @@ test "moving a second mailbox to the same place takes nothing from the first" {
 
 // ## Whatever staff do, and whatever fails
 
+// How the id of a folder's label ends, which ids.tests keeps from changing.
+fn is_label_of(label: Str, folder_id: Str) -> Bool { label.ends_with("-{codec.hex(folder_id)}") }
+
+// Whether a label has this path's name, perhaps with a number. It only knows the paths used here.
+fn is_named_after(name: Str, path: [Text]) -> Bool {
+  plain = path.join("/").replace("%", "_").replace("*", "_")
+  name == plain or [2, 3, 4, 5, 6, 7, 8, 9].any(number => name == "{plain} ({number})")
+}
+
 // Checks SPEC.md's promises against the two fakes, with none of the program's code.
 fn expect_in_step() {
   source = Peers.source
+  labels = Peers.target.labels
   messages = Peers.target.messages.values()
-  in_folders = source.folders.map((_, folder) => {
-    Set.of(folder.messages.map(message => message.contents)).keys().sorted()
-  })
+  expect labels.size == source.folders.size
 
-  in_labels = Peers.target.labels.keys().map(label => {
-    messages.filter(message => message.labels.has(label)).map(message => message.contents).sorted()
-  })
+  for folder_id, folder in source.folders {
+    [label] = labels.keys().filter(id => is_label_of(id, folder_id))
+      else panic("{folder_id} should have one label")
+    expect is_named_after(labels[label], folder.path)
 
-  expect in_labels.sorted() == in_folders.sorted()
+    in_label = messages.filter(message => message.labels.has(label))
+    expect Set.of(in_label.map(message => message.contents))
+      == Set.of(folder.messages.map(message => message.contents))
+  }
 
   for message in messages {
     copies = source.copies_of(message.contents)
