@@ -3,7 +3,13 @@ import json
 import server/scenarios { FakeResponse, PeerRequest }
 
 pub data OldMessage { id: Text, contents: List<u8>, date: Moment, is_read: Bool, version: Int }
-pub data OldFolder { path: List<Text>, messages: List<OldMessage> = [] }
+
+// `history` has the different contents that each message id has stood for.
+pub data OldFolder {
+  path: List<Text>,
+  messages: List<OldMessage> = [],
+  history: Map<Text, List<List<u8>>> = Map(),
+}
 
 pub data FakeOld {
   mailbox_id: Text = "ann",
@@ -21,6 +27,8 @@ pub fn FakeOld.put_folder(edit self, id: Str, path: [Text]) {
 }
 
 // A new message gets the lowest id that's free in its folder, so ids are shared and used again.
+// ETags say as little as API.md allows: each address starts at "1", and gets an earlier ETag back
+// along with the earlier contents.
 pub fn FakeOld.add(
   edit self,
   folder_id: Str,
@@ -29,15 +37,19 @@ pub fn FakeOld.add(
   is_read: Bool = false,
 ) {
   @state += 1
-  edit messages = @folders[folder_id].messages
+  edit folder = @folders[folder_id]
   var number = 1
-  while messages.any(message => message.id == "{number}") { number += 1 }
-  messages.push(OldMessage {
+  while folder.messages.any(message => message.id == "{number}") { number += 1 }
+
+  edit history = folder.history.get_or_insert("{number}", [])
+  history.push_unique(copy contents)
+  version = 1 + (history.find_where(earlier => earlier == contents) else panic("it was just added"))
+  folder.messages.push(OldMessage {
     id: "{number}",
     contents: copy contents,
     date,
     is_read,
-    version: @state,
+    version,
   })
 }
 

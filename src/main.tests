@@ -248,6 +248,43 @@ test "an id that's used again, with the same size and date, isn't taken for the 
   })
 }
 
+test "two folders' messages with the same id and ETag aren't taken for one" {
+  with_servers(() => {
+    Peers.source.add("empty", "receipt", day(3))
+    firsts = ["in", "empty"].map(id => Peers.source.folders[id].messages[0])
+    expect firsts[0].id == firsts[1].id and firsts[0].version == firsts[1].version
+    expect run_command("").exit_code == 0
+    expect_in_step()
+  })
+}
+
+// If the swap comes between the list and the fetch, the receipt arrives under the invoice's ETag.
+test "a message that's swapped for another and back isn't remembered as the other" {
+  with_servers(() => {
+    call = each(0..12)
+    back = call + each(1, 4)
+    Peers.script = [
+      (call, :delete("in", "invoice")),
+      (call, :deliver("in", "receipt", day(3))),
+      (back, :delete("in", "receipt")),
+      (back, :deliver("in", "invoice", day(3))),
+    ]
+    expect run_command("").exit_code == 0
+    expect_in_step()
+  })
+}
+
+// The first pass makes 13 calls. The second makes 7, and finds the letter gone.
+test "a message that's deleted and later restored, with its old ETag, is copied again" {
+  with_servers(() => {
+    Peers.script = [(13, :delete("in", no)), (each(20..24), :deliver("in", no, day(5)))]
+    since = checkpoint()
+    expect run_command("").exit_code == 0
+    expect since.outgoing_calls("DELETE /messages").size == 1
+    expect_in_step()
+  })
+}
+
 // ## Mail that isn't the move's
 
 test "mail and labels that were already on the new server are left alone" {
