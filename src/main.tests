@@ -9,25 +9,55 @@ import ./fake_new { FakeNew, NewMessage }
 import ./fake_old { Action, FakeOld, day }
 
 // Staff take each action in `script` just before the old server answers its call of that number.
+// `made_for` says which old mailbox each label and message was created for, by its id.
 shared type Servers {
   source: FakeOld,
   target: FakeNew = FakeNew {},
   script: List<(Int, Action)> = [],
   old_calls: Int = 0,
+  made_for: Map<Text, Text> = Map(),
+}
+
+fn Servers.is_moved(self, id: Str) -> Bool { @made_for.get(id) == @source.mailbox_id }
+
+// Checks rules 4 and 5 of NOTES.md on every write, since the end state can't show mail that was
+// deleted and copied again.
+fn Servers.expect_no_harm_since(self, before: FakeNew) {
+  for id, name in before.labels {
+    if not @is_moved(id) {
+      expect @target.labels.get(id) == name
+    } else if not @target.labels.has(id) {
+      expect not @source.folders.any((folder_id, _) => is_label_of(id, folder_id))
+    }
+  }
+
+  for id, was in before.messages {
+    own_labels = was.labels.filter(label => not @is_moved(label))
+    if @target.messages.get(id) is some(now) {
+      expect own_labels.all(label => now.labels.has(label))
+      expect @is_moved(id) or (now.date == was.date and now.is_read == was.is_read)
+    } else {
+      expect @is_moved(id) and own_labels.is_empty()
+      expect @source.copies_of(was.contents).is_empty()
+    }
+  }
+}
+
+fn Servers.respond_as_new(edit self, request: PeerRequest) -> FakeResponse {
+  if request.route[0] == "GET" { return @target.respond(request) }
+  before = @target
+  response = @target.respond(request)
+  if request.route is ["PUT", _, id] and not before.labels.has(id) and not before.messages.has(id) {
+    @made_for[id] = @source.mailbox_id
+  }
+
+  @expect_no_harm_since(before)
+  response
 }
 
 Servers is Peers {
   fn respond(edit self, request: PeerRequest) -> FakeResponse {
-    if request.peer == "new" {
-      // Mail that's still on the old server is never deleted. Under a script, it may have come
-      // back.
-      if request.route is ["DELETE", "messages", id] and @target.messages.get(id) is some(message) {
-        expect not @script.is_empty() or @source.copies_of(message.contents).is_empty()
-      }
-
-      return @target.respond(request)
-    }
-
+    if request.peer == "new" { return @respond_as_new(request) }
     for (call, action) in @script {
       if call == @old_calls { @source.apply(action) }
     }
@@ -378,11 +408,13 @@ fn Step.action(self) -> Action {
 test "whatever staff do meanwhile, it ends with each label matching its folder" (
   steps: Steps,
   has_etags: Bool,
+  is_second_run: Bool,
 ) {
   set_time_limit(120s)
   with_servers(() => {
     Peers.source.has_etags = has_etags
-    Peers.script = steps.map(step => (step.call, step.action()))
+    if is_second_run { expect run_command("").exit_code == 0 }  // That leaves mail to be lost.
+    Peers.script = steps.map(step => (Peers.old_calls + step.call, step.action()))
     expect run_command("--passes 30").exit_code == 0
     expect_in_step()
   })
