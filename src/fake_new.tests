@@ -3,7 +3,7 @@ import json
 import time
 import unicode
 import server/scenarios { FakeResponse, PeerRequest }
-import ./fake_old { page }
+import ./fake_old { day, page }
 
 pub data NewMessage {
   contents: List<u8>,
@@ -30,6 +30,41 @@ pub fn FakeNew.summary(self) -> List<Text> {
   })
 
   lines.sorted()
+}
+
+// What someone else can do on the new server. An edit of mail that isn't there does nothing.
+// - `star` gives a message a label of their own.
+// - `write` adds a message, under the label that has this name if there is one.
+pub type Edit =
+  | star(contents: Text)
+  | delete(contents: Text)
+  | write(contents: Text, label_name: Text)
+  | delete_label(name: Text)
+
+fn FakeNew.labels_named(self, name: Str) -> List<Text> {
+  @labels.keys().filter(label => @labels[label] == name)
+}
+
+pub fn FakeNew.apply(edit self, action: Edit) {
+  @writes += 1
+  match action {
+    :star(contents) => for id in @messages.keys() {
+      edit message = @messages[id]
+      if message.contents != contents.bytes { continue }
+      @labels["starred"] = "Starred"
+      message.labels.push_unique("starred")
+      message.version = @writes
+    }
+    :delete(contents) => @messages.retain((_, message) => message.contents != contents.bytes)
+    :write(contents, label_name) => @messages["written-{@writes}"] = NewMessage {
+      contents: copy contents.bytes,
+      labels: @labels_named(label_name),
+      date: day(9),
+      is_read: false,
+      version: @writes,
+    }
+    :delete_label(name) => for label in @labels_named(name) { _ = @delete_label(label) }
+  }
 }
 
 fn status(code: Int) -> FakeResponse { FakeResponse { status: code } }

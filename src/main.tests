@@ -5,16 +5,19 @@ import server/scenarios {
   Behavior, FakeResponse, PeerRequest, Peers, checkpoint, peer_address, run_command, set_peer,
   set_peer_behavior,
 }
-import ./fake_new { FakeNew, NewMessage }
+import ./fake_new { Edit, FakeNew, NewMessage }
 import ./fake_old { Action, FakeOld, day }
 
 // Staff take each action in `script` just before the old server answers its call of that number.
+// Each of `edits` comes just before the new server answers the call with that method and number.
 // `made_for` says which old mailbox each label and message was created for, by its id.
 shared type Servers {
   source: FakeOld,
   target: FakeNew = FakeNew {},
   script: List<(Int, Action)> = [],
   old_calls: Int = 0,
+  edits: List<(Text, Int, Edit)> = [],
+  new_calls: Map<Text, Int> = Map(),
   made_for: Map<Text, Text> = Map(),
 }
 
@@ -44,7 +47,13 @@ fn Servers.expect_no_harm_since(self, before: FakeNew) {
 }
 
 fn Servers.respond_as_new(edit self, request: PeerRequest) -> FakeResponse {
-  if request.route[0] == "GET" { return @target.respond(request) }
+  method = request.route[0]
+  for (cue, call, action) in @edits {
+    if cue == method and call == (@new_calls.get(method) else 0) { @target.apply(action) }
+  }
+
+  @new_calls.increment(method)
+  if method == "GET" { return @target.respond(request) }
   before = @target
   response = @target.respond(request)
   if request.route is ["PUT", _, id] and not before.labels.has(id) and not before.messages.has(id) {
@@ -343,6 +352,57 @@ test "moving a second mailbox to the same place takes nothing from the first" {
     Peers.source.add("in", "memo")
     expect run_command("").exit_code == 0
     expect Peers.target.summary() == before + ["memo: day 1, unread, Inbox (2)"]
+  })
+}
+
+test "other mail under a folder's label loses that label and nothing else" {
+  with_servers(() => {
+    expect run_command("").exit_code == 0
+    Peers.target.apply(:write("welcome", "Inbox"))
+    Peers.target.apply(:star("welcome"))
+    expect run_command("").exit_code == 0
+    expect Peers.target.summary().last() == "welcome: day 9, unread, Starred"
+  })
+}
+
+// ## A message that changes on the new server after it was listed
+
+test "a message that's starred just before it's refiled keeps its star, and is refiled later" {
+  with_servers(() => {
+    Peers.edits = [("PATCH", 0, :star("invoice"))]
+    run = run_command("")
+    expect run.exit_code == 0 and run.stdout.contains("Pass 2: 0 copied, 1 updated")
+    expect Peers.target.summary().last() == "invoice: day 2, read, Clients/Acme + Inbox + Starred"
+  })
+}
+
+test "a message that's starred just before it's deleted is kept" {
+  with_servers(() => {
+    expect run_command("").exit_code == 0
+    Peers.source.apply(:delete("in", yes))
+    Peers.edits = [("DELETE", 0, :star(yes))]
+    expect run_command("").exit_code == 0
+    expect Peers.target.summary().has("{yes}: day 4, read, Starred")
+  })
+}
+
+test "a message that's deleted just before it's refiled is copied again" {
+  with_servers(() => {
+    Peers.edits = [("PATCH", 0, :delete("invoice"))]
+    run = run_command("")
+    expect run.exit_code == 0 and run.stdout.contains("Pass 2: 1 copied")
+    expect_in_step()
+  })
+}
+
+test "a message or a label that someone else deletes first is no failure" {
+  with_servers(() => {
+    expect run_command("").exit_code == 0
+    Peers.source.apply(:delete("in", yes))
+    Peers.source.apply(:delete_folder("empty"))
+    Peers.edits = [("DELETE", 0, :delete(yes)), ("DELETE", 1, :delete_label("100_ done"))]
+    expect run_command("").exit_code == 0
+    expect_in_step()
   })
 }
 
