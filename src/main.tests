@@ -257,6 +257,25 @@ test "a folder that can't be listed isn't taken for empty" {
   })
 }
 
+test "a folder that can't be listed still has its row" {
+  with_servers(() => {
+    expect run_command("").exit_code == 0
+    set_peer_behavior("old", Behavior { path: "/folders/empty/messages", response: :status(404) })
+    run = run_command("")
+    expect run.exit_code == 1
+    expect run.stdout == """
+      Pass 1: 0 copied, 0 updated, 0 deleted, 0 labels changed.
+
+      Folder          Label         Copies  Distinct  In label
+      Inbox           Inbox              3         3         3
+      Clients > Acme  Clients/Acme       2         1         1
+      100% done       100_ done          ?         ?         0
+
+
+      """
+  })
+}
+
 test "a server that's down stops the run" {
   with_servers(() => {
     server = each("old", "new")

@@ -22,8 +22,8 @@ pub type Move { source: OldServer, target: NewServer, fetched: Map<Version, Text
 
 pub fn Move.new(take source: OldServer, take target: NewServer) -> Move { Move { source, target } }
 
-// What a pass found in one folder.
-data FolderTally { folder: Folder, label: Text, copies: Size, distinct: Size }
+// What a pass found in one folder. The counts are none if its messages couldn't be listed.
+data FolderTally { folder: Folder, label: Text, copies: Size?, distinct: Size? }
 
 // What a pass has found and done so far.
 // - `stored` has the ids of the messages on the new server.
@@ -102,6 +102,7 @@ fn Move.copy_folder(edit self, edit pass: Pass, folder: Folder) {
   entries = @source.entries(folder) catch e {
     if not e.is_missing { fail e }
     pass.unread.push(e.message)
+    pass.tallies.push(FolderTally { folder, label, copies: none, distinct: none })
     return
   }
 

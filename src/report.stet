@@ -11,13 +11,18 @@ pub fn pass_line(number: Int, work: Work, is_steady: Bool) -> Text {
   "Pass {number}: {messages}, {labels} changed.{note}"
 }
 
-// `label` is the label's name, or none if someone has just deleted it.
-pub data FolderCount { folder: Text, label: Text?, copies: Int, distinct: Int, in_label: Int }
+// `label` is the label's name, or none if someone has just deleted it. `copies` and `distinct` are
+// none if the folder's messages couldn't be listed.
+pub data FolderCount { folder: Text, label: Text?, copies: Size?, distinct: Size?, in_label: Int }
+
+fn cell(count: Size?) -> Text {
+  if count is some(number) { "{number}" } else { "?" }
+}
 
 pub fn table_of(counts: [FolderCount]) -> Text {
   var rows: List<List<Text>> = [["Folder", "Label", "Copies", "Distinct", "In label"]]
   for FolderCount { folder, label, copies, distinct, in_label } in counts {
-    rows.push([folder, label else "(missing)", "{copies}", "{distinct}", "{in_label}"])
+    rows.push([folder, label else "(missing)", cell(copies), cell(distinct), "{in_label}"])
   }
 
   unicode.format_table(rows, [:left, :left, :right, :right, :right]).trim_end()
