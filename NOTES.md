@@ -28,8 +28,9 @@
   `Received` header makes a different message.
 - Deletions wait for a pass that read all of the old server while nothing on it changed. Until then,
   a message that seems gone may only have been moved.
-- A message that a pass finds gets the labels of just the folders that it was found in. So it can
-  lack a label while its copy in that folder can't be fetched.
+- A message that a pass finds gets the labels of the folders that it was found in. If it already has
+  the label of a folder that the pass didn't read in full, it keeps that label, its read mark and an
+  earlier date, since they may come from a copy that wasn't read.
 - A folder that's renamed keeps its label, which is renamed too. A deleted folder's label is deleted.
 - A message that can't be fetched, or that the new server refuses, doesn't stop the others. It's
   named at the end, and the move isn't done.

@@ -53,6 +53,8 @@ taken, even by one of the server's own labels such as Inbox, it gets a number.
   folder. Marking a pass complete, and that other ids aren't taken for the move's, are only tested.
 - No planned change deletes a message that has someone else's label, takes such a label off, or
   alters the date or read mark of other mail.
+- No planned change takes from a moved message the label of a folder that wasn't read in full, or,
+  while it has such a label, its read mark or an earlier date.
 - If a complete pass plans no change, each message listed on the new server has the labels of just
   the folders that it was found in, and a moved one has its combined date and read mark.
 

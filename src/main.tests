@@ -276,6 +276,29 @@ test "a folder that can't be listed still has its row" {
   })
 }
 
+test "a message keeps the label, read mark and date of a copy that can't be read" {
+  with_servers(() => {
+    expect run_command("").exit_code == 0
+    before = Peers.target.summary()
+    path: Text = each("/folders/acme/messages", "/folders/acme/messages/1")
+    set_peer_behavior("old", Behavior { path, response: :status(404) })
+    expect run_command("").exit_code == 1
+    expect Peers.target.summary() == before
+  })
+}
+
+test "moves and read marks in other folders are picked up while one can't be read" {
+  with_servers(() => {
+    expect run_command("").exit_code == 0
+    Peers.source.apply(:move("in", "invoice", "empty"))
+    Peers.source.apply(:mark("in", yes, false))
+    set_peer_behavior("old", Behavior { path: "/folders/acme/messages", response: :status(404) })
+    expect run_command("").exit_code == 1
+    expect Peers.target.summary()[1..]
+      == ["{yes}: day 4, unread, Inbox", "invoice: day 2, read, 100_ done + Clients/Acme"]
+  })
+}
+
 test "a server that's down stops the run" {
   with_servers(() => {
     server = each("old", "new")

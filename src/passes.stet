@@ -29,6 +29,7 @@ data FolderTally { folder: Folder, label: Text, copies: Size?, distinct: Size? }
 // - `stored` has the ids of the messages on the new server.
 // - `unread` says which folders and copies couldn't be read, and `refused` which couldn't be
 //   stored.
+// - `read_in_full` has the labels of the folders in which nothing was unread.
 // - `is_steady` is set once the old server is known not to have changed while it was read.
 pub type Pass {
   owner: Owner,
@@ -37,6 +38,7 @@ pub type Pass {
   tallies: List<FolderTally> = [],
   unread: List<LogLine> = [],
   refused: List<LogLine> = [],
+  read_in_full: Set<Text> = Set(),
   pub readonly work: Work = Work {},
   pub readonly is_steady: Bool = false,
 }
@@ -66,7 +68,12 @@ pub fn Move.run_pass(edit self) -> Pass {
 
   pass.is_steady = @source.mailbox() == mailbox
   is_complete = pass.is_steady and pass.unread.is_empty()
-  wanted = Wanted { messages: mail.combine(pass.copies), is_complete }
+  wanted = Wanted {
+    messages: mail.combine(pass.copies),
+    read_in_full: pass.read_in_full,
+    is_complete,
+  }
+
   @change_messages(edit pass.work, owner, wanted)
   if is_complete { @delete_labels(edit pass.work, owner, paths, labels) }
   pass
@@ -134,6 +141,7 @@ fn Pass.record(edit self, folder: Folder, label: Text, outcomes: [CopyOutcome]) 
     }
   }
 
+  if not outcomes.any(outcome => outcome is :unread(_)) { @read_in_full.add(label) }
   @tallies.push(FolderTally { folder, label, copies: outcomes.size, distinct: message_ids.size })
 }
 

@@ -4,8 +4,8 @@ import ./mail { Filing }
 
 // What a pass saw on the old server. It `is_complete` if all of it was read and nothing changed
 // meanwhile. Otherwise a message that isn't here may only have moved to a folder that had been
-// read.
-pub data Wanted { messages: Map<Text, Filing>, is_complete: Bool }
+// read. `read_in_full` has the label of each folder whose copies were all listed and fetched.
+pub data Wanted { messages: Map<Text, Filing>, read_in_full: Set<Text>, is_complete: Bool }
 
 pub type Change = refile(Filing) | delete
 
@@ -19,18 +19,44 @@ fn other_labels(owner: Owner, filing: Filing) -> Set<Text> {
   labels
 }
 
+// The labels of the folders where a message may still have a copy that the pass didn't see.
+fn labels_in_doubt(owner: Owner, wanted: Wanted, held: Filing) -> Set<Text> {
+  claim every label: Text {
+    result.has(label) == (held.labels.has(label) and is_in_doubt(owner, wanted, label))
+  }
+
+  if wanted.is_complete { return Set() }
+  var labels = held.labels
+  labels.retain(label => owner.owns(label) and not wanted.read_in_full.has(label))
+  labels
+}
+
 // Returns none if the message, which is filed as `held`, should stay as it is.
 fn change_for(owner: Owner, wanted: Wanted, id: Text, held: Filing) -> Change? {
   claim if result is some(change) { is_harmless(owner, wanted, id, held, change) }
+  claim if result is some(change) { spares_unread_copies(owner, wanted, id, held, change) }
   claim if result is none and wanted.is_complete { is_up_to_date(owner, wanted, id, held) }
   claim if result is some(:refile(filing)) {
-    filing != held and is_up_to_date(owner, wanted, id, filing)
+    filing != held
+      and if has_copy_in_doubt(owner, wanted, id, held) {
+        adds_only_what_was_found(owner, wanted, id, held, filing)
+      } else {
+        is_up_to_date(owner, wanted, id, filing)
+      }
   }
 
   var target = Filing { ..held, labels: other_labels(owner, held) }
   if owner.owns(id) {
     if wanted.messages.get(id) is some(filing) {
       target = Filing { ..filing, labels: target.labels.union(filing.labels) }
+
+      // The earlier date and the read mark may have come from a copy that couldn't be read.
+      in_doubt = labels_in_doubt(owner, wanted, held)
+      if not in_doubt.is_empty() {
+        target.labels.add_all(in_doubt)
+        if held.date < target.date { target.date = held.date }
+        if held.is_read { target.is_read = true }
+      }
     } else if not wanted.is_complete {
       return none
     } else if target.labels.is_empty() {
@@ -45,6 +71,10 @@ fn change_for(owner: Owner, wanted: Wanted, id: Text, held: Filing) -> Change? {
 pub fn changes(owner: Owner, wanted: Wanted, held: Map<Text, Filing>) -> Map<Text, Change> {
   claim every id, change in result {
     held.get(id) is some(filing) and is_harmless(owner, wanted, id, filing, change)
+  }
+
+  claim every id, change in result {
+    held.get(id) is some(filing) and spares_unread_copies(owner, wanted, id, filing, change)
   }
 
   claim if result.is_empty() and wanted.is_complete {
@@ -88,4 +118,50 @@ pub spec fn is_harmless(
       owner.owns(label) or filing.labels.has(label)
     }) and (owner.owns(id) or (filing.date == held.date and filing.is_read == held.is_read))
   }
+}
+
+// Whether this is the label of a folder that may have copies that the pass didn't see.
+pub spec fn is_in_doubt(owner: Owner, wanted: Wanted, label: Text) -> Bool {
+  owner.owns(label) and not wanted.is_complete and not wanted.read_in_full.has(label)
+}
+
+pub spec fn has_copy_in_doubt(owner: Owner, wanted: Wanted, id: Text, held: Filing) -> Bool {
+  owner.owns(id) and any label in held.labels { is_in_doubt(owner, wanted, label) }
+}
+
+// A moved message loses nothing that it may have from a folder that wasn't read in full.
+pub spec fn spares_unread_copies(
+  owner: Owner,
+  wanted: Wanted,
+  id: Text,
+  held: Filing,
+  change: Change,
+) -> Bool {
+  not has_copy_in_doubt(owner, wanted, id, held)
+    or (change is :refile(filing)
+      and filing.date <= held.date
+      and (filing.is_read or not held.is_read)
+      and every label in held.labels {
+        filing.labels.has(label) or not is_in_doubt(owner, wanted, label)
+      })
+}
+
+// Apart from what it's spared, a message is filed as it was found.
+spec fn adds_only_what_was_found(
+  owner: Owner,
+  wanted: Wanted,
+  id: Text,
+  held: Filing,
+  filing: Filing,
+) -> Bool {
+  wanted.messages.get(id) is some(found)
+    and filing.date == (if held.date < found.date { held.date } else { found.date })
+    and filing.is_read == (held.is_read or found.is_read)
+    and every label: Text {
+      if owner.owns(label) {
+        filing.labels.has(label)
+          == (found.labels.has(label)
+            or (held.labels.has(label) and is_in_doubt(owner, wanted, label)))
+      }
+    }
 }

@@ -8,10 +8,12 @@ fn filed(labels: [Text], is_read: Bool = false) -> Filing {
 }
 
 fn seen(filing: Filing) -> Wanted {
-  Wanted { messages: Map.of_pairs([(moved, filing)]), is_complete: true }
+  Wanted { messages: Map.of_pairs([(moved, filing)]), read_in_full: Set(), is_complete: true }
 }
 
-fn nothing(is_complete: Bool) -> Wanted { Wanted { messages: Map(), is_complete } }
+fn nothing(is_complete: Bool) -> Wanted {
+  Wanted { messages: Map(), read_in_full: Set(), is_complete }
+}
 
 test "a message that's in step is left alone" {
   expect change_for(ann, seen(filed([inbox])), moved, filed(["starred", inbox])) is none
@@ -26,6 +28,14 @@ test "a message is deleted only after a complete look at the old server" {
   held = Map.of_pairs([(moved, filed([inbox]))])
   expect changes(ann, nothing(true), held) == Map.of_pairs([(moved, Change.delete)])
   expect changes(ann, nothing(false), held).is_empty()
+}
+
+test "a message loses a label and a read mark only if that folder was read in full" {
+  held = filed([inbox, archive], true)
+  var wanted = Wanted { ..seen(filed([inbox])), read_in_full: Set.of([inbox]), is_complete: false }
+  expect change_for(ann, wanted, moved, held) is none
+  wanted.read_in_full.add(archive)
+  expect change_for(ann, wanted, moved, held) == :refile(filed([inbox]))
 }
 
 test "a deleted message that someone has labeled only leaves its folders" {
