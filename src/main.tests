@@ -9,6 +9,7 @@ import ./fake_new { Edit, FakeNew, NewMessage }
 import ./fake_old { Action, FakeOld, day }
 
 // Staff take each action in `script` just before the old server answers its call of that number.
+// The answer to `slow_call` takes 30 s to arrive.
 // Each of `edits` comes just before the new server answers the call with that method and number.
 // `made_for` says which old mailbox each label and message was created for, by its id.
 shared type Servers {
@@ -16,6 +17,7 @@ shared type Servers {
   target: FakeNew = FakeNew {},
   script: List<(Int, Action)> = [],
   old_calls: Int = 0,
+  slow_call: Int? = none,
   edits: List<(Text, Int, Edit)> = [],
   new_calls: Map<Text, Int> = Map(),
   made_for: Map<Text, Text> = Map(),
@@ -71,8 +73,9 @@ Servers is Peers {
       if call == @old_calls { @source.apply(action) }
     }
 
+    delay_ms = if @slow_call == @old_calls { 30_000 } else { 0 }
     @old_calls += 1
-    @source.respond(request)
+    FakeResponse { ..@source.respond(request), delay_ms }
   }
 }
 
@@ -551,6 +554,28 @@ test "two runs at once, against servers that often fail, do no harm" {
 
     for server in ["old", "new"] { set_peer(server, :ok) }
     expect run_command("").exit_code == 0
+    expect_in_step()
+  })
+}
+
+// The last of a pass's 13 calls tells the slow run that the old server stood still. If that's the
+// late one, the run never hears of the memo, and can't account for it in the final count.
+test "a slow run doesn't delete new mail that another run has just copied" {
+  with_servers(() => {
+    expect run_command("").exit_code == 0
+    call = each(0..13)
+    Peers.slow_call = Peers.old_calls + call
+    exit_codes = tasks.map([true, false], is_slow => {
+      if not is_slow {
+        _ = tasks.sleep(10s)
+        Peers.source.apply(:put_folder("new folder", ["Memos"]))
+        Peers.source.apply(:deliver("in", "memo", day(7)))
+      }
+
+      run_command("").exit_code
+    })
+
+    expect exit_codes == [if call == 12 { 1 } else { 0 }, 0]
     expect_in_step()
   })
 }

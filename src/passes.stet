@@ -3,7 +3,7 @@ import tasks
 import ./ids { Owner }
 import ./label_names
 import ./mail { Found }
-import ./new_server { NewServer }
+import ./new_server { Listing, NewServer }
 import ./old_server { Entry, Folder, OldServer }
 import ./plan { Wanted }
 import ./report { FolderCount, Work }
@@ -66,6 +66,9 @@ pub fn Move.run_pass(edit self) -> Pass {
     if copied > 0 { Log.line("copied {copied} from {folder.title()}") }
   }
 
+  // In the other order, mail that arrived after the check could be in the listing, if a second run
+  // had copied it, and would look as if it had been deleted from the old server.
+  listing = @target.messages()
   pass.is_steady = @source.mailbox() == mailbox
   is_complete = pass.is_steady and pass.unread.is_empty()
   wanted = Wanted {
@@ -74,7 +77,7 @@ pub fn Move.run_pass(edit self) -> Pass {
     is_complete,
   }
 
-  @change_messages(edit pass.work, owner, wanted)
+  @change_messages(edit pass.work, owner, wanted, listing)
   if is_complete { @delete_labels(edit pass.work, owner, paths, labels) }
   pass
 }
@@ -172,12 +175,11 @@ fn Move.copy_message(self, pass: Pass, folder: Folder, label: Text, entry: Entry
   }
 }
 
-fn Move.change_messages(self, edit work: Work, owner: Owner, wanted: Wanted) {
+fn Move.change_messages(self, edit work: Work, owner: Owner, wanted: Wanted, listing: Listing) {
   claim before NewServer.delete(_, _, id) {
     owner.owns(id) and wanted.is_complete and not wanted.messages.has(id)
   }
 
-  listing = @target.messages()
   changes = plan.changes(owner, wanted, listing.filings)
   _ = tasks.map(changes.keys(), max_tasks: calls_at_once, id => match changes[id] {
     :refile(filing) => @target.refile(listing, id, filing)
