@@ -31,6 +31,8 @@
 - A message that a pass finds gets the labels of the folders that it was found in. If it already has
   the label of a folder that the pass didn't read in full, it keeps that label, its read mark and an
   earlier date, since they may come from a copy that wasn't read.
+- The move isn't done if the new server no longer matches at the final count, even where the numbers
+  agree: a label may be missing, or hold a different message, date or read mark.
 - A folder that's renamed keeps its label, which is renamed too. A deleted folder's label is deleted.
 - A message that can't be fetched, or that the new server refuses, doesn't stop the others. It's
   named at the end, and the move isn't done.

@@ -60,8 +60,9 @@ taken, even by one of the server's own labels such as Inbox, it gets a number.
 
 ## What's checked on every run
 - Each label name is legal before it's sent.
-- Before it says "Done", it lists the new server again, and compares each label's size with its
-  folder's count of distinct messages.
+- Before it says "Done", it lists the new server again, and checks that every folder's label is there
+  and holds exactly the messages that were found in it, with their dates and read marks. That check
+  is proved never to pass a listing that differs.
 
 ## What's only tested
 Everything to do with HTTP, the order of a pass's steps, telling that the old server stood still,

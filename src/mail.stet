@@ -13,11 +13,17 @@ pub spec fn is_in_folder(copies: [Found], id: Text, label: Text) -> Bool {
   any found in copies { found.message_id == id and found.label == label }
 }
 
-spec fn accounts_for(messages: Map<Text, Filing>, found: Found) -> Bool {
+pub spec fn accounts_for(messages: Map<Text, Filing>, found: Found) -> Bool {
   messages.get(found.message_id) is some(filing)
     and filing.labels.has(found.label)
     and filing.date <= found.date
     and (filing.is_read or not found.is_read)
+}
+
+// Whether the date and the read mark each come from a copy of this message.
+pub spec fn has_marks_of_copies(copies: [Found], id: Text, filing: Filing) -> Bool {
+  (any found in copies { found.message_id == id and found.date == filing.date })
+    and any found in copies { found.message_id == id and found.is_read == filing.is_read }
 }
 
 // Returns each distinct message's filing, by its id.
@@ -28,8 +34,7 @@ pub fn combine(copies: [Found]) -> Map<Text, Filing> {
   // Nothing is made up: each label, date and read mark comes from a copy of that same message.
   claim every id, filing in result {
     (every label in filing.labels { is_in_folder(copies, id, label) })
-      and (any found in copies { found.message_id == id and found.date == filing.date })
-      and (any found in copies { found.message_id == id and found.is_read == filing.is_read })
+      and has_marks_of_copies(copies, id, filing)
   }
 
   var messages = Map<Text, Filing>()

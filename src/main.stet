@@ -3,8 +3,8 @@ import cli
 import io
 import ./new_server
 import ./old_server
-import ./passes { Move, Pass }
-import ./report { FolderCount }
+import ./passes { Comparison, Move, Pass }
+import ./report
 
 // Moves the mailbox at OLD_URL to NEW_URL, signing in with OLD_TOKEN and NEW_TOKEN.
 data Options is cli.Cli {
@@ -25,17 +25,21 @@ fn catch_up(edit move: Move, limit: PassLimit) -> Pass {
 }
 
 // Returns none if the move is done.
-fn why_unfinished(last: Pass, counts: [FolderCount]) -> LogLine? {
+fn why_unfinished(last: Pass, comparison: Comparison) -> LogLine? {
   claim (result is none)
     == (last.is_quiet()
       and last.problems().is_empty()
-      and every count in counts { count.in_label == count.distinct })
+      and comparison.is_exact
+      and every count in comparison.counts {
+        count.label is not none and count.in_label == count.distinct
+      })
 
   if not last.is_quiet() {
     "no pass was quiet, so run it again once the mailbox has stopped changing"
   } else if not last.problems().is_empty() {
     "some mail couldn't be moved"
-  } else if counts.any(count => count.in_label != count.distinct) {
+  } else if not comparison.is_exact
+      or comparison.counts.any(count => count.label is none or count.in_label != count.distinct) {
     "some labels don't match their folders, so run it again"
   } else {
     none
@@ -44,10 +48,10 @@ fn why_unfinished(last: Pass, counts: [FolderCount]) -> LogLine? {
 
 fn run(edit move: Move, limit: PassLimit) -> u8 {
   last = catch_up(edit move, limit)
-  counts = move.count(last)
-  Console.print("\n{report.table_of(counts)}\n")
+  comparison = move.compare(last)
+  Console.print("\n{report.table_of(comparison.counts)}\n")
   for problem in last.problems() { Log.line("mailmove: {problem}") }
-  if why_unfinished(last, counts) is some(reason) {
+  if why_unfinished(last, comparison) is some(reason) {
     return io.report(1, "mailmove: not finished: {reason}")
   }
 

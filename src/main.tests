@@ -451,6 +451,22 @@ test "a message or a label that someone else deletes first is no failure" {
   })
 }
 
+// A run that has nothing to do makes 6 calls to the new server, and then 4 for the final count.
+test "it isn't done if the new server changes after the quiet pass, even if the counts agree" {
+  with_servers(() => {
+    expect run_command("").exit_code == 0
+    cases: List<List<Edit>> = [
+      [:delete(yes)],
+      [:delete(yes), :write("welcome", "Inbox")],
+      [:delete_label("100_ done")],
+    ]
+    Peers.edits = cases[each(0..3)].map(action => ("GET", Peers.new_calls["GET"] + 6, action))
+    run = run_command("")
+    expect run.exit_code == 1 and run.stderr.contains("some labels don't match their folders")
+    expect run_command("").exit_code == 0
+  })
+}
+
 // ## Whatever staff do, and whatever fails
 
 // How the id of a folder's label ends, which ids.tests keeps from changing.

@@ -1,5 +1,6 @@
 // One pass of a move: reads all of the old server, and brings the new one in step with it.
 import tasks
+import ./audit
 import ./ids { Owner }
 import ./label_names
 import ./mail { Found }
@@ -190,19 +191,30 @@ fn Move.change_messages(self, edit work: Work, owner: Owner, wanted: Wanted, lis
   work.updated = changes.size - work.deleted
 }
 
+// `is_exact` says whether each label holds just the messages that were found in its folder.
+pub data Comparison { counts: List<FolderCount>, is_exact: Bool }
+
 // Sets what a pass found in each folder beside what the new server now says that its label holds.
-pub fn Move.count(self, pass: Pass) -> List<FolderCount> {
+pub fn Move.compare(self, pass: Pass) -> Comparison {
+  claim if succeeds and result.is_exact {
+    last NewServer.messages returned listing
+      and audit.holds_exactly(pass.owner, pass.copies, listing.filings)
+  }
+
   names = @target.labels()
+  held = @target.messages().filings
   var sizes = Map<Text, Int>()
-  for _, filing in @target.messages().filings {
+  for _, filing in held {
     for label in filing.labels { sizes.increment(label) }
   }
 
-  pass.tallies.map(tally => FolderCount {
+  counts = pass.tallies.map(tally => FolderCount {
     folder: tally.folder.title(),
     label: names.get(tally.label),
     copies: tally.copies,
     distinct: tally.distinct,
     in_label: sizes.get(tally.label) else 0,
   })
+
+  Comparison { counts, is_exact: audit.is_exact(pass.owner, pass.copies, held) }
 }
