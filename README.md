@@ -47,7 +47,8 @@ taken, even by one of the server's own labels such as Inbox, it gets a number.
 - Combining copies loses none, and makes up no label, date or read mark. A message has its copies'
   earliest date, and is read if any of them is.
 - Every folder is given a label name. Folders with different ids get different label ids, and names
-  that differ in more than case.
+  that differ in more than case, from each other and from every other label that was listed on the
+  new server.
 - A message is deleted only if its id is one of this move's, and a pass that's marked complete didn't
   find it. A label is deleted only if its id is one of this move's, and the pass didn't list its
   folder. Marking a pass complete, and that other ids aren't taken for the move's, are only tested.

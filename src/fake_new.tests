@@ -81,12 +81,14 @@ fn NewMessage.listed(self, id: Str) -> Text {
     .finish()
 }
 
+// What's left of a name without its case or the encoding of its accents. The program's own key is
+// coarser, since it also drops a no-break space at either end.
+fn spelling(name: Str) -> Text { unicode.nfc(unicode.fold_full(unicode.nfd(name))) }
+
 fn FakeNew.put_label(edit self, id: Text, name: Text) -> FakeResponse {
   expect name.size <= 200 and not name.bytes.any(c => c < 32 or c == 127 or `\"*%^`.has(c))
   expect name.split('/').all(level => level != "" and level.trim() == level)
-  if @labels.any(
-    (other, taken) => other != id and unicode.name_key(taken) == unicode.name_key(name)
-  ) {
+  if @labels.any((other, taken) => other != id and spelling(taken) == spelling(name)) {
     return status(409)
   }
 

@@ -40,17 +40,29 @@ fn number_in(name: Str) -> Int? {
 
 // The names that are in use on the new server, or have been promised to a label. A name that a
 // label gives up stays reserved, so renames can be sent in any order.
-type Registry { label_by_key: Map<Text, Text>, name_by_label: Map<Text, Text> }
+// A key can have several holders, since the new server tells apart some names that have one key.
+type Registry { holders_by_key: Map<Text, Set<Text>>, name_by_label: Map<Text, Text> }
 
 // `existing` has the name of every label on the new server, by its id.
 fn Registry.new(existing: Map<Text, Text>) -> Registry {
-  var label_by_key = Map<Text, Text>()
-  for label, name in existing { label_by_key[unicode.name_key(name)] = label }
-  Registry { label_by_key, name_by_label: existing }
+  claim every label, name in existing { result.reserves(label, name) }
+
+  var registry = Registry { holders_by_key: Map(), name_by_label: existing }
+  for label, name in existing { registry.reserve(label, name) }
+  registry
+}
+
+spec fn Registry.reserves(self, label: Text, name: Text) -> Bool {
+  @holders_by_key.get(unicode.name_key(name)) is some(holders) and holders.has(label)
+}
+
+fn Registry.reserve(edit self, label: Text, name: Text) {
+  @holders_by_key.get_or_insert(unicode.name_key(name), Set()).add(label)
 }
 
 fn Registry.is_free_for(self, label: Str, name: Str) -> Bool {
-  @label_by_key.get(unicode.name_key(name)) is not some(holder) or holder == label
+  holders = @holders_by_key.get(unicode.name_key(name)) else return true
+  holders.all(holder => holder == label)
 }
 
 fn Registry.choose(self, label: Str, path: [Text]) -> Name {
@@ -84,14 +96,20 @@ pub fn assign(paths: Map<Text, List<Text>>, existing: Map<Text, Text>) -> Map<Te
     }
   }
 
+  // Nor does one get a name like that of another label that's already there.
+  claim every label, name in result {
+    every other, taken in existing {
+      other == label or unicode.name_key(name) != unicode.name_key(taken)
+    }
+  }
+
   var registry = Registry.new(existing), names = Map<Text, Name>()
   for label, path in paths {
-    invariant every named, name in names {
-      registry.label_by_key.get(unicode.name_key(name)) == named
-    }
+    invariant every named, name in names { registry.reserves(named, name) }
+    invariant every other, taken in existing { registry.reserves(other, taken) }
 
     name = registry.choose(label, path)
-    registry.label_by_key[unicode.name_key(name)] = label
+    registry.reserve(label, name)
     names[label] = name
   }
 

@@ -388,6 +388,18 @@ test "mail and labels that were already on the new server are left alone" {
   })
 }
 
+test "a folder isn't renamed to another label's name, when only a no-break space told them apart" {
+  with_servers(() => {
+    Peers.target.labels["system"] = "Other"
+    Peers.source.put_folder("empty", ["Tax\u{a0}"])
+    expect run_command("").exit_code == 0
+    Peers.target.labels["system"] = "Tax"
+    Peers.source.put_folder("empty", ["Tax"])
+    expect run_command("").exit_code == 0
+    expect Peers.target.labels.values().sorted() == ["Clients/Acme", "Inbox", "Tax", "Tax (2)"]
+  })
+}
+
 test "moving a second mailbox to the same place takes nothing from the first" {
   with_servers(() => {
     expect run_command("").exit_code == 0
