@@ -51,7 +51,9 @@ taken, even by one of the server's own labels such as Inbox, it gets a number.
   new server.
 - A message is deleted only if its id is one of this move's, and a pass that's marked complete didn't
   find it. A label is deleted only if its id is one of this move's, and the pass didn't list its
-  folder. Marking a pass complete, and that other ids aren't taken for the move's, are only tested.
+  folder. Marking a pass complete is only tested.
+- An id counts as this move's exactly when it starts with `moved-`, 64 bits of the SHA-256 of the old
+  mailbox's id, and a dash. Two mailboxes' moves share no id unless those bits are the same.
 - No planned change deletes a message that has someone else's label, takes such a label off, or
   alters the date or read mark of other mail.
 - No planned change takes from a moved message the label of a folder that wasn't read in full, or,

@@ -7,6 +7,9 @@ import sha256
 // on the new server, including what was moved there from another mailbox.
 pub type Owner { prefix: Text }
 
+// 64 bits of the hash of a mailbox's id.
+pub spec fn tag_of(mailbox_id: Str) -> [u8] { sha256.sha256(mailbox_id)[..8] }
+
 pub fn Owner.new(mailbox_id: Str) -> Owner {
   Owner { prefix: "moved-{codec.hex(sha256.sha256(mailbox_id)[..8])}-" }
 }
@@ -32,4 +35,18 @@ pub proof fn folders_never_share_a_label(owner: Owner, a: Str, b: Str) {
 
 pub proof fn only_equal_hashes_share_a_message(owner: Owner, a: [u8], b: [u8]) {
   claim (owner.message_id(a) == owner.message_id(b)) == (sha256.sha256(a) == sha256.sha256(b))
+}
+
+// Every id is rejected unless it starts with "moved-", this mailbox's tag and a dash.
+pub proof fn only_tagged_ids_are_owned(mailbox_id: Str, id: Str) {
+  claim Owner(mailbox_id).owns(id)
+    == (id.size >= 23
+      and id.bytes[..6] == "moved-".bytes
+      and id.bytes[6..22] == codec.hex(tag_of(mailbox_id)).bytes
+      and id.bytes[22] == '-')
+}
+
+// So one mailbox's move never touches what another's created.
+pub proof fn no_id_has_two_owners(a: Str, b: Str, id: Str) {
+  claim if Owner(a).owns(id) and Owner(b).owns(id) { tag_of(a) == tag_of(b) }
 }

@@ -11,3 +11,9 @@ test "a move doesn't own what another one made" {
   expect not Owner("ann").owns(Owner("bo").label_id("f7"))
   expect not Owner("ann").owns("inbox")
 }
+
+test "an id that only looks like the move's isn't owned" {
+  tag = "49915e0d7d4b402e"
+  id: Text = each("", "moved-", "moved-{tag}", "moved-{tag}0-1", "MOVED-{tag}-1", "x-moved-{tag}-1")
+  expect not Owner("ann").owns(id)
+}
