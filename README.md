@@ -49,9 +49,10 @@ taken, even by one of the server's own labels such as Inbox, it gets a number.
 - Every folder is given a label name. Folders with different ids get different label ids, and names
   that differ in more than case, from each other and from every other label that was listed on the
   new server.
-- A message is deleted only if its id is one of this move's, and a pass that's marked complete didn't
-  find it. A label is deleted only if its id is one of this move's, and the pass didn't list its
-  folder. Marking a pass complete is only tested.
+- Nothing is deleted unless, in that same pass, every listed folder was listed in turn, every copy in
+  it was fetched or recognized by its ETag, none of those calls failed, and the old server gave the
+  same state before and after. Even then, a message is deleted only if its id is this move's and no
+  copy had that id, and a label only if it's this move's and its folder wasn't listed.
 - An id counts as this move's exactly when it starts with `moved-`, 64 bits of the SHA-256 of the old
   mailbox's id, and a dash. Two mailboxes' moves share no id unless those bits are the same.
 - No planned change deletes a message that has someone else's label, takes such a label off, or
@@ -68,7 +69,7 @@ taken, even by one of the server's own labels such as Inbox, it gets a number.
   is proved never to pass a listing that differs.
 
 ## What's only tested
-Everything to do with HTTP, the order of a pass's steps, telling that the old server stood still,
+Everything to do with HTTP, the order of a pass's other steps,
 never writing to it, and the printed counts. Whole runs are tested against fake servers, with staff
 acting at random, failed and late calls, and two runs at once. A script kills and resumes the built
 program on 10,000 copies. By hand, 100,000 copies in 600 folders, one of them 50 MB, took a minute

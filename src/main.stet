@@ -1,10 +1,14 @@
 // mailmove: moves one mailbox from a server with folders to one with labels. See README.md.
 import cli
 import io
-import ./new_server
+import ./new_server { NewServer }
 import ./old_server
 import ./passes { Comparison, Move, Pass }
 import ./report
+
+// Only a pass deletes anything, so its claims cover the whole program.
+claim never uses NewServer.delete except [Move.run_pass]
+claim never uses NewServer.delete_label except [Move.run_pass]
 
 // Moves the mailbox at OLD_URL to NEW_URL, signing in with OLD_TOKEN and NEW_TOKEN.
 data Options is cli.Cli {

@@ -1,4 +1,6 @@
 // One pass of a move: reads all of the old server, and brings the new one in step with it.
+part pass_terms
+
 import tasks
 import ./audit
 import ./ids { Owner }
@@ -50,6 +52,17 @@ pub fn Pass.is_quiet(self) -> Bool { @is_steady and @work == Work {} }
 pub fn Pass.problems(self) -> List<LogLine> { @unread + @refused }
 
 pub fn Move.run_pass(edit self) -> Pass {
+  // The old server's state is noted before anything else is read from it.
+  claim before OldServer.folders(_) { OldServer.mailbox returned _ }
+
+  // Rule 4 of NOTES.md, in terms of what the old server answered.
+  claim before NewServer.delete(_, _, _) { saw_whole_mailbox() }
+  claim before NewServer.delete(_, _, id) { is_ours(id) }
+  claim before NewServer.delete(_, _, id) { was_never_found(id) }
+  claim before NewServer.delete_label(_, id) {
+    saw_whole_mailbox() and is_ours(id) and not is_label_of_listed_folder(id)
+  }
+
   mailbox = @source.mailbox()
   owner = Owner(mailbox.id)
   folders = @source.folders()
@@ -58,7 +71,15 @@ pub fn Move.run_pass(edit self) -> Pass {
 
   var pass = Pass { owner, stored: Set.of(@target.messages().filings.keys()) }
   @name_labels(edit pass.work, paths, labels)
-  for folder in folders {
+  for at, folder in folders {
+    invariant if pass.unread.is_empty() {
+      no_read_failed() and every OldServer.mailbox returned a { a == mailbox }
+    }
+
+    invariant every earlier in folders[..at] { OldServer.entries(_, earlier) called }
+    invariant looked_at_every_copy()
+    invariant kept_every_copy(pass.copies)
+
     copied_before = pass.work.copied
     @copy_folder(edit pass, folder)
 
@@ -109,6 +130,21 @@ fn Move.delete_labels(
 }
 
 fn Move.copy_folder(edit self, edit pass: Pass, folder: Folder) {
+  claim if succeeds and pass.unread.is_empty() {
+    (old pass.unread).is_empty() and no_read_failed() and OldServer.mailbox never called
+  }
+
+  claim if succeeds {
+    every label in pass.read_in_full {
+      (old pass.read_in_full).has(label)
+        or (label == pass.owner.label_id(folder.id) and no_read_failed())
+    }
+  }
+
+  claim OldServer.entries(_, folder) called
+  claim if succeeds { looked_at_every_copy() and kept_every_copy(pass.copies) }
+  claim every found in old pass.copies { pass.copies.has(found) }
+
   label = pass.owner.label_id(folder.id)
   entries = @source.entries(folder) catch e {
     if not e.is_missing { fail e }
@@ -121,6 +157,12 @@ fn Move.copy_folder(edit self, edit pass: Pass, folder: Folder) {
     @copy_message(pass, folder, label, entry)
   })
 
+  prove every Move.copy_message returned outcome { outcomes.has(outcome) }
+  prove every entry in entries { Move.copy_message(entry: entry) returned _ }
+  prove every entry in entries { Move.copy_message(folder: folder, entry: entry) returned _ }
+  prove if outcomes.all(outcome => outcome is not :unread(_)) { OldServer.download never failed }
+  prove if outcomes.all(outcome => outcome is not :unread(_)) { OldServer.mailbox never called }
+
   for i, outcome in outcomes {
     if outcome is :stored(found) and version_of(folder, entries[i]) is some(version) {
       @fetched[version] = found.message_id
@@ -131,6 +173,15 @@ fn Move.copy_folder(edit self, edit pass: Pass, folder: Folder) {
 }
 
 fn Pass.record(edit self, folder: Folder, label: Text, outcomes: [CopyOutcome]) {
+  claim if @unread.is_empty() {
+    (old @unread).is_empty() and every outcome in outcomes { outcome is not :unread(_) }
+  }
+
+  claim every found in old @copies { @copies.has(found) }
+  claim every outcome in outcomes {
+    if outcome is :stored(found) | :refused(found, _) { @copies.has(found) }
+  }
+
   var message_ids = Set<Text>()
   for outcome in outcomes {
     match outcome {
@@ -154,6 +205,10 @@ type CopyOutcome = stored(Found) | refused(Found, LogLine) | unread(LogLine)
 // A message is uploaded as soon as it's fetched, so that only a few are in memory at a time. The
 // labels of its other copies are added once every folder has been read.
 fn Move.copy_message(self, pass: Pass, folder: Folder, label: Text, entry: Entry) -> CopyOutcome {
+  claim if succeeds and result is not :unread(_) {
+    OldServer.download never failed and OldServer.mailbox never called
+  }
+
   if version_of(folder, entry) is some(version)
       and @fetched.get(version) is some(known)
       and pass.stored.has(known) {

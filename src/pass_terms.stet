@@ -1,0 +1,62 @@
+// Terms for the claims in passes.stet. Each is about the calls that a function has made so far.
+part of passes
+
+// All of the old server was read, and nothing on it changed meanwhile.
+spec fn saw_whole_mailbox() -> Bool {
+  listed_every_folder() and looked_at_every_copy() and no_read_failed() and stood_still()
+}
+
+spec fn listed_every_folder() -> Bool {
+  OldServer.folders returned _
+    and every OldServer.folders returned listed {
+      every folder in listed { OldServer.entries(_, folder) called }
+    }
+}
+
+spec fn looked_at_every_copy() -> Bool {
+  after OldServer.entries(_, folder) returned entries {
+    every entry in entries { Move.copy_message(folder: folder, entry: entry) returned _ }
+  }
+}
+
+spec fn no_read_failed() -> Bool {
+  OldServer.entries never failed and OldServer.download never failed
+}
+
+// The old server always gave the same state, and was asked again after all else had been read from
+// either server.
+spec fn stood_still() -> Bool {
+  (every OldServer.mailbox returned a {
+    every OldServer.mailbox returned b { a == b }
+  })
+    and (after OldServer.folders returned _ { OldServer.mailbox returned _ })
+    and (after OldServer.entries returned _ { OldServer.mailbox returned _ })
+    and (after Move.copy_folder returned _ { OldServer.mailbox returned _ })
+    and (after NewServer.labels returned _ { OldServer.mailbox returned _ })
+    and after NewServer.messages returned _ { OldServer.mailbox returned _ }
+}
+
+spec fn kept_every_copy(copies: [Found]) -> Bool {
+  every Move.copy_message returned outcome {
+    if outcome is :stored(found) | :refused(found, _) { copies.has(found) }
+  }
+}
+
+spec fn was_never_found(id: Str) -> Bool {
+  every Move.copy_message returned outcome {
+    if outcome is :stored(found) | :refused(found, _) { found.message_id != id }
+  }
+}
+
+// Whether this is an id of the move of the mailbox that's being read.
+spec fn is_ours(id: Str) -> Bool {
+  any OldServer.mailbox returned mailbox { Owner(mailbox.id).owns(id) }
+}
+
+spec fn is_label_of_listed_folder(id: Str) -> Bool {
+  any OldServer.mailbox returned mailbox {
+    any OldServer.folders returned listed {
+      any folder in listed { id == Owner(mailbox.id).label_id(folder.id) }
+    }
+  }
+}
