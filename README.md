@@ -44,6 +44,9 @@ taken, even by one of the server's own labels such as Inbox, it gets a number.
 
 ## What's proved
 - Two copies get the same id on the new server exactly when their contents have the same SHA-256.
+- A message is uploaded with just the bytes that were fetched, under the id of those bytes. A fetch
+  is accepted only with the listed size and ETag. A copy that isn't fetched again gets the id that's
+  remembered for its own folder, id and ETag. Remembering the right one there is only tested.
 - Combining copies loses none, and makes up no label, date or read mark. A message has its copies'
   earliest date, and is read if any of them is.
 - Every folder is given a label name. Folders with different ids get different label ids, and names
@@ -55,9 +58,11 @@ taken, even by one of the server's own labels such as Inbox, it gets a number.
   copy had that id, and a label only if it's this move's and its folder wasn't listed.
 - An id counts as this move's exactly when it starts with `moved-`, 64 bits of the SHA-256 of the old
   mailbox's id, and a dash. Two mailboxes' moves share no id unless those bits are the same.
-- No planned change deletes a message that has someone else's label, takes such a label off, or
+- Only the labels of listed folders are created or renamed. Every call is a GET, apart from the five
+  writes in src/new_server.stet. That those go to the new server is only tested.
+- No change that's sent deletes a message that has someone else's label, takes such a label off, or
   alters the date or read mark of other mail.
-- No planned change takes from a moved message the label of a folder that wasn't read in full, or,
+- No change that's sent takes from a moved message the label of a folder that wasn't read in full, or,
   while it has such a label, its read mark or an earlier date.
 - If a complete pass plans no change, each message listed on the new server has the labels of just
   the folders that it was found in, and a moved one has its combined date and read mark.
@@ -70,7 +75,7 @@ taken, even by one of the server's own labels such as Inbox, it gets a number.
 
 ## What's only tested
 Everything to do with HTTP, the order of a pass's other steps,
-never writing to it, and the printed counts. Whole runs are tested against fake servers, with staff
+and the printed counts. Whole runs are tested against fake servers, with staff
 acting at random, failed and late calls, and two runs at once. A script kills and resumes the built
 program on 10,000 copies. By hand, 100,000 copies in 600 folders, one of them 50 MB, took a minute
 against the stand-ins, and 120 MB of memory. Up to eight messages are in memory at a time.

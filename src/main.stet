@@ -1,12 +1,27 @@
 // mailmove: moves one mailbox from a server with folders to one with labels. See README.md.
 import cli
 import io
+import web
 import ./new_server { NewServer }
-import ./old_server
+import ./old_server { OldServer }
 import ./passes { Comparison, Move, Pass }
 import ./report
 
-// Only a pass deletes anything, so its claims cover the whole program.
+// The first two only send a GET, so every write is one of NewServer's.
+claim never uses network except [
+  web.Client.get_json,
+  OldServer.download,
+  NewServer.put_label,
+  NewServer.delete_label,
+  NewServer.upload,
+  NewServer.refile,
+  NewServer.delete,
+]
+
+// Each write comes from one place, so the claims there cover the whole program.
+claim never uses NewServer.refile except [Move.change_messages]
+claim never uses NewServer.put_label except [Move.run_pass]
+claim never uses NewServer.upload except [Move.copy_message]
 claim never uses NewServer.delete except [Move.run_pass]
 claim never uses NewServer.delete_label except [Move.run_pass]
 

@@ -47,6 +47,17 @@ pub fn OldServer.entries(self, folder: Folder) -> List<Entry> {
 }
 
 pub fn OldServer.download(self, folder: Folder, entry: Entry) -> List<u8> {
+  claim never uses network except [web.Client.request]
+  claim before web.Client.request(_, _, call) { call.method == "GET" }
+
+  // What it returns is the version that was listed.
+  claim if succeeds {
+    last web.Client.request returned response
+      and result == response.body
+      and result.size == entry.size
+      and (entry.etag is none or response.header("etag") == entry.etag)
+  }
+
   action: LogLine = "fetch message {entry.id} of {folder.title()}"
   call = web.Request { max_body: entry.size + 1, timeout: calls.transfer_time(entry.size) }
   response = @api.request("/folders/{folder.id}/messages/{entry.id}", call) catch e {

@@ -1,4 +1,4 @@
-// Terms for the claims in passes.stet. Each is about the calls that a function has made so far.
+// Terms for the claims in passes.stet. Most are about the calls that a function has made so far.
 part of passes
 
 // All of the old server was read, and nothing on it changed meanwhile.
@@ -46,6 +46,18 @@ spec fn was_never_found(id: Str) -> Bool {
   every Move.copy_message returned outcome {
     if outcome is :stored(found) | :refused(found, _) { found.message_id != id }
   }
+}
+
+spec fn was_fetched_as(owner: Owner, folder: Folder, entry: Entry, id: Text) -> Bool {
+  any OldServer.download(_, from, listed) returned contents {
+    from == folder and listed == entry and id == owner.message_id(contents)
+  }
+}
+
+// This leaves version_of out on purpose, so that a slip there can't change the claim too.
+spec fn Move.remembers(self, folder: Folder, entry: Entry, id: Text) -> Bool {
+  entry.etag is some(etag)
+    and @fetched.get(Version { folder_id: folder.id, entry_id: entry.id, etag }) == id
 }
 
 // Whether this is an id of the move of the mailbox that's being read.

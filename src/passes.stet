@@ -56,12 +56,18 @@ pub fn Move.run_pass(edit self) -> Pass {
   claim before OldServer.folders(_) { OldServer.mailbox returned _ }
 
   // Rule 4 of NOTES.md, in terms of what the old server answered.
-  claim before NewServer.delete(_, _, _) { saw_whole_mailbox() }
+  claim before NewServer.delete(_, _, _) { listed_every_folder() }
+  claim before NewServer.delete(_, _, _) { looked_at_every_copy() }
+  claim before NewServer.delete(_, _, _) { no_read_failed() }
+  claim before NewServer.delete(_, _, _) { stood_still() }
   claim before NewServer.delete(_, _, id) { is_ours(id) }
   claim before NewServer.delete(_, _, id) { was_never_found(id) }
   claim before NewServer.delete_label(_, id) {
     saw_whole_mailbox() and is_ours(id) and not is_label_of_listed_folder(id)
   }
+
+  // Rule 5: it never renames a label that isn't a folder's.
+  claim before NewServer.put_label(_, id, _) { is_label_of_listed_folder(id) }
 
   mailbox = @source.mailbox()
   owner = Owner(mailbox.id)
@@ -205,6 +211,26 @@ type CopyOutcome = stored(Found) | refused(Found, LogLine) | unread(LogLine)
 // A message is uploaded as soon as it's fetched, so that only a few are in memory at a time. The
 // labels of its other copies are added once every folder has been read.
 fn Move.copy_message(self, pass: Pass, folder: Folder, label: Text, entry: Entry) -> CopyOutcome {
+  // Rule 1 of NOTES.md. A copy is known by the contents that came from its own address, now or
+  // under the same ETag in an earlier pass.
+  claim if succeeds and result is :stored(found) | :refused(found, _) {
+    found.label == label
+      and found.date == entry.date
+      and found.is_read == entry.is_read
+      and (was_fetched_as(pass.owner, folder, entry, found.message_id)
+        or @remembers(folder, entry, found.message_id))
+  }
+
+  claim before NewServer.upload(_, found, contents) {
+    found.message_id == pass.owner.message_id(contents)
+      and any OldServer.download returned fetched { fetched == contents }
+  }
+
+  // It's only called stored if the new server has listed it or taken it.
+  claim if succeeds and result is :stored(found) {
+    pass.stored.has(found.message_id) or NewServer.upload(_, found) returned :stored
+  }
+
   claim if succeeds and result is not :unread(_) {
     OldServer.download never failed and OldServer.mailbox never called
   }
@@ -234,6 +260,17 @@ fn Move.copy_message(self, pass: Pass, folder: Folder, label: Text, entry: Entry
 fn Move.change_messages(self, edit work: Work, owner: Owner, wanted: Wanted, listing: Listing) {
   claim before NewServer.delete(_, _, id) {
     owner.owns(id) and wanted.is_complete and not wanted.messages.has(id)
+  }
+
+  // What's sent is what the plan's claims are about.
+  claim before NewServer.refile(_, _, id, filing) {
+    listing.filings.get(id) is some(held)
+      and plan.is_harmless(owner, wanted, id, held, :refile(filing))
+      and plan.spares_unread_copies(owner, wanted, id, held, :refile(filing))
+  }
+
+  claim before NewServer.delete(_, _, id) {
+    listing.filings.get(id) is some(held) and plan.is_harmless(owner, wanted, id, held, :delete)
   }
 
   changes = plan.changes(owner, wanted, listing.filings)
