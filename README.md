@@ -66,6 +66,10 @@ taken, even by one of the server's own labels such as Inbox, it gets a number.
   while it has such a label, its read mark or an earlier date.
 - If a complete pass plans no change, each message listed on the new server has the labels of just
   the folders that it was found in, and a moved one has its combined date and read mark.
+- It exits with 0 only if its last pass read all of an unchanged old server, and the check below
+  passed against just the copies that this pass found.
+- The final count has a row for each folder that the last pass listed, even one whose messages
+  couldn't be listed. The numbers in it, and printing it, are only tested.
 
 ## What's checked on every run
 - Each label name is legal before it's sent.

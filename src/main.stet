@@ -34,6 +34,8 @@ type PassLimit = Int where it >= 1
 
 // Returns the last pass.
 fn catch_up(edit move: Move, limit: PassLimit) -> Pass {
+  claim if succeeds { last Move.run_pass returned pass and identical(pass, result) }
+
   var number = 1
   loop {
     pass = move.run_pass()
@@ -66,6 +68,15 @@ fn why_unfinished(last: Pass, comparison: Comparison) -> LogLine? {
 }
 
 fn run(edit move: Move, limit: PassLimit) -> u8 {
+  claim if succeeds and result == 0 {
+    last Move.run_pass returned pass
+      and pass.is_quiet()
+      and pass.problems().is_empty()
+      and any Move.compare(_, compared) returned comparison {
+        identical(compared, pass) and comparison.is_exact
+      }
+  }
+
   last = catch_up(edit move, limit)
   comparison = move.compare(last)
   Console.print("\n{report.table_of(comparison.counts)}\n")

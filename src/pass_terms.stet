@@ -8,7 +8,7 @@ spec fn saw_whole_mailbox() -> Bool {
 
 spec fn listed_every_folder() -> Bool {
   OldServer.folders returned _
-    and every OldServer.folders returned listed {
+    and after OldServer.folders returned listed {
       every folder in listed { OldServer.entries(_, folder) called }
     }
 }
@@ -39,6 +39,12 @@ spec fn stood_still() -> Bool {
 spec fn kept_every_copy(copies: [Found]) -> Bool {
   every Move.copy_message returned outcome {
     if outcome is :stored(found) | :refused(found, _) { copies.has(found) }
+  }
+}
+
+spec fn was_found(found: Found) -> Bool {
+  any Move.copy_message returned outcome {
+    outcome is :stored(same) | :refused(same, _) and same == found
   }
 }
 

@@ -69,6 +69,22 @@ pub fn Move.run_pass(edit self) -> Pass {
   // Rule 5: it never renames a label that isn't a folder's.
   claim before NewServer.put_label(_, id, _) { is_label_of_listed_folder(id) }
 
+  // Rule 3: a pass that may end the move has every copy that's on the old server, and no others.
+  claim if succeeds and result.is_quiet() and result.problems().is_empty() { saw_whole_mailbox() }
+  claim if succeeds {
+    any OldServer.mailbox returned mailbox { result.owner == Owner(mailbox.id) }
+  }
+
+  claim if succeeds { kept_every_copy(result.copies) }
+  claim if succeeds {
+    every found in result.copies { was_found(found) }
+  }
+
+  // Every folder is counted, even one that couldn't be listed.
+  claim if succeeds {
+    last OldServer.folders returned listed and result.tallies.map(tally => tally.folder) == listed
+  }
+
   mailbox = @source.mailbox()
   owner = Owner(mailbox.id)
   folders = @source.folders()
@@ -82,9 +98,14 @@ pub fn Move.run_pass(edit self) -> Pass {
       no_read_failed() and every OldServer.mailbox returned a { a == mailbox }
     }
 
-    invariant every earlier in folders[..at] { OldServer.entries(_, earlier) called }
+    invariant after OldServer.folders returned _ {
+      every earlier in folders[..at] { OldServer.entries(_, earlier) called }
+    }
+
     invariant looked_at_every_copy()
     invariant kept_every_copy(pass.copies)
+    invariant every found in pass.copies { was_found(found) }
+    invariant pass.tallies.map(tally => tally.folder) == folders[..at]
 
     copied_before = pass.work.copied
     @copy_folder(edit pass, folder)
@@ -147,9 +168,21 @@ fn Move.copy_folder(edit self, edit pass: Pass, folder: Folder) {
     }
   }
 
+  claim before Move.copy_message(_, _, from, label, _) {
+    from == folder and label == (old pass.owner).label_id(folder.id)
+  }
+
   claim OldServer.entries(_, folder) called
   claim if succeeds { looked_at_every_copy() and kept_every_copy(pass.copies) }
   claim every found in old pass.copies { pass.copies.has(found) }
+  claim if succeeds {
+    every found in pass.copies { (old pass.copies).has(found) or was_found(found) }
+  }
+
+  claim if succeeds {
+    pass.tallies.map(tally => tally.folder)
+      == (old pass.tallies).map(tally => tally.folder) + [folder]
+  }
 
   label = pass.owner.label_id(folder.id)
   entries = @source.entries(folder) catch e {
@@ -164,6 +197,12 @@ fn Move.copy_folder(edit self, edit pass: Pass, folder: Folder) {
   })
 
   prove every Move.copy_message returned outcome { outcomes.has(outcome) }
+
+  // This step keeps the proof that no copy is made up quick.
+  prove every outcome in outcomes {
+    if outcome is :stored(found) | :refused(found, _) { was_found(found) }
+  }
+
   prove every entry in entries { Move.copy_message(entry: entry) returned _ }
   prove every entry in entries { Move.copy_message(folder: folder, entry: entry) returned _ }
   prove if outcomes.all(outcome => outcome is not :unread(_)) { OldServer.download never failed }
@@ -184,6 +223,12 @@ fn Pass.record(edit self, folder: Folder, label: Text, outcomes: [CopyOutcome]) 
   }
 
   claim every found in old @copies { @copies.has(found) }
+  claim every found in @copies {
+    (old @copies).has(found) or any outcome in outcomes {
+      outcome is :stored(same) | :refused(same, _) and same == found
+    }
+  }
+
   claim every outcome in outcomes {
     if outcome is :stored(found) | :refused(found, _) { @copies.has(found) }
   }
@@ -291,6 +336,10 @@ pub fn Move.compare(self, pass: Pass) -> Comparison {
   claim if succeeds and result.is_exact {
     last NewServer.messages returned listing
       and audit.holds_exactly(pass.owner, pass.copies, listing.filings)
+  }
+
+  claim if succeeds {
+    result.counts.map(count => count.folder) == pass.tallies.map(tally => tally.folder.title())
   }
 
   names = @target.labels()
