@@ -495,7 +495,7 @@ fn expect_in_step() {
   source = Peers.source
   labels = Peers.target.labels
   messages = Peers.target.messages.values()
-  expect labels.size == source.folders.size
+  expect labels.count((id, _) => Peers.is_moved(id)) == source.folders.size
 
   for folder_id, folder in source.folders {
     [label] = labels.keys().filter(id => is_label_of(id, folder_id))
@@ -507,8 +507,10 @@ fn expect_in_step() {
       == Set.of(folder.messages.map(message => message.contents))
   }
 
-  for message in messages {
+  for id, message in Peers.target.messages {
+    if not Peers.is_moved(id) { continue }
     copies = source.copies_of(message.contents)
+    if copies.is_empty() and message.labels == ["starred"] { continue }
     expect messages.count(other => other.contents == message.contents) == 1
     expect copies.map(filed => filed.date).min() == message.date
     expect copies.any(filed => filed.is_read) == message.is_read
@@ -561,6 +563,41 @@ fn move_and_then_change() {
   Peers.source.apply(:deliver("in", "memo", day(7)))
   Peers.source.apply(:put_folder("empty", ["INBOX"]))
   Peers.source.apply(:delete_folder("acme"))
+}
+
+type Method = get | put | patch | delete
+type EditKind = star | delete | write | delete_label
+data EditStep { method: Method, call: Index, kind: EditKind, message: Index, label: Index }
+type EditSteps = List<EditStep> where it.size <= 6
+
+const label_names: List<Text> = ["Inbox", "INBOX (2)", "100_ done", "Starred"]
+
+fn EditStep.action(self) -> Edit {
+  match @kind {
+    :star => :star(["invoice", yes, no, "welcome"][@message])
+    :delete => :delete(["invoice", yes, no, "memo"][@message])
+    :write => :write("welcome", label_names[@label])
+    :delete_label => :delete_label(label_names[@label])
+  }
+}
+
+// The first run may be left unfinished, or fail if a label vanishes under it.
+test "whatever others do on the new server, nothing of theirs is harmed" (steps: EditSteps) {
+  set_time_limit(120s)
+  with_servers(() => {
+    move_and_then_change()
+    Peers.new_calls = Map()
+    Peers.edits = steps.map(step => {
+      call = if step.method is :get { 3 * step.call } else { step.call }
+      (step.method.name.upper_ascii(), call, step.action())
+    })
+
+    first = run_command("")
+    expect first.exit_code <= 1 or (first.exit_code == 3 and first.stderr.ends_with(": 409\n"))
+    Peers.edits = []
+    expect run_command("").exit_code == 0
+    expect_in_step()
+  })
 }
 
 test "whatever fails, it's done only if it's right, and running it again finishes the move" {
