@@ -31,6 +31,8 @@
 - A message that a pass finds gets the labels of the folders that it was found in. If it already has
   the label of a folder that the pass didn't read in full, it keeps that label, its read mark and an
   earlier date, since they may come from a copy that wasn't read.
+- If staff move a copy during a pass, its message can lack that copy's label, read mark or date
+  until a later pass.
 - The move isn't done if the new server no longer matches at the final count, even where the numbers
   agree: a label may be missing, or hold a different message, date or read mark.
 - A folder that's renamed keeps its label, which is renamed too. A deleted folder's label is deleted.

@@ -43,6 +43,9 @@ In a label's name, what the new server forbids becomes `_`, and a long name is c
 taken, even by one of the server's own labels such as Inbox, it gets a number.
 
 ## What's proved
+The proofs start from what the servers answered, once it has been parsed, and stop at the calls that
+are made. They say what a run never does, and what "Done" means, but not that a run gets there.
+
 - Two copies get the same id on the new server exactly when their contents have the same SHA-256.
 - A message is uploaded with just the bytes that were fetched, under the id of those bytes. A fetch
   is accepted only with the listed size and ETag. A copy that isn't fetched again gets the id that's
@@ -52,18 +55,20 @@ taken, even by one of the server's own labels such as Inbox, it gets a number.
 - Every folder is given a label name. Folders with different ids get different label ids, and names
   that differ in more than case, from each other and from every other label that was listed on the
   new server.
-- Nothing is deleted unless, in that same pass, every listed folder was listed in turn, every copy in
-  it was fetched or recognized by its ETag, none of those calls failed, and the old server gave the
-  same state before and after. Even then, a message is deleted only if its id is this move's and no
-  copy had that id, and a label only if it's this move's and its folder wasn't listed.
-- An id counts as this move's exactly when it starts with `moved-`, 64 bits of the SHA-256 of the old
-  mailbox's id, and a dash. Two mailboxes' moves share no id unless those bits are the same.
+- Nothing is deleted unless, in that same pass, every listed folder was listed in turn, every copy
+  in it was fetched or recognized by its ETag, none of those calls failed, and the old server gave
+  the same state before and after. Even then, a message is deleted only if its id is this move's and
+  no copy had that id, and a label only if it's this move's and its folder wasn't listed.
+- An id counts as this move's exactly when it starts with `moved-`, 64 bits of the SHA-256 of the
+  old mailbox's id, and a dash. Two mailboxes' moves share no id unless those bits are the same.
 - Only the labels of listed folders are created or renamed. Every call is a GET, apart from the five
   writes in src/new_server.stet. That those go to the new server is only tested.
 - No change that's sent deletes a message that has someone else's label, takes such a label off, or
-  alters the date or read mark of other mail.
-- No change that's sent takes from a moved message the label of a folder that wasn't read in full, or,
-  while it has such a label, its read mark or an earlier date.
+  alters the date or read mark of other mail. That's by the new server's last listing. That a write
+  is dropped if the message has changed since is only tested.
+- No change that's sent takes from a moved message the label of a folder that wasn't read in full,
+  or, while it has such a label, its read mark or an earlier date. Handing the plan the right list
+  of such folders is only tested.
 - If a complete pass plans no change, each message listed on the new server has the labels of just
   the folders that it was found in, and a moved one has its combined date and read mark.
 - It exits with 0 only if its last pass read all of an unchanged old server, and the check below
@@ -73,16 +78,21 @@ taken, even by one of the server's own labels such as Inbox, it gets a number.
 
 ## What's checked on every run
 - Each label name is legal before it's sent.
-- Before it says "Done", it lists the new server again, and checks that every folder's label is there
-  and holds exactly the messages that were found in it, with their dates and read marks. That check
-  is proved never to pass a listing that differs.
+- Before it says "Done", it lists the new server again, and checks that every folder's label is
+  there and holds exactly the messages that were found in it, with their dates and read marks. That
+  check is proved never to pass a listing that differs.
 
 ## What's only tested
-Everything to do with HTTP, the order of a pass's other steps,
-and the printed counts. Whole runs are tested against fake servers, with staff
-acting at random, failed and late calls, and two runs at once. A script kills and resumes the built
-program on 10,000 copies. By hand, 100,000 copies in 600 folders, one of them 50 MB, took a minute
-against the stand-ins, and 120 MB of memory. Up to eight messages are in memory at a time.
+- Everything to do with HTTP: addresses, paging, parsing, retries and conditional writes.
+- That every planned change is sent, that a move finishes once the mailbox stands still, and that
+  one that failed or was killed can be run again.
+- The numbers and the text that are printed.
 
-It hasn't met a real provider. And if a call that timed out creates a message or renames a label
-after the run has ended, only the next run can notice.
+Whole runs are tested against fake servers, with staff acting at random on either one, failed and
+late calls, and two runs at once. The fakes check after every write that no live mail was deleted,
+and that nothing of anyone else's was harmed. A script kills and resumes the built program on 10,000
+copies. By hand, 100,000 copies in 600 folders, one of them 50 MB, took one to three minutes against
+the stand-ins, and 120 MB of memory. Up to eight messages are in memory at a time.
+
+It hasn't met a real provider. And if a write that timed out takes effect after the run has ended,
+only the next run can notice.
