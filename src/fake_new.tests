@@ -1,16 +1,20 @@
 // The new server, as API.md describes it. It refuses any message that says "huge" or "virus".
 import json
-import time
 import unicode
 import server/scenarios { FakeResponse, PeerRequest }
-import ./fake_old { day, page }
+import ./fake_old { page }
 
+// `date` is kept as it was written.
 pub data NewMessage {
   contents: List<u8>,
   labels: List<Text>,
-  date: Moment,
+  date: Text,
   is_read: Bool,
   version: Int,
+}
+
+pub fn NewMessage.moment(self) -> Moment {
+  json.try_decode<Moment>(json.quote(@date)) else panic("not a date")
 }
 
 // `labels` has each label's name by its id, and `writes` counts the calls that changed something.
@@ -23,7 +27,7 @@ pub data FakeNew {
 // A sorted line for each message.
 pub fn FakeNew.summary(self) -> List<Text> {
   lines = @messages.map((_, message) => {
-    days = (message.date - Moment.epoch()).seconds() / 86_400
+    days = (message.moment() - Moment.epoch()).seconds() / 86_400
     mark = if message.is_read { "read" } else { "unread" }
     names = message.labels.map(label => @labels[label]).sorted().join(" + ")
     "{message.contents.utf8_lossy()}: day {days}, {mark}, {names}"
@@ -59,7 +63,7 @@ pub fn FakeNew.apply(edit self, action: Edit) {
     :write(contents, label_name) => @messages["written-{@writes}"] = NewMessage {
       contents: copy contents.bytes,
       labels: @labels_named(label_name),
-      date: day(9),
+      date: "1970-01-10T00:00:00.000Z",
       is_read: false,
       version: @writes,
     }
@@ -109,7 +113,7 @@ fn FakeNew.put_message(edit self, id: Text, request: PeerRequest) -> FakeRespons
   @messages[id] = NewMessage {
     contents: request.binary_body else copy request.body.bytes,
     labels: [label],
-    date: time.parse(request.query["date"]) else panic("not a date"),
+    date: request.query["date"],
     is_read: request.query["read"] == "true",
     version: @writes,
   }
@@ -117,7 +121,7 @@ fn FakeNew.put_message(edit self, id: Text, request: PeerRequest) -> FakeRespons
   status(201)
 }
 
-data Patch is json.Json { labels: List<Text>, date: Moment, read: Bool }
+data Patch is json.Json { labels: List<Text>, date: Text, read: Bool }
 
 fn FakeNew.patch_message(edit self, id: Text, request: PeerRequest) -> FakeResponse {
   edit message = @messages.get(id) else return status(404)

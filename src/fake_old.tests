@@ -1,5 +1,6 @@
 // The old server, as API.md describes it.
 import json
+import time
 import server/scenarios { FakeResponse, PeerRequest }
 
 pub data OldMessage { id: Text, contents: List<u8>, date: Moment, is_read: Bool, version: Int }
@@ -11,10 +12,12 @@ pub data OldFolder {
   history: Map<Text, List<List<u8>>> = Map(),
 }
 
+// Dates are listed in the time zone that's `zone` minutes east of UTC.
 pub data FakeOld {
   mailbox_id: Text = "ann",
   folders: Map<Text, OldFolder> = Map(),
   has_etags: Bool = true,
+  zone: Int = 0,
   state: Int = 0,
 }
 
@@ -103,11 +106,17 @@ pub fn page(items: [Text], request: PeerRequest) -> FakeResponse {
 
 fn OldMessage.etag(self) -> Text { "\"{@version}\"" }
 
-fn OldMessage.listed(self, has_etags: Bool) -> Text {
+fn local_date(date: Moment, zone: Int) -> Text {
+  sign = if zone < 0 { "-" } else { "+" }
+  offset = "{sign}{(zone.abs() / 60).zero_pad(2)}:{(zone.abs() % 60).zero_pad(2)}"
+  time.format(date + 1m * zone).replace("Z", offset)
+}
+
+fn OldMessage.listed(self, has_etags: Bool, zone: Int) -> Text {
   json.object()
     .put("id", @id)
     .put("size", @contents.size)
-    .put("date", @date)
+    .put("date", local_date(@date, zone))
     .put("read", @is_read)
     .put(if has_etags { "etag" } else { "unknown" }, @etag())
     .finish()
@@ -128,7 +137,7 @@ pub fn FakeOld.respond(self, request: PeerRequest) -> FakeResponse {
     )
     ["GET", "folders", folder_id, "messages"] => {
       folder = @folders.get(folder_id) else return missing
-      page(folder.messages.map(message => message.listed(@has_etags)), request)
+      page(folder.messages.map(message => message.listed(@has_etags, @zone)), request)
     }
     ["GET", "folders", folder_id, "messages", id] => {
       folder = @folders.get(folder_id) else return missing

@@ -207,6 +207,16 @@ test "odd dates and folder ids are carried over" {
   })
 }
 
+test "the last second of the year 9999 in New York is carried over" {
+  with_servers(() => {
+    Peers.source.zone = -5 * 60
+    Peers.source.add("empty", "memo", day(2_932_897) + 5h - 1s)
+    expect run_command("").exit_code == 0
+    memo = Peers.target.messages.values().last() else panic("it was copied")
+    expect memo.date == "9999-12-31T23:59:59.000-05:00"
+  })
+}
+
 test "a mailbox that never stands still is copied and counted, but isn't called done" {
   with_servers(() => {
     Peers.script = List.filled_by(100, call => (call, Action.mark("in", yes, true)))
@@ -377,7 +387,7 @@ test "mail and labels that were already on the new server are left alone" {
     Peers.target.messages["n1"] = NewMessage {
       contents: copy "welcome".bytes,
       labels: ["system"],
-      date: day(9),
+      date: "1970-01-10T00:00:00.000Z",
       is_read: false,
       version: 0,
     }
@@ -512,7 +522,7 @@ fn expect_in_step() {
     copies = source.copies_of(message.contents)
     if copies.is_empty() and message.labels == ["starred"] { continue }
     expect messages.count(other => other.contents == message.contents) == 1
-    expect copies.map(filed => filed.date).min() == message.date
+    expect copies.map(filed => filed.date).min() == message.moment()
     expect copies.any(filed => filed.is_read) == message.is_read
   }
 }
