@@ -1,5 +1,6 @@
 // The new server, as API.md describes it. It refuses any message that says "huge" or "virus".
 import json
+import time
 import unicode
 import server/scenarios { FakeResponse, PeerRequest }
 import ./fake_old { page }
@@ -13,9 +14,15 @@ pub data NewMessage {
   version: Int,
 }
 
-pub fn NewMessage.moment(self) -> Moment {
-  json.try_decode<Moment>(json.quote(@date)) else panic("not a date")
+// Unlike time.parse, this takes a date that's outside the years 0 to 9999 by UTC.
+fn parse_date(date: Str) -> Moment? {
+  if date.ends_with("Z") { return time.parse(date) }
+  offset = date.last_bytes(6)
+  east = Moment.epoch() - try time.parse("1970-01-01T00:00:00{offset}")
+  (try time.parse("{date.trim_suffix(offset)}Z")) - east
 }
+
+pub fn NewMessage.moment(self) -> Moment { parse_date(@date) else panic("it was checked") }
 
 // `labels` has each label's name by its id, and `writes` counts the calls that changed something.
 pub data FakeNew {
@@ -103,6 +110,7 @@ fn FakeNew.put_label(edit self, id: Text, name: Text) -> FakeResponse {
 
 fn FakeNew.put_message(edit self, id: Text, request: PeerRequest) -> FakeResponse {
   expect request.header("if-none-match") == "*"
+  expect parse_date(request.query["date"]) is not none
   if @messages.has(id) { return status(412) }
   label = request.query["label"]
   if not @labels.has(label) { return status(409) }
@@ -127,6 +135,7 @@ fn FakeNew.patch_message(edit self, id: Text, request: PeerRequest) -> FakeRespo
   edit message = @messages.get(id) else return status(404)
   if request.header("if-match") != message.etag() { return status(412) }
   patch = json.try_decode<Patch>(request.body) else panic("not a patch")
+  expect parse_date(patch.date) is not none
   if not patch.labels.all(label => @labels.has(label)) { return status(409) }
 
   @writes += 1

@@ -217,6 +217,30 @@ test "the last second of the year 9999 in New York is carried over" {
   })
 }
 
+type Zone = Int where -1440 < it < 1440
+type MicrosInTwoDays = Int where 0 <= it < 172_800_000_000
+
+// The second copy makes it send the date in a PATCH too.
+test "a date near either end of the calendar is carried over from any time zone" (
+  zone: Zone,
+  from_end: MicrosInTwoDays,
+  is_late: Bool,
+) {
+  set_time_limit(120s)
+  with_servers(() => {
+    local = if is_late {
+      day(2_932_897) - 1us * (from_end + 1)
+    } else {
+      day(-719_528) + 1us * from_end
+    }
+
+    Peers.source.zone = zone
+    for folder in ["acme", "empty"] { Peers.source.add(folder, "memo", local - 1m * zone) }
+    expect run_command("--passes 2").exit_code == 0
+    expect_in_step()
+  })
+}
+
 test "a mailbox that never stands still is copied and counted, but isn't called done" {
   with_servers(() => {
     Peers.script = List.filled_by(100, call => (call, Action.mark("in", yes, true)))
