@@ -1,9 +1,7 @@
 // Combines the old server's copies into the messages that the new server should hold.
-import json { Json }
 
 // All that the new server knows about a message, apart from its contents. `labels` has label ids.
 pub data Filing { labels: Set<Text>, date: Moment, is_read: Bool }
-pub Filing is Json { is_read as "read" }
 
 // One copy of a message, in the folder that `label` stands for.
 pub data Found { message_id: Text, label: Text, date: Moment, is_read: Bool }

@@ -1,9 +1,9 @@
 // The server with labels (see API.md).
 import error
 import json { Json }
-import time
 import web
 import ./calls { CallFailure }
+import ./dates
 import ./label_names { Name }
 import ./mail { Filing, Found }
 
@@ -17,6 +17,9 @@ data LabelBody is Json { name: Text }
 
 data Message { id: Text, etag: Text, labels: Set<Text>, date: Moment, is_read: Bool }
 Message is Json { is_read as "read" }
+
+data Patch { labels: Set<Text>, date: Text, is_read: Bool }
+Patch is Json { is_read as "read" }
 
 fn explain(action: LogLine, e: error.Error) -> CallFailure {
   CallFailure { message: "can't {action} on the new server: {e}" }
@@ -66,7 +69,7 @@ pub fn NewServer.upload(self, found: Found, contents: [u8]) -> Upload {
     timeout: calls.transfer_time(contents.size),
   }
 
-  date = time.format(found.date)
+  date = dates.format(found.date)
   path: Url = "/messages/{found.message_id}?label={found.label}&date={date}&read={found.is_read}"
   _ = @api.request(path, call) catch e {
     if e.code == "412" { return :stored }
@@ -90,7 +93,8 @@ fn NewServer.change(self, listing: Listing, id: Str, method: Str, body: web.Body
 }
 
 pub fn NewServer.refile(self, listing: Listing, id: Str, filing: Filing) {
-  @change(listing, id, "PATCH", :json(json.encode(filing)))
+  patch = Patch { labels: filing.labels, date: dates.format(filing.date), is_read: filing.is_read }
+  @change(listing, id, "PATCH", :json(json.encode(patch)))
 }
 
 pub fn NewServer.delete(self, listing: Listing, id: Str) { @change(listing, id, "DELETE", :empty) }

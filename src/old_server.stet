@@ -3,6 +3,7 @@ import error
 import json { Json }
 import web
 import ./calls { CallFailure }
+import ./dates { Date }
 
 pub type OldServer { api: web.Client }
 
@@ -13,7 +14,7 @@ pub data Folder is Json { id: Text, path: List<Text> }
 pub fn Folder.title(self) -> Text { @path.join(" > ") }
 
 // One copy of a message, as its folder lists it.
-pub data Entry { id: Text, size: Size, date: Moment, is_read: Bool, etag: Text? }
+pub data Entry { id: Text, size: Size, date: Date, is_read: Bool, etag: Text? }
 Entry is Json { is_read as "read" }
 
 fn explain(action: LogLine, e: error.Error) -> CallFailure {
