@@ -456,6 +456,23 @@ test "other mail under a folder's label loses that label and nothing else" {
   })
 }
 
+test "other mail keeps its time zone and nanoseconds when it loses a folder's label" {
+  with_servers(() => {
+    expect run_command("").exit_code == 0
+    date = "2026-11-05T09:30:00.123456789+01:00"
+    Peers.target.messages["n1"] = NewMessage {
+      contents: copy "welcome".bytes,
+      labels: Peers.target.labels.keys(),
+      date,
+      is_read: false,
+      version: 0,
+    }
+
+    expect run_command("").exit_code == 0
+    expect Peers.target.messages["n1"].date == date
+  })
+}
+
 // ## A message that changes on the new server after it was listed
 
 test "a message that's starred just before it's refiled keeps its star, and is refiled later" {
