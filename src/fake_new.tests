@@ -49,7 +49,7 @@ pub fn FakeNew.summary(self) -> List<Text> {
 pub type Edit =
   | star(contents: Text)
   | delete(contents: Text)
-  | write(contents: Text, label_name: Text)
+  | write(contents: Text, label_name: Text, date: Text)
   | delete_label(name: Text)
 
 fn FakeNew.labels_named(self, name: Str) -> List<Text> {
@@ -67,10 +67,10 @@ pub fn FakeNew.apply(edit self, action: Edit) {
       message.version = @writes
     }
     :delete(contents) => @messages.retain((_, message) => message.contents != contents.bytes)
-    :write(contents, label_name) => @messages["written-{@writes}"] = NewMessage {
+    :write(contents, label_name, date) => @messages["written-{@writes}"] = NewMessage {
       contents: copy contents.bytes,
       labels: @labels_named(label_name),
-      date: "1970-01-10T00:00:00.000Z",
+      date,
       is_read: false,
       version: @writes,
     }

@@ -449,7 +449,7 @@ test "moving a second mailbox to the same place takes nothing from the first" {
 test "other mail under a folder's label loses that label and nothing else" {
   with_servers(() => {
     expect run_command("").exit_code == 0
-    Peers.target.apply(:write("welcome", "Inbox"))
+    Peers.target.apply(:write("welcome", "Inbox", written_dates[0]))
     Peers.target.apply(:star("welcome"))
     expect run_command("").exit_code == 0
     expect Peers.target.summary().last() == "welcome: day 9, unread, Starred"
@@ -520,7 +520,7 @@ test "it isn't done if the new server changes after the quiet pass, even if the 
     expect run_command("").exit_code == 0
     cases: List<List<Edit>> = [
       [:delete(yes)],
-      [:delete(yes), :write("welcome", "Inbox")],
+      [:delete(yes), :write("welcome", "Inbox", written_dates[0])],
       [:delete_label("100_ done")],
     ]
     Peers.edits = cases[each(0..3)].map(action => ("GET", Peers.new_calls["GET"] + 6, action))
@@ -623,11 +623,19 @@ type EditSteps = List<EditStep> where it.size <= 6
 
 const label_names: List<Text> = ["Inbox", "INBOX (2)", "100_ done", "Starred"]
 
+// None of these is written as the program would write it.
+const written_dates: List<Text> = [
+  "1970-01-10T00:00:00Z",
+  "2026-11-05T09:30:00.123456789+01:00",
+  "2016-12-31T23:59:60Z",
+  "0000-01-01T00:00:00+14:00",
+]
+
 fn EditStep.action(self) -> Edit {
   match @kind {
     :star => :star(["invoice", yes, no, "welcome"][@message])
     :delete => :delete(["invoice", yes, no, "memo"][@message])
-    :write => :write("welcome", label_names[@label])
+    :write => :write("welcome", label_names[@label], written_dates[@message])
     :delete_label => :delete_label(label_names[@label])
   }
 }
