@@ -1,4 +1,5 @@
 // Dates as RFC 3339 writes them. A Moment's own JSON won't do, since it can have a longer year.
+import json
 import time
 
 const first_in_utc = Moment.from_seconds(-62_167_219_200)       // 0000-01-01T00:00:00Z
@@ -22,4 +23,17 @@ pub fn format(date: Date) -> Text {
   sign = if minutes_east < 0 { "-" } else { "+" }
   offset = "{(minutes_east.abs() / 60).zero_pad(2)}:{(minutes_east.abs() % 60).zero_pad(2)}"
   time.format(date + 1m * minutes_east).replace("Z", sign + offset)
+}
+
+// A date with its text, which may also have a time zone, nanoseconds or a leap second.
+pub data Written { moment: Moment, text: Text }
+
+pub Written is Shown, FromText {
+  misfit = "must be RFC 3339"
+
+  fn text(self) -> Text { @text }
+
+  fn read(text: Str) -> Written? {
+    Written { moment: try json.try_decode<Moment>(json.quote(text)), text }
+  }
 }

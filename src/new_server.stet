@@ -9,13 +9,17 @@ import ./mail { Filing, Found }
 
 pub type NewServer { api: web.Client }
 
-// The messages on the server at one time. Both Maps are by message id.
-pub type Listing { pub readonly filings: Map<Text, Filing>, etags: Map<Text, Text> }
+// The messages on the server at one time. The Maps are by message id.
+pub type Listing {
+  pub readonly filings: Map<Text, Filing>,
+  etags: Map<Text, Text>,
+  written_dates: Map<Text, Text>,
+}
 
 data Label is Json { id: Text, name: Text }
 data LabelBody is Json { name: Text }
 
-data Message { id: Text, etag: Text, labels: Set<Text>, date: Moment, is_read: Bool }
+data Message { id: Text, etag: Text, labels: Set<Text>, date: dates.Written, is_read: Bool }
 Message is Json { is_read as "read" }
 
 data Patch { labels: Set<Text>, date: Text, is_read: Bool }
@@ -49,13 +53,14 @@ pub fn NewServer.delete_label(self, id: Str) {
 
 pub fn NewServer.messages(self) -> Listing {
   messages = calls.list<Message>(@api, "/messages") catch e { fail explain("list the messages", e) }
-  var filings = Map<Text, Filing>(), etags = Map<Text, Text>()
+  var filings = Map<Text, Filing>(), etags = Map<Text, Text>(), written_dates = Map<Text, Text>()
   for Message { id, etag, labels, date, is_read } in take messages {
-    filings[id] = Filing { labels, date, is_read }
+    filings[id] = Filing { labels, date: date.moment, is_read }
     etags[id] = etag
+    written_dates[id] = date.text
   }
 
-  Listing { filings, etags }
+  Listing { filings, etags, written_dates }
 }
 
 pub type Upload = stored | refused(LogLine)
@@ -93,7 +98,10 @@ fn NewServer.change(self, listing: Listing, id: Str, method: Str, body: web.Body
 }
 
 pub fn NewServer.refile(self, listing: Listing, id: Str, filing: Filing) {
-  patch = Patch { labels: filing.labels, date: dates.format(filing.date), is_read: filing.is_read }
+  // A PATCH always replaces the date, so one that's to stay goes back just as it came.
+  is_same_date = filing.date == listing.filings[id].date
+  date = if is_same_date { listing.written_dates[id] } else { dates.format(filing.date) }
+  patch = Patch { labels: filing.labels, date, is_read: filing.is_read }
   @change(listing, id, "PATCH", :json(json.encode(patch)))
 }
 
