@@ -196,6 +196,18 @@ test "a folder that slips between two pages keeps its label" {
   })
 }
 
+// The first pass makes 15 calls. The next one's fifth is for the Inbox's second page, by then
+// empty.
+test "a copy that slips between two pages keeps its label, read mark and date" {
+  with_servers(() => {
+    Peers.source.apply(:mark("in", no, true))
+    Peers.source.add("acme", no, day(8))
+    Peers.script = [(15 + 4, :delete("in", yes))]
+    expect run_command("--passes 2").exit_code == 1
+    expect Peers.target.summary()[0] == "{no}: day 5, read, Clients/Acme + Inbox"
+  })
+}
+
 test "odd dates and folder ids are carried over" {
   with_servers(() => {
     date = each(day(-30_000), day(1) + 1us, day(2_900_000))
