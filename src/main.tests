@@ -41,9 +41,23 @@ fn Servers.expect_no_harm_since(self, before: FakeNew) {
     if @target.messages.get(id) is some(now) {
       expect own_labels.all(label => now.labels.has(label))
       expect @is_moved(id) or (now.date == was.date and now.is_read == was.is_read)
+      if @is_moved(id) { @expect_live_copies_kept(was, now) }
     } else {
       expect @is_moved(id) and own_labels.is_empty()
       expect @source.copies_of(was.contents).is_empty()
+    }
+  }
+}
+
+// A message loses nothing that it has from a copy that's still in its folder.
+fn Servers.expect_live_copies_kept(self, was: NewMessage, now: NewMessage) {
+  for folder_id, folder in @source.folders {
+    label = was.labels.first_where(label => is_label_of(label, folder_id)) else continue
+    for filed in folder.messages {
+      if filed.contents != was.contents { continue }
+      expect now.labels.has(label)
+      if was.is_read and filed.is_read { expect now.is_read }
+      if was.moment() <= filed.date { expect now.moment() <= filed.date }
     }
   }
 }
