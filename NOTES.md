@@ -28,11 +28,10 @@
   `Received` header makes a different message.
 - Deletions wait for a pass that read all of the old server while nothing on it changed. Until then,
   a message that seems gone may only have been moved.
-- A message that a pass finds gets the labels of the folders that it was found in. If it already has
-  the label of a folder that the pass didn't read in full, it keeps that label, its read mark and an
-  earlier date, since they may come from a copy that wasn't read.
-- If staff move a copy during a pass, its message can lack that copy's label, read mark or date
-  until a later pass.
+- A message that a pass finds gets the labels of the folders that it was found in. It loses a
+  folder's label only in a pass that read all of that folder while nothing on the old server changed.
+  Until then it also keeps its read mark and an earlier date, since they may come from a copy that
+  wasn't seen. So while staff are busy, a message that they've moved is under both labels.
 - The move isn't done if the new server no longer matches at the final count, even where the numbers
   agree: a label may be missing, or hold a different message, date or read mark.
 - A folder that's renamed keeps its label, which is renamed too. A deleted folder's label is deleted.

@@ -278,6 +278,17 @@ test "a mailbox that never stands still is copied and counted, but isn't called 
   })
 }
 
+test "while the mailbox keeps changing, a moved copy is under both labels" {
+  with_servers(() => {
+    expect run_command("").exit_code == 0
+    Peers.script = [(Peers.old_calls + 1, :move("in", no, "empty"))]
+    expect run_command("--passes 1").exit_code == 1
+    expect Peers.target.summary()[0] == "{no}: day 5, unread, 100_ done + Inbox"
+    expect run_command("").exit_code == 0
+    expect_in_step()
+  })
+}
+
 test "a message that the new server refuses is named, and the rest are moved" {
   with_servers(() => {
     Peers.source.add("empty", each("huge", "virus"))

@@ -120,12 +120,10 @@ pub fn Move.run_pass(edit self) -> Pass {
   listing = @target.messages()
   pass.is_steady = @source.mailbox() == mailbox
   is_complete = pass.is_steady and pass.unread.is_empty()
-  wanted = Wanted {
-    messages: mail.combine(pass.copies),
-    read_in_full: pass.read_in_full,
-    is_complete,
-  }
 
+  // If the old server changed, a copy may have slipped between two pages of any folder's list.
+  read_in_full = if pass.is_steady { pass.read_in_full } else { Set() }
+  wanted = Wanted { messages: mail.combine(pass.copies), read_in_full, is_complete }
   @change_messages(edit pass.work, owner, wanted, listing)
   if is_complete { @delete_labels(edit pass.work, owner, paths, labels) }
   pass

@@ -4,7 +4,8 @@ import ./mail { Filing }
 
 // What a pass saw on the old server. It `is_complete` if all of it was read and nothing changed
 // meanwhile. Otherwise a message that isn't here may only have moved to a folder that had been
-// read. `read_in_full` has the label of each folder whose copies were all listed and fetched.
+// read. `read_in_full` has the label of each folder whose copies were all listed and fetched, while
+// nothing changed.
 pub data Wanted { messages: Map<Text, Filing>, read_in_full: Set<Text>, is_complete: Bool }
 
 pub type Change = refile(Filing) | delete
