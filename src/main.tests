@@ -331,6 +331,15 @@ test "a folder that can't be listed isn't taken for empty" {
   })
 }
 
+test "a folder that may not be opened doesn't keep the later ones from being moved" {
+  with_servers(() => {
+    set_peer_behavior("old", Behavior { path: "/folders/in/messages", response: :status(403) })
+    run = run_command("")
+    expect Peers.target.summary() == ["invoice: day 2, read, Clients/Acme"]
+    expect run.exit_code == 1 and run.stderr.contains("can't list Inbox")
+  })
+}
+
 test "a folder that can't be listed still has its row" {
   with_servers(() => {
     expect run_command("").exit_code == 0
