@@ -340,6 +340,30 @@ test "a folder that may not be opened doesn't keep the later ones from being mov
   })
 }
 
+test "however one folder's list fails, the others are moved and every folder is counted" {
+  with_servers(() => {
+    id: Text = each("in", "acme", "empty")
+    path = "/folders/{id}/messages"
+    set_peer_behavior(
+      "old",
+      each(
+        Behavior { path, response: :status(403) },
+        Behavior { path, response: :status(404) },
+        Behavior { path, response: :status(500) },
+        Behavior { path, delay: 1h },
+        Behavior { path, body: `<html>` },
+        Behavior { path, body: `{"items":[{"id":"1","size":1,"date":"soon","read":true}]}` },
+      ),
+    )
+    run = run_command("")
+    expect run.exit_code == 1 and run.stdout.count("?         ?") == 1
+    expect ["Inbox", "Clients > Acme", "100% done"].all(title => run.stdout.contains("\n{title} "))
+
+    Peers.source.folders[id].messages = []
+    expect_in_step()
+  })
+}
+
 test "a folder that can't be listed still has its row" {
   with_servers(() => {
     expect run_command("").exit_code == 0
