@@ -37,7 +37,8 @@
 - A folder that's renamed keeps its label, which is renamed too. A deleted folder's label is deleted.
 - A message that can't be fetched, or that the new server refuses, doesn't stop the others. It's
   named at the end, and the move isn't done.
-- Nor does a folder whose list of messages answers 404. Its row has `?` for its own counts.
+- Nor does a folder whose messages can't be listed, as long as the old server still answers. Its row
+  has `?` for its own counts.
 - If the old server lists no folders at all, the run fails and changes nothing.
 - Mail that reached the new server some other way isn't combined with moved mail. Nor is mail that
   was moved there from another old mailbox.

@@ -9,7 +9,7 @@ import ./fake_new { Edit, FakeNew, NewMessage }
 import ./fake_old { Action, FakeOld, day }
 
 // Staff take each action in `script` just before the old server answers its call of that number.
-// The answer to `slow_call` takes 30 s to arrive.
+// The answer to `slow_call` takes 30 s to arrive, and every call from `down_from` on gets a 503.
 // Each of `edits` comes just before the new server answers the call with that method and number.
 // `made_for` says which old mailbox each label and message was created for, by its id.
 shared type Servers {
@@ -18,6 +18,7 @@ shared type Servers {
   script: List<(Int, Action)> = [],
   old_calls: Int = 0,
   slow_call: Int? = none,
+  down_from: Int? = none,
   edits: List<(Text, Int, Edit)> = [],
   new_calls: Map<Text, Int> = Map(),
   made_for: Map<Text, Text> = Map(),
@@ -83,6 +84,7 @@ fn Servers.respond_as_new(edit self, request: PeerRequest) -> FakeResponse {
 Servers is Peers {
   fn respond(edit self, request: PeerRequest) -> FakeResponse {
     if request.peer == "new" { return @respond_as_new(request) }
+    if @down_from is some(call) and call <= @old_calls { return FakeResponse { status: 503 } }
     for (call, action) in @script {
       if call == @old_calls { @source.apply(action) }
     }
@@ -323,10 +325,10 @@ test "a message that can't be fetched, or is cut short, isn't taken for deleted 
 test "a folder that can't be listed isn't taken for empty" {
   with_servers(() => {
     expect run_command("").exit_code == 0
-    (status, exit_code) = each((404, 1), (500, 3))
+    status = each(404, 500)
     set_peer_behavior("old", Behavior { path: "/folders/in/messages", response: :status(status) })
     run = run_command("")
-    expect run.exit_code == exit_code and run.stderr.contains("can't list Inbox")
+    expect run.exit_code == 1 and run.stderr.contains("can't list Inbox")
     expect Peers.target.messages.size == 3 and Peers.target.labels.size == 3
   })
 }
@@ -412,6 +414,16 @@ test "a server that's down stops the run" {
     set_peer(server, :down)
     run = run_command("")
     expect run.exit_code == 3 and run.stderr.contains("on the {server} server")
+  })
+}
+
+test "an old server that goes down at any point stops the run within a minute" {
+  with_servers(() => {
+    Peers.down_from = each(0..13)
+    began = Clock.monotonic()
+    run = run_command("")
+    expect run.exit_code == 3 and run.stderr.contains("on the old server")
+    expect Clock.monotonic() - began < 1m
   })
 }
 

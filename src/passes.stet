@@ -3,6 +3,7 @@ part pass_terms
 
 import tasks
 import ./audit
+import ./calls { CallFailure }
 import ./ids { Owner }
 import ./label_names
 import ./mail { Found }
@@ -184,7 +185,7 @@ fn Move.copy_folder(edit self, edit pass: Pass, folder: Folder) {
 
   label = pass.owner.label_id(folder.id)
   entries = @source.entries(folder) catch e {
-    if not e.is_missing { fail e }
+    @fail_if_server_is_down(e)
     pass.unread.push(e.message)
     pass.tallies.push(FolderTally { folder, label, copies: none, distinct: none })
     return
@@ -213,6 +214,12 @@ fn Move.copy_folder(edit self, edit pass: Pass, folder: Folder) {
   }
 
   pass.record(folder, label, outcomes)
+}
+
+// One damaged folder or message shouldn't hold up the rest, but there's no going on without the
+// server.
+fn Move.fail_if_server_is_down(self, failed_read: CallFailure) {
+  if not failed_read.is_missing { _ = @source.mailbox() }
 }
 
 fn Pass.record(edit self, folder: Folder, label: Text, outcomes: [CopyOutcome]) {
@@ -285,8 +292,7 @@ fn Move.copy_message(self, pass: Pass, folder: Folder, label: Text, entry: Entry
   }
 
   contents = @source.download(folder, entry) catch e {
-    // One damaged message shouldn't hold up the rest, but if the whole server is down, this fails.
-    if not e.is_missing { _ = @source.mailbox() }
+    @fail_if_server_is_down(e)
     return :unread(e.message)
   }
 
