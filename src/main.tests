@@ -8,6 +8,34 @@ import server/scenarios {
 import ./fake_new { Edit, FakeNew, NewMessage }
 import ./fake_old { Action, FakeOld, day }
 
+// A server answers only this many `calls` in each `period`, and the others get a 429.
+data RateLimit {
+  server: Text,
+  calls: Int,
+  period: Duration,
+  has_retry_after: Bool,
+  period_end: Moment = Moment.epoch(),
+  used: Int = 0,
+}
+
+fn RateLimit.refusal(edit self, server: Str) -> FakeResponse? {
+  if server != @server { return none }
+  now = Clock.now()
+  if now >= @period_end {
+    @period_end = now + @period
+    @used = 0
+  }
+
+  @used += 1
+  if @used <= @calls { return none }
+  var refusal = FakeResponse { status: 429 }
+  if @has_retry_after {
+    refusal.headers.push(("retry-after", "{(@period_end - now).micros().ceil_div(1_000_000)}"))
+  }
+
+  refusal
+}
+
 // Staff take each action in `script` just before the old server answers its call of that number.
 // The answer to `slow_call` takes 30 s to arrive, and every call from `down_from` on gets a 503.
 // Each of `edits` comes just before the new server answers the call with that method and number.
@@ -19,6 +47,7 @@ shared type Servers {
   old_calls: Int = 0,
   slow_call: Int? = none,
   down_from: Int? = none,
+  limit: RateLimit? = none,
   edits: List<(Text, Int, Edit)> = [],
   new_calls: Map<Text, Int> = Map(),
   made_for: Map<Text, Text> = Map(),
@@ -83,6 +112,10 @@ fn Servers.respond_as_new(edit self, request: PeerRequest) -> FakeResponse {
 
 Servers is Peers {
   fn respond(edit self, request: PeerRequest) -> FakeResponse {
+    if edit @limit is some(limit) and limit.refusal(request.peer) is some(refusal) {
+      return refusal
+    }
+
     if request.peer == "new" { return @respond_as_new(request) }
     if @down_from is some(call) and call <= @old_calls { return FakeResponse { status: 503 } }
     for (call, action) in @script {
@@ -424,6 +457,14 @@ test "an old server that goes down at any point stops the run within a minute" {
     run = run_command("")
     expect run.exit_code == 3 and run.stderr.contains("on the old server")
     expect Clock.monotonic() - began < 1m
+  })
+}
+
+test "a move finishes from an old server that takes ten calls a minute" {
+  with_servers(() => {
+    Peers.limit = RateLimit { server: "old", calls: 10, period: 1m, has_retry_after: false }
+    expect run_command("").exit_code == 0
+    expect_in_step()
   })
 }
 
