@@ -739,6 +739,25 @@ fn move_and_then_change() {
   Peers.source.apply(:delete_folder("acme"))
 }
 
+type CallsInPeriod = Int where 1 <= it <= 12
+type PeriodSeconds = Int where 1 <= it <= 120
+
+test "whatever a server's rate limit, one run makes every kind of change" (
+  is_old: Bool,
+  calls: CallsInPeriod,
+  seconds: PeriodSeconds,
+  has_retry_after: Bool,
+) {
+  set_time_limit(120s)
+  with_servers(() => {
+    move_and_then_change()
+    server: Text = if is_old { "old" } else { "new" }
+    Peers.limit = RateLimit { server, calls, period: 1s * seconds, has_retry_after }
+    expect run_command("").exit_code == 0
+    expect_in_step()
+  })
+}
+
 type Method = get | put | patch | delete
 type EditKind = star | delete | write | delete_label
 data EditStep { method: Method, call: Index, kind: EditKind, message: Index, label: Index }
