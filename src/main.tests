@@ -468,6 +468,27 @@ test "a move finishes from an old server that takes ten calls a minute" {
   })
 }
 
+test "a rate limit that never lifts stops the run" {
+  with_servers(() => {
+    (server, period, has_retry_after) = (each("old", "new"), each(1s, 24h), each(false, true))
+    Peers.limit = RateLimit { server, calls: 0, period, has_retry_after }
+    began = Clock.monotonic()
+    run = run_command("")
+    expect run.exit_code == 3 and run.stderr.ends_with("{server} server: the peer is busy: 429\n")
+    expect Clock.monotonic() - began < 17m
+  })
+}
+
+// The run has 21 calls to make.
+test "it waits as long as Retry-After asks" {
+  with_servers(() => {
+    Peers.limit = RateLimit { server: "old", calls: 20, period: 10m, has_retry_after: true }
+    since = checkpoint()
+    expect run_command("").exit_code == 0
+    expect since.outgoing_calls("GET /mailbox").size == 5  // The last of its four is sent twice.
+  })
+}
+
 test "a copy is fetched once in a run if it has an ETag, and otherwise in every pass" {
   with_servers(() => {
     Peers.source.has_etags = each(true, false)

@@ -33,6 +33,10 @@ pub fn from_env() -> NewServer {
   NewServer { api: calls.with_retries(web.from_env(url: "NEW_URL", bearer: "NEW_TOKEN")) }
 }
 
+fn NewServer.send(self, path: Url, call: web.Request) {
+  _ = calls.when_allowed(() => @api.request(path, call))
+}
+
 // Returns each label's name, by its id.
 pub fn NewServer.labels(self) -> Map<Text, Text> {
   labels = calls.list<Label>(@api, "/labels") catch e { fail explain("list the labels", e) }
@@ -41,11 +45,11 @@ pub fn NewServer.labels(self) -> Map<Text, Text> {
 
 pub fn NewServer.put_label(self, id: Str, name: Name) {
   call = web.Request { method: "PUT", body: :json(json.encode(LabelBody { name })) }
-  _ = @api.request("/labels/{id}", call) catch e { fail explain("name a label {name}", e) }
+  @send("/labels/{id}", call) catch e { fail explain("name a label {name}", e) }
 }
 
 pub fn NewServer.delete_label(self, id: Str) {
-  _ = @api.request("/labels/{id}", web.Request { method: "DELETE" }) catch e {
+  @send("/labels/{id}", web.Request { method: "DELETE" }) catch e {
     if e.code == "404" { return }
     fail explain("delete label {id}", e)
   }
@@ -76,7 +80,7 @@ pub fn NewServer.upload(self, found: Found, contents: [u8]) -> Upload {
 
   date = dates.format(found.date)
   path: Url = "/messages/{found.message_id}?label={found.label}&date={date}&read={found.is_read}"
-  _ = @api.request(path, call) catch e {
+  @send(path, call) catch e {
     if e.code == "412" { return :stored }
     if e.code == "413" { return :refused("it's too large") }
     if e.code == "422" { return :refused("it doesn't accept the contents") }
@@ -91,7 +95,7 @@ pub fn NewServer.upload(self, found: Found, contents: [u8]) -> Upload {
 fn NewServer.change(self, listing: Listing, id: Str, method: Str, body: web.Body) {
   headers: [(Str, Str)] = [("if-match", listing.etags[id])]
   call = web.Request { method, headers, body, effect: :repeatable }
-  _ = @api.request("/messages/{id}", call) catch e {
+  @send("/messages/{id}", call) catch e {
     if e.code == "404" or e.code == "412" { return }
     fail explain("change message {id}", e)
   }

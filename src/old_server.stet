@@ -26,7 +26,9 @@ pub fn from_env() -> OldServer {
 }
 
 pub fn OldServer.mailbox(self) -> Mailbox {
-  @api.get_json<Mailbox>("/mailbox") catch e { fail explain("read the mailbox", e) }
+  calls.when_allowed(() => @api.get_json<Mailbox>("/mailbox")) catch e {
+    fail explain("read the mailbox", e)
+  }
 }
 
 pub fn OldServer.folders(self) -> List<Folder> {
@@ -61,9 +63,8 @@ pub fn OldServer.download(self, folder: Folder, entry: Entry) -> List<u8> {
 
   action: LogLine = "fetch message {entry.id} of {folder.title()}"
   call = web.Request { max_body: entry.size + 1, timeout: calls.transfer_time(entry.size) }
-  response = @api.request("/folders/{folder.id}/messages/{entry.id}", call) catch e {
-    fail explain(action, e)
-  }
+  path: Url = "/folders/{folder.id}/messages/{entry.id}"
+  response = calls.when_allowed(() => @api.request(path, call)) catch e { fail explain(action, e) }
 
   // A body with no length of its own looks whole even when it was cut off.
   if response.body.size != entry.size {
