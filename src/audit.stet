@@ -5,7 +5,7 @@ import ./mail { Filing, Found }
 
 // Whether `held`, which has every message on the new server by its id, is what these copies make.
 pub fn is_exact(owner: Owner, copies: [Found], held: Map<Text, Filing>) -> Bool {
-  claim if result { holds_exactly(owner, copies, held) }
+  claim result == holds_exactly(owner, copies, held)
 
   messages = mail.combine(copies)
   has_all = messages.all(

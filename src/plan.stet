@@ -90,19 +90,22 @@ pub fn changes(owner: Owner, wanted: Wanted, held: Map<Text, Filing>) -> Map<Tex
   planned
 }
 
-// A message has the labels of exactly the folders that it's in, and its date and read mark.
+// A message has the labels of exactly the folders that it's in, and its date and read mark. A moved
+// one that's in no folder is only still there if someone has labeled it.
 pub spec fn is_up_to_date(owner: Owner, wanted: Wanted, id: Text, held: Filing) -> Bool {
   if owner.owns(id) and wanted.messages.get(id) is some(filing) {
     held.date == filing.date and held.is_read == filing.is_read and every label: Text {
       if owner.owns(label) { held.labels.has(label) == filing.labels.has(label) }
     }
   } else {
-    every label in held.labels { not owner.owns(label) }
+    (every label in held.labels { not owner.owns(label) })
+      and not (owner.owns(id) and held.labels.is_empty())
   }
 }
 
 // Only moved mail that's known to be gone is deleted, and only if nobody has labeled it. No message
-// loses a label that isn't the move's, and other mail keeps its date and read mark.
+// loses a label that isn't the move's, or gains one that it wasn't found under, and other mail
+// keeps its date and read mark.
 pub spec fn is_harmless(
   owner: Owner,
   wanted: Wanted,
@@ -117,7 +120,12 @@ pub spec fn is_harmless(
       and every label in held.labels { owner.owns(label) }
     :refile(filing) => (every label in held.labels {
       owner.owns(label) or filing.labels.has(label)
-    }) and (owner.owns(id) or (filing.date == held.date and filing.is_read == held.is_read))
+    })
+      and (every label in filing.labels {
+        held.labels.has(label)
+          or (wanted.messages.get(id) is some(found) and found.labels.has(label))
+      })
+      and (owner.owns(id) or (filing.date == held.date and filing.is_read == held.is_read))
   }
 }
 
