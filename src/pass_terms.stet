@@ -78,3 +78,10 @@ spec fn is_label_of_listed_folder(id: Str) -> Bool {
     }
   }
 }
+
+spec fn was_assigned(id: Str, name: Text) -> Bool {
+  label_names.assign.calls.size == 1
+    and last NewServer.labels returned listed
+    and last label_names.assign(_, listed) returned names
+    and names.get(id) == name
+}

@@ -70,6 +70,15 @@ pub fn Move.run_pass(edit self) -> Pass {
   // Rule 5: it never renames a label that isn't a folder's.
   claim before NewServer.put_label(_, id, _) { is_label_of_listed_folder(id) }
 
+  // Rule 2: the names that are sent were chosen together, beside every label that was listed.
+  claim before NewServer.put_label(_, id, name) { was_assigned(id, name) }
+
+  // The plan's claims are about this move and the latest listing.
+  claim before Move.change_messages(_, _, mover, _, held) {
+    (any OldServer.mailbox returned mailbox { mover == Owner(mailbox.id) })
+      and (last NewServer.messages returned latest and identical(latest, held))
+  }
+
   // Rule 3: a pass that may end the move has every copy that's on the old server, and no others.
   claim if succeeds and result.is_quiet() and result.problems().is_empty() { saw_whole_mailbox() }
   claim if succeeds {
@@ -125,6 +134,9 @@ pub fn Move.run_pass(edit self) -> Pass {
   // If the old server changed, a copy may have slipped between two pages of any folder's list.
   read_in_full = if pass.is_steady { pass.read_in_full } else { Set() }
   wanted = Wanted { messages: mail.combine(pass.copies), read_in_full, is_complete }
+
+  // This step keeps the proof of rule 4 quick.
+  prove looked_at_every_copy()
   @change_messages(edit pass.work, owner, wanted, listing)
   if is_complete { @delete_labels(edit pass.work, owner, paths, labels) }
   pass
