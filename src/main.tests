@@ -536,6 +536,19 @@ test "a message that's swapped for another and back isn't remembered as the othe
   })
 }
 
+// The letter gets the address and the ETag that the invoice was fetched under.
+test "mail in a folder that's deleted and made again isn't taken for what was there before" {
+  with_servers(() => {
+    Peers.script = [
+      (7, :delete_folder("in")),
+      (7, :put_folder("in", ["Inbox"])),
+      (8, :deliver("in", yes, day(0))),
+    ]
+    expect run_command("").exit_code == 0
+    expect_in_step()
+  })
+}
+
 // The first pass makes 13 calls. The second makes 7, and finds the letter gone.
 test "a message that's deleted and later restored, with its old ETag, is copied again" {
   with_servers(() => {
