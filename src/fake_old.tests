@@ -5,17 +5,14 @@ import server/scenarios { FakeResponse, PeerRequest }
 
 pub data OldMessage { id: Text, contents: List<u8>, date: Moment, is_read: Bool, version: Int }
 
-// `history` has the different contents that each message id has stood for.
-pub data OldFolder {
-  path: List<Text>,
-  messages: List<OldMessage> = [],
-  history: Map<Text, List<List<u8>>> = Map(),
-}
+pub data OldFolder { path: List<Text>, messages: List<OldMessage> = [] }
 
-// Dates are listed in the time zone that's `zone` minutes east of UTC.
+// Dates are listed in the time zone that's `zone` minutes east of UTC. `history` has the different
+// contents that there have been, by folder id, message id and size.
 pub data FakeOld {
   mailbox_id: Text = "ann",
   folders: Map<Text, OldFolder> = Map(),
+  history: Map<(Text, Text, Int), List<List<u8>>> = Map(),
   has_etags: Bool = true,
   zone: Int = 0,
   state: Int = 0,
@@ -30,8 +27,8 @@ pub fn FakeOld.put_folder(edit self, id: Str, path: [Text]) {
 }
 
 // A new message gets the lowest id that's free in its folder, so ids are shared and used again.
-// ETags say as little as API.md allows: each address starts at "1", and gets an earlier ETag back
-// along with the earlier contents.
+// ETags say even less than API.md asks: at each address they start at "1" for each size, and an
+// earlier one comes back along with the earlier contents.
 pub fn FakeOld.add(
   edit self,
   folder_id: Str,
@@ -44,7 +41,7 @@ pub fn FakeOld.add(
   var number = 1
   while folder.messages.any(message => message.id == "{number}") { number += 1 }
 
-  edit history = folder.history.get_or_insert("{number}", [])
+  edit history = @history.get_or_insert((folder_id, "{number}", contents.size), [])
   history.push_unique(copy contents)
   version = 1 + (history.find_where(earlier => earlier == contents) else panic("it was just added"))
   folder.messages.push(OldMessage {

@@ -549,6 +549,18 @@ test "mail in a folder that's deleted and made again isn't taken for what was th
   })
 }
 
+// The first pass makes 13 calls.
+test "a copy with another size or date is fetched again, even if it has the same ETag" {
+  with_servers(() => {
+    Peers.source.history = Map()  // So the ETags start again.
+    (contents, date) = each(("memo", day(3)), ("receipt", day(8)), ("memo", day(8)))
+    Peers.script = [(13, :delete("in", "invoice")), (13, :deliver("in", contents, date))]
+    expect run_command("").exit_code == 0
+    expect Peers.source.copies_of(contents)[0].version == 1
+    expect_in_step()
+  })
+}
+
 // The first pass makes 13 calls. The second makes 7, and finds the letter gone.
 test "a message that's deleted and later restored, with its old ETag, is copied again" {
   with_servers(() => {
