@@ -10,6 +10,11 @@
 3. **What if other mail is filed under a folder's label on the new server?** The counts have to
    match, so a pass takes that label off. The message itself stays, with its other labels.
 4. **What if true copies disagree?** The message is read if any copy is, and has the earliest date.
+5. **Can the old server's ETags be trusted?** Within one run, a copy that's listed again with the same
+   address, ETag, size and date isn't fetched again. If a server reused all four for other contents,
+   the run would take one message for the other, and only the next run would put that right. The
+   alternative is to fetch everything in every pass, for which staff would have to stay out of the
+   mailbox far longer.
 
 ## Rules that must always hold
 1. Two messages become one only if their contents match exactly, whatever their identifiers say.

@@ -49,7 +49,8 @@ are made. They say what a run never does, and what "Done" means, but not that a 
 - Two copies get the same id on the new server exactly when their contents have the same SHA-256.
 - A message is uploaded with just the bytes that were fetched, under the id of those bytes. A fetch
   is accepted only with the listed size and ETag. A copy that isn't fetched again gets the id that's
-  remembered for its own folder, id and ETag. Remembering the right one there is only tested.
+  remembered for its own folder, id, ETag, size and date. Remembering the right one there is only
+  tested.
 - Combining copies loses none, and makes up no label, date or read mark. A message has its copies'
   earliest date, and is read if any of them is.
 - Every folder is given a label name. Folders with different ids get different label ids, and names

@@ -62,8 +62,9 @@ spec fn was_fetched_as(owner: Owner, folder: Folder, entry: Entry, id: Text) -> 
 
 // This leaves version_of out on purpose, so that a slip there can't change the claim too.
 spec fn Move.remembers(self, folder: Folder, entry: Entry, id: Text) -> Bool {
+  Entry { id: entry_id, size, date, .. } = entry
   entry.etag is some(etag)
-    and @fetched.get(Version { folder_id: folder.id, entry_id: entry.id, etag }) == id
+    and @fetched.get(Version { folder_id: folder.id, entry_id, etag, size, date }) == id
 }
 
 // Whether this is an id of the move of the mailbox that's being read.

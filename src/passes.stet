@@ -15,10 +15,12 @@ import ./report { FolderCount, Work }
 const calls_at_once = 8
 
 // Only an ETag says that the bytes at an address are unchanged, since a message's id can be reused.
-data Version { folder_id: Text, entry_id: Text, etag: Text }
+// Even that is believed only with the same size and date, in case a server reuses its ETags too.
+data Version { folder_id: Text, entry_id: Text, etag: Text, size: Size, date: Moment }
 
 fn version_of(folder: Folder, entry: Entry) -> Version? {
-  Version { folder_id: folder.id, entry_id: entry.id, etag: try entry.etag }
+  etag = try entry.etag
+  Version { folder_id: folder.id, entry_id: entry.id, etag, size: entry.size, date: entry.date }
 }
 
 // `fetched` has the message id of what earlier passes downloaded, which keeps later passes short.
