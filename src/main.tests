@@ -39,6 +39,7 @@ fn RateLimit.refusal(edit self, server: Str) -> FakeResponse? {
 // Staff take each action in `script` just before the old server answers its call of that number.
 // The answer to `slow_call` takes 30 s to arrive, and every call from `down_from` on gets a 503.
 // Each of `edits` comes just before the new server answers the call with that method and number.
+// Every write of the message that has `troubled`'s contents gets its status, or no answer for 0.
 // `made_for` says which old mailbox each label and message was created for, by its id.
 shared type Servers {
   source: FakeOld,
@@ -49,6 +50,7 @@ shared type Servers {
   down_from: Int? = none,
   limit: RateLimit? = none,
   edits: List<(Text, Int, Edit)> = [],
+  troubled: (Text, Int)? = none,
   new_calls: Map<Text, Int> = Map(),
   made_for: Map<Text, Text> = Map(),
 }
@@ -100,6 +102,11 @@ fn Servers.respond_as_new(edit self, request: PeerRequest) -> FakeResponse {
 
   @new_calls.increment(method)
   if method == "GET" { return @target.respond(request) }
+  if @troubled is some((contents, status)) and request.route is [_, "messages", id] {
+    written = @target.messages.get(id)?.contents else copy request.body.bytes
+    if written == contents.bytes { return FakeResponse { status } }
+  }
+
   before = @target
   response = @target.respond(request)
   if request.route is ["PUT", _, id] and not before.labels.has(id) and not before.messages.has(id) {
@@ -331,6 +338,16 @@ test "a message that the new server refuses is named, and the rest are moved" {
     expect run.exit_code == 1 and run.stderr.contains(`won't take message 1 of "100% done"`)
     expect run.stdout.contains("100% done       100_ done          1         1         0")
     expect Peers.target.messages.size == 3 and not run.stdout.contains("Pass 3")
+  })
+}
+
+test "a message that always gets a 500 from the new server doesn't hold up later folders" {
+  with_servers(() => {
+    Peers.source.add("empty", "memo")
+    Peers.troubled = (yes, 500)
+    run = run_command("")
+    expect Peers.target.summary().has("memo: day 1, unread, 100_ done")
+    expect run.exit_code == 1 and run.stderr.contains("message 2 of Inbox")
   })
 }
 
