@@ -7,6 +7,7 @@ import server/scenarios {
 }
 import ./fake_new { Edit, FakeNew, NewMessage }
 import ./fake_old { Action, FakeOld, day }
+import ./ids { Owner }
 
 // A server answers only this many `calls` in each `period`, and the others get a 429.
 data RateLimit {
@@ -800,6 +801,29 @@ fn move_and_then_change() {
   Peers.source.apply(:deliver("in", "memo", day(7)))
   Peers.source.apply(:put_folder("empty", ["INBOX"]))
   Peers.source.apply(:delete_folder("acme"))
+}
+
+// The memo is to be stored, one letter refiled and the other deleted. The invoice has to be refiled
+// too.
+test "however the writes of one message fail, it's named, and all other changes are made" {
+  with_servers(() => {
+    move_and_then_change()
+    contents: Text = each("memo", no, yes)
+    Peers.troubled = (contents, each(0, 400, 403, 409, 500, 503))
+    run = run_command("")
+    expect run.exit_code == 1 and run.stdout.contains("In label")
+    expect run.stderr.count("mailmove: ") == 2
+      and run.stderr.contains("some mail couldn't be moved")
+    expect run.stderr.contains(
+      if contents == "memo" { "message 2 of Inbox" } else { Owner("ann").message_id(contents) }
+    )
+
+    others = Peers.target.summary().filter(line => not line.starts_with(contents))
+    Peers.troubled = none
+    expect run_command("").exit_code == 0
+    expect_in_step()
+    expect others == Peers.target.summary().filter(line => not line.starts_with(contents))
+  })
 }
 
 type CallsInPeriod = Int where 1 <= it <= 12
