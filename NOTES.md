@@ -40,10 +40,10 @@
 - The move isn't done if the new server no longer matches at the final count, even where the numbers
   agree: a label may be missing, or hold a different message, date or read mark.
 - A folder that's renamed keeps its label, which is renamed too. A deleted folder's label is deleted.
-- A message that can't be fetched, or that the new server refuses, doesn't stop the others. It's
-  named at the end, and the move isn't done.
-- Nor does a folder whose messages can't be listed, as long as the old server still answers. Its row
-  has `?` for its own counts.
+- A message that can't be fetched, stored, changed or deleted doesn't stop the others, as long as
+  the server still answers other calls. It's named at the end, and the move isn't done.
+- Nor does a folder whose messages can't be listed. Its row has `?` for its own counts.
+- The run stops if the new server is full (507), or won't create, rename or delete a label.
 - A call that gets a 429 waits, for as long as any Retry-After asks, and is tried again for 15 minutes.
   One that times out or gets a 500, 502, 503 or 504 is tried up to five times.
 - If the old server lists no folders at all, the run fails and changes nothing.

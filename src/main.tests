@@ -39,6 +39,7 @@ fn RateLimit.refusal(edit self, server: Str) -> FakeResponse? {
 
 // Staff take each action in `script` just before the old server answers its call of that number.
 // The answer to `slow_call` takes 30 s to arrive, and every call from `down_from` on gets a 503.
+// So does every call to the new server, once it has had `new_down_from` writes.
 // Each of `edits` comes just before the new server answers the call with that method and number.
 // Every write of the message that has `troubled`'s contents gets its status, or no answer for 0.
 // `made_for` says which old mailbox each label and message was created for, by its id.
@@ -49,6 +50,7 @@ shared type Servers {
   old_calls: Int = 0,
   slow_call: Int? = none,
   down_from: Int? = none,
+  new_down_from: Int? = none,
   limit: RateLimit? = none,
   edits: List<(Text, Int, Edit)> = [],
   troubled: (Text, Int)? = none,
@@ -96,6 +98,10 @@ fn Servers.expect_live_copies_kept(self, was: NewMessage, now: NewMessage) {
 }
 
 fn Servers.respond_as_new(edit self, request: PeerRequest) -> FakeResponse {
+  if @new_down_from is some(write) and write <= @target.writes {
+    return FakeResponse { status: 503 }
+  }
+
   method = request.route[0]
   for (cue, call, action) in @edits {
     if cue == method and call == (@new_calls.get(method) else 0) { @target.apply(action) }
@@ -826,6 +832,27 @@ test "however the writes of one message fail, it's named, and all other changes 
   })
 }
 
+test "a new server that goes down after any write stops the run within a minute" {
+  with_servers(() => {
+    move_and_then_change()
+    Peers.new_down_from = Peers.target.writes + each(0..7)
+    began = Clock.monotonic()
+    run = run_command("")
+    expect run.exit_code == 3 and run.stderr.contains("on the new server")
+    expect Clock.monotonic() - began < 1m
+  })
+}
+
+test "a new server that's full, or never allows a write, stops the run" {
+  with_servers(() => {
+    move_and_then_change()
+    status = each(429, 507)
+    Peers.troubled = (each("memo", no, yes), status)
+    run = run_command("")
+    expect run.exit_code == 3 and run.stderr.ends_with(": {status}\n")
+  })
+}
+
 type CallsInPeriod = Int where 1 <= it <= 12
 type PeriodSeconds = Int where 1 <= it <= 120
 
@@ -869,7 +896,7 @@ fn EditStep.action(self) -> Edit {
   }
 }
 
-// The first run may be left unfinished, or fail if a label vanishes under it.
+// The first run may be left unfinished.
 test "whatever others do on the new server, nothing of theirs is harmed" (steps: EditSteps) {
   set_time_limit(120s)
   with_servers(() => {
@@ -880,8 +907,7 @@ test "whatever others do on the new server, nothing of theirs is harmed" (steps:
       (step.method.name.upper_ascii(), call, step.action())
     })
 
-    first = run_command("")
-    expect first.exit_code <= 1 or (first.exit_code == 3 and first.stderr.ends_with(": 409\n"))
+    expect run_command("").exit_code <= 1
     Peers.edits = []
     expect run_command("").exit_code == 0
     expect_in_step()

@@ -67,6 +67,13 @@ pub fn NewServer.messages(self) -> Listing {
   Listing { filings, etags, written_dates }
 }
 
+// Fails unless the trouble is this one message's, which shouldn't hold up the rest.
+fn NewServer.fail_if_unusable(self, action: LogLine, failure: error.Error) {
+  is_busy_or_full = failure.code == "429" or failure.code == "507"
+  if is_busy_or_full { fail explain(action, failure) }
+  _ = calls.list<Label>(@api, "/labels") catch _ { fail explain(action, failure) }
+}
+
 pub type Upload = stored | refused(LogLine)
 
 // Stores a message as this copy is filed, unless it's there already.
@@ -84,7 +91,8 @@ pub fn NewServer.upload(self, found: Found, contents: [u8]) -> Upload {
     if e.code == "412" { return :stored }
     if e.code == "413" { return :refused("it's too large") }
     if e.code == "422" { return :refused("it doesn't accept the contents") }
-    fail explain("store a message", e)
+    @fail_if_unusable("store a message", e)
+    return :refused("{e}")
   }
 
   :stored
@@ -92,16 +100,21 @@ pub fn NewServer.upload(self, found: Found, contents: [u8]) -> Upload {
 
 // Changes a message only if it's still as it was listed, so that a call that arrives late can't
 // undo a newer one. If it isn't, that's no failure, since the next pass looks at the message again.
-fn NewServer.change(self, listing: Listing, id: Str, method: Str, body: web.Body) {
+// Returns the problem if the server wouldn't make the change.
+fn NewServer.change(self, listing: Listing, id: Str, method: Str, body: web.Body) -> LogLine? {
   headers: [(Str, Str)] = [("if-match", listing.etags[id])]
   call = web.Request { method, headers, body, effect: :repeatable }
   @send("/messages/{id}", call) catch e {
-    if e.code == "404" or e.code == "412" { return }
-    fail explain("change message {id}", e)
+    if e.code == "404" or e.code == "412" { return none }
+    action: LogLine = "change message {id}"
+    @fail_if_unusable(action, e)
+    return explain(action, e).message
   }
+
+  none
 }
 
-pub fn NewServer.refile(self, listing: Listing, id: Str, filing: Filing) {
+pub fn NewServer.refile(self, listing: Listing, id: Str, filing: Filing) -> LogLine? {
   // A PATCH always replaces the date, so one that's to stay goes back just as it came.
   is_same_date = filing.date == listing.filings[id].date
   date = if is_same_date { listing.written_dates[id] } else { dates.format(filing.date) }
@@ -109,4 +122,6 @@ pub fn NewServer.refile(self, listing: Listing, id: Str, filing: Filing) {
   @change(listing, id, "PATCH", :json(json.encode(patch)))
 }
 
-pub fn NewServer.delete(self, listing: Listing, id: Str) { @change(listing, id, "DELETE", :empty) }
+pub fn NewServer.delete(self, listing: Listing, id: Str) -> LogLine? {
+  @change(listing, id, "DELETE", :empty)
+}

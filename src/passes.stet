@@ -33,8 +33,8 @@ data FolderTally { folder: Folder, label: Text, copies: Size?, distinct: Size? }
 
 // What a pass has found and done so far.
 // - `stored` has the ids of the messages on the new server.
-// - `unread` says which folders and copies couldn't be read, and `refused` which couldn't be
-//   stored.
+// - `unread` says which folders and copies couldn't be read, and `refused` which messages
+//   couldn't be stored or changed.
 // - `read_in_full` has the labels of the folders in which nothing was unread.
 // - `is_steady` is set once the old server is known not to have changed while it was read.
 pub type Pass {
@@ -139,7 +139,8 @@ pub fn Move.run_pass(edit self) -> Pass {
 
   // This step keeps the proof of rule 4 quick.
   prove looked_at_every_copy()
-  @change_messages(edit pass.work, owner, wanted, listing)
+  refusals = @change_messages(edit pass.work, owner, wanted, listing)
+  pass.refused.append(refusals)
   if is_complete { @delete_labels(edit pass.work, owner, paths, labels) }
   pass
 }
@@ -320,7 +321,15 @@ fn Move.copy_message(self, pass: Pass, folder: Folder, label: Text, entry: Entry
   }
 }
 
-fn Move.change_messages(self, edit work: Work, owner: Owner, wanted: Wanted, listing: Listing) {
+// Returns a line for each change that the new server wouldn't make. Those don't count as work, so
+// that they don't call for another pass.
+fn Move.change_messages(
+  self,
+  edit work: Work,
+  owner: Owner,
+  wanted: Wanted,
+  listing: Listing,
+) -> List<LogLine> {
   claim before NewServer.delete(_, _, id) {
     owner.owns(id) and wanted.is_complete and not wanted.messages.has(id)
   }
@@ -337,13 +346,24 @@ fn Move.change_messages(self, edit work: Work, owner: Owner, wanted: Wanted, lis
   }
 
   changes = plan.changes(owner, wanted, listing.filings)
-  _ = tasks.map(changes.keys(), max_tasks: calls_at_once, id => match changes[id] {
+  ids = changes.keys()
+  problems = tasks.map(ids, max_tasks: calls_at_once, id => match changes[id] {
     :refile(filing) => @target.refile(listing, id, filing)
     :delete => @target.delete(listing, id)
   })
 
-  work.deleted = changes.count((_, change) => change is :delete)
-  work.updated = changes.size - work.deleted
+  var refusals = List<LogLine>()
+  for i, id in ids {
+    if problems[i] is some(problem) {
+      refusals.push(problem)
+    } else if changes[id] is :delete {
+      work.deleted += 1
+    } else {
+      work.updated += 1
+    }
+  }
+
+  refusals
 }
 
 // `is_exact` says whether each label holds just the messages that were found in its folder.
