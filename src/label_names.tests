@@ -1,3 +1,5 @@
+import tasks
+
 // Names the folders f0, f1 and so on.
 fn names_for(paths: [List<Text>], existing: [(Text, Text)] = []) -> List<Text> {
   var by_label = Map<Text, List<Text>>()
@@ -63,4 +65,14 @@ test "any folders get legal names that no other label has" (
   for name in names_for(paths + padded + padded, [("other", other)]) {
     expect is_legal(name) and unicode.name_key(name) != unicode.name_key(other)
   }
+}
+
+// A test measures CPU time in steps, so this doesn't depend on the machine.
+fn quick_names_for(paths: [List<Text>]) -> List<Text> {
+  tasks.isolated(limits: tasks.Limits { cpu: :total(5s) }, () => names_for(paths))
+}
+
+test "thousands of folders below one long path are named quickly" {
+  paths = List.filled_by<List<Text>>(3000, i => ["Ü".repeat(110), "{i}"])
+  expect quick_names_for(paths).last() == "{"Ü".repeat(96)} (3000)"
 }
