@@ -76,3 +76,15 @@ test "thousands of folders below one long path are named quickly" {
   paths = List.filled_by<List<Text>>(3000, i => ["Ü".repeat(110), "{i}"])
   expect quick_names_for(paths).last() == "{"Ü".repeat(96)} (3000)"
 }
+
+test "however their names clash, thousands of folders are named quickly" {
+  kind = each(0..4)
+  paths = List.filled_by<List<Text>>(4000, i => match kind {
+    0 => ["Tax"]
+    1 => [i.to_radix(2, 12).replace("0", "a").replace("1", "A")]
+    2 => [i.to_radix(2, 12).replace("0", "%").replace("1", "*")]
+    else => ["x".repeat(197) + "{(i / 8).zero_pad(3)}"]  // A number cuts off what differs.
+  })
+
+  expect quick_names_for(paths).size == 4000
+}
