@@ -32,6 +32,11 @@ fn candidate(path: [Text], number: Int) -> Name {
   "{whole.first_bytes(max_name_bytes - suffix.size).trim_chars(separators)}{suffix}"
 }
 
+// What names have in common if they may clash once they're cut to make room for a number.
+fn stem_of(name: Str) -> Text {
+  unicode.name_key(name.first_bytes(max_name_bytes - " (999999)".size))
+}
+
 // The number in a name such as "Clients (2)".
 fn number_in(name: Str) -> Int? {
   (_, ending) = name.cut_last('(')
@@ -41,7 +46,12 @@ fn number_in(name: Str) -> Int? {
 // The names that are in use on the new server, or have been promised to a label. A name that a
 // label gives up stays reserved, so renames can be sent in any order.
 // A key can have several holders, since the new server tells apart some names that have one key.
-type Registry { holders_by_key: Map<Text, Set<Text>>, name_by_label: Map<Text, Text> }
+// `last_numbers` has the highest number that has been given to each stem.
+type Registry {
+  holders_by_key: Map<Text, Set<Text>>,
+  name_by_label: Map<Text, Text>,
+  last_numbers: Map<Text, Int> = Map(),
+}
 
 // `existing` has the name of every label on the new server, by its id.
 fn Registry.new(existing: Map<Text, Text>) -> Registry {
@@ -65,7 +75,7 @@ fn Registry.is_free_for(self, label: Str, name: Str) -> Bool {
   holders.all(holder => holder == label)
 }
 
-fn Registry.choose(self, label: Str, path: [Text]) -> Name {
+fn Registry.choose(edit self, label: Str, path: [Text]) -> Name {
   claim @is_free_for(label, result)
 
   plain = candidate(path, 1)
@@ -77,11 +87,16 @@ fn Registry.choose(self, label: Str, path: [Text]) -> Name {
     if kept == current and @is_free_for(label, kept) { return kept }
   }
 
-  var number = 2
+  // Starting from 2 each time would take minutes for thousands of folders with one stem.
+  stem = stem_of(plain)
+  var number = @last_numbers.get(stem) else 1
   loop {
-    numbered = candidate(path, number)
-    if @is_free_for(label, numbered) { return numbered }
     number += 1
+    numbered = candidate(path, number)
+    if @is_free_for(label, numbered) {
+      @last_numbers[stem] = number
+      return numbered
+    }
   }
 }
 
