@@ -3,7 +3,7 @@ Each URL stands for one mailbox, and each call carries `Authorization: Bearer TO
 RFC 3339, and are carried over to the microsecond. Unknown JSON fields are ignored.
 
 A list comes in pages, as `{"items": […], "next": "CURSOR"}`. The next page is at the same path with
-`?after=CURSOR`, and the last page has no `next`.
+`?after=CURSOR`, and the last page has no `next`. A page has at most 16 MiB.
 
 ## The old server, which has folders
 | Call | Answer |

@@ -15,6 +15,13 @@
    the run would take one message for the other, and only the next run would put that right. The
    alternative is to fetch everything in every pass, for which staff would have to stay out of the
    mailbox far longer.
+6. **Can a write that timed out take effect much later?** We assume not. If one does, after the run
+   has said "Done", it can bring back a deleted message or a label's old name, and only the next run
+   notices. Ruling that out needs a way to cancel a call on the new server. Until there's one, run
+   the command once more just before staff switch.
+7. **Should the old Inbox go into the new server's own?** Today it gets a label of its own, such as
+   "Inbox (2)", so that its count can match. Sharing would mean either taking new mail out of the
+   inbox, or giving up that count.
 
 ## Rules that must always hold
 1. Two messages become one only if their contents match exactly, whatever their identifiers say.

@@ -33,7 +33,7 @@ which is otherwise 10. Progress and problems go to standard error.
 | 0 | Done |
 | 1 | Not finished: the mailbox kept changing, or some mail couldn't be moved. The counts are printed |
 | 2 | A wrong option or setting |
-| 3 | A call to a server failed, even after any retries |
+| 3 | A server is down, full or refuses the token, or another call that the run can't do without failed |
 
 It's safe to stop it and run it again. It keeps no files, so each run reads all of the old mail once,
 but only uploads what's missing. **Stop running it once staff have switched to the new server,**
@@ -64,36 +64,40 @@ are made. They say what a run never does, and what "Done" means, but not that a 
   old mailbox's id, and a dash. Two mailboxes' moves share no id unless those bits are the same.
 - Only the labels of listed folders are created or renamed. Every call is a GET, apart from the five
   writes in src/new_server.stet. That those go to the new server is only tested.
-- No change that's sent deletes a message that has someone else's label, takes such a label off, or
-  alters the date or read mark of other mail. That's by the new server's last listing. That a write
-  is dropped if the message has changed since is only tested.
+- No change that's sent deletes a message that has someone else's label, takes such a label off,
+  adds a label that the message wasn't found under, or alters the date or read mark of other mail.
+  That's by the new server's last listing. That a write is dropped if the message has changed since
+  is only tested.
 - No change that's sent takes from a moved message the label of a folder that wasn't read in full,
   or, while it has such a label, its read mark or an earlier date. Handing the plan the right list
   of such folders is only tested.
 - If a complete pass plans no change, each message listed on the new server has the labels of just
-  the folders that it was found in, and a moved one has its combined date and read mark.
-- It exits with 0 only if its last pass read all of an unchanged old server, and the check below
-  passed against just the copies that this pass found.
+  the folders that it was found in, and a moved one has its combined date and read mark. A moved
+  one that wasn't found is still there only if it has someone else's label.
+- It exits with 0 only if its last pass read all of an unchanged old server, and the check of the
+  messages, below, passed against just the copies that this pass found.
 - The final count has a row for each folder that the last pass listed, even one whose messages
   couldn't be listed. The numbers in it, and printing it, are only tested.
 
 ## What's checked on every run
 - Each label name is legal before it's sent.
 - Before it says "Done", it lists the new server again, and checks that every folder's label is
-  there and holds exactly the messages that were found in it, with their dates and read marks. That
-  check is proved never to pass a listing that differs.
+  there and holds exactly the messages that were found in it, with their dates and read marks. The
+  check of the messages is proved to pass a listing exactly when it matches. Noticing that an empty
+  folder's label is missing is only tested.
 
 ## What's only tested
-- Everything to do with HTTP: addresses, paging, parsing, retries and conditional writes.
+- Everything to do with HTTP: addresses, paging, parsing, writing dates, retries, rate limits and
+  conditional writes.
 - That every planned change is sent, that a move finishes once the mailbox stands still, and that
   one that failed or was killed can be run again.
 - The numbers and the text that are printed.
 
 Whole runs are tested against fake servers, with staff acting at random on either one, failed and
-late calls, and two runs at once. The fakes check after every write that no live mail was deleted,
-and that nothing of anyone else's was harmed. A script kills and resumes the built program on 10,000
-copies. By hand, 100,000 copies in 600 folders, one of them 50 MB, took one to three minutes against
-the stand-ins, and 120 MB of memory. Up to eight messages are in memory at a time.
+late calls, rate limits, and two runs at once. The fakes check after every write that no live mail
+was deleted or lost a label, and that nothing of anyone else's was harmed. A script kills and resumes
+the built program on 10,000 copies. By hand, 100,000 copies in 600 folders, one of them 50 MB, took
+one to three minutes against the stand-ins, and 120 MB of memory. Up to eight messages are in memory
+at a time.
 
-It hasn't met a real provider. And if a write that timed out takes effect after the run has ended,
-only the next run can notice.
+It hasn't met a real provider. The open questions in NOTES.md say what it takes on trust.
