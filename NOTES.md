@@ -1,45 +1,42 @@
 # Notes
 
 ## Open questions
-1. **What do the two servers' APIs look like?** SPEC.md doesn't say, so API.md defines both, along
-   with what makes a label name legal. Real providers will need src/old_server.stet and
-   src/new_server.stet adapted.
-2. **Do staff work on the new server before the move ends?** We assume that they stay on the old
-   one, which therefore wins: a pass puts back the date, read mark and labels of moved mail, and
-   copies again what was deleted only on the new server.
-3. **What if other mail is filed under a folder's label on the new server?** The counts have to
-   match, so a pass takes that label off. The message itself stays, with its other labels.
-4. **What if true copies disagree?** The message is read if any copy is, and has the earliest date.
-5. **Can the old server's ETags be trusted?** Within one run, a copy that's listed again with the same
-   address, ETag, size and date isn't fetched again. If a server reused all four for other contents,
-   the run would take one message for the other, and only the next run would put that right. The
-   alternative is to fetch everything in every pass, for which staff would have to stay out of the
-   mailbox far longer.
-6. **Can a write that timed out take effect much later?** We assume not. If one does, after the run
-   has said "Done", it can bring back a deleted message or a label's old name, and only the next run
-   notices. Ruling that out needs a way to cancel a call on the new server. Until there's one, run
-   the command once more just before staff switch.
-7. **Should the old Inbox go into the new server's own?** Today it gets a label of its own, such as
-   "Inbox (2)", so that its count can match. Sharing would mean either taking new mail out of the
-   inbox, or giving up that count.
+None.
 
 ## Rules that must always hold
 1. Two messages become one only if their contents match exactly, whatever their identifiers say.
    Messages that do match are stored once.
-2. Two different folders never end up as one label, and every label has a legal name.
+2. Whatever the map says, two different folders never end up as one label, and every label has a
+   legal name.
 3. When the command says that it's done, each label holds exactly the distinct messages of its
-   folder, with their dates and read marks.
+   folder, with their dates and read marks. Only a shared label, which is one that the map puts a
+   folder `into`, may hold other mail too.
 4. No mail is lost. The old server is only read, and a moved message is deleted from the new one
-   only when it's known to be gone from the old one.
+   only when it's known to be gone from every old folder that the map doesn't leave out.
 5. Mail and labels that this move didn't create are never deleted or renamed, and that mail keeps
    its date and read mark.
 6. A run that fails or is killed can simply be run again, and nothing is stored twice.
+7. A shared label is never renamed or deleted, and mail that this move didn't bring never loses it.
+8. A preview changes nothing on either server.
 
 ## Other rules
+- API.md defines both servers, and what makes a label name legal. Real providers will need
+  src/old_server.stet and src/new_server.stet adapted.
+- Staff stay on the old server until the move ends, so it wins: a pass puts back the date, read mark
+  and labels of moved mail, and copies again what was deleted only on the new server.
+- Other mail that's filed under a folder's label loses that label, unless it's shared. The message
+  itself stays, with its other labels.
+- If true copies disagree, the message is read if any copy is, and has the earliest date.
+- Within one run, a copy that's listed again with the same address, ETag, size and date isn't fetched
+  again. If a server reused all four for other contents, the run would take one message for the
+  other, and only the next run would put that right.
+- A write that timed out is taken not to land much later. If one does, after the run has said "Done",
+  it can bring back a deleted message or a label's old name, and only the next run notices. So run
+  the command once more just before staff switch.
 - Contents are compared by the SHA-256 of all their bytes, so even a different line ending or
   `Received` header makes a different message.
-- Deletions wait for a pass that read all of the old server while nothing on it changed. Until then,
-  a message that seems gone may only have been moved.
+- Deletions wait for a pass that read every folder that isn't left out, while nothing on the old
+  server changed. Until then, a message that seems gone may only have been moved.
 - A message that a pass finds gets the labels of the folders that it was found in. It loses a
   folder's label only in a pass that read all of that folder while nothing on the old server changed.
   Until then it also keeps its read mark and an earlier date, since they may come from a copy that
@@ -58,3 +55,25 @@
   was moved there from another old mailbox.
 - A message that's deleted from the old server is kept on the new one if someone has given it a
   label of their own there. It only loses its folders' labels.
+
+### With a map
+- A rule covers the folder with exactly its path, and all below it. The deepest rule wins.
+- A rule that covers no folder is noted once in a run, by the first pass that finds it so. One that
+  only loses to deeper rules isn't noted.
+- A `label` rule's name is cleaned, cut and numbered like any other, and has no first claim on it.
+- An `into` label is found without regard to case or to how accents are encoded. Folders below take
+  the name as the new server spells it, so they need that label even if the rule's own folder is gone.
+- On this mailbox's moved mail, a shared label comes and goes as a folder's label does, and doesn't
+  save a deleted message. Only that mail is counted. Once no folder goes into the label, it's someone
+  else's again.
+- A folder that's left out is never listed, and gives no date or read mark. Mail that's only in such
+  folders counts as gone.
+- The own label of a folder that's newly left out or shared goes as a deleted folder's does: it waits
+  as other deletions do, but not for a message that the new server won't change.
+- A map file is refused before any setting is looked at, with the number of each faulty rule. A null,
+  a repeated field and `"skip": false` are faults. An empty list is a map that does nothing.
+- Each pass refuses, before its first write, if two folders would go into one label, if a folder's
+  `into` label is missing or was created by any mailbox's move, or if every folder is left out. That
+  exits with 2 and prints no counts, even if earlier passes wrote.
+- A preview gives a run's notes and refusals, and the names that its first pass would choose. A later
+  pass may drop a number, once the label that had the plain name has given it up.
