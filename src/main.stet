@@ -2,6 +2,7 @@
 import cli
 import io
 import web
+import ./folder_map { FolderMap }
 import ./new_server { NewServer }
 import ./old_server { OldServer }
 import ./passes { Comparison, Move, Pass }
@@ -28,6 +29,7 @@ claim never uses NewServer.delete_label except [Move.run_pass]
 // Moves the mailbox at OLD_URL to NEW_URL, signing in with OLD_TOKEN and NEW_TOKEN.
 data Options is cli.Cli {
   passes: PassLimit = 10,  // stop after this many passes, even if none was quiet
+  map: cli.File?,          // a JSON list of rules for where folders go
 }
 
 type PassLimit = Int where it >= 1
@@ -89,9 +91,24 @@ fn run(edit move: Move, limit: PassLimit) -> u8 {
   0
 }
 
+// Returns none once it has said why the file won't do.
+fn read_map(file: cli.File) -> FolderMap? {
+  folder_map.parse(io.read(file.path())) catch e {
+    match e {
+      io.Error(unreadable) => Log.line("mailmove: {unreadable}")
+      folder_map.Refusal(refusal) => for problem in refusal.problems {
+        Log.line("mailmove: {file}: {problem}")
+      }
+    }
+
+    none
+  }
+}
+
 fn main() -> u8 {
   options = cli.read<Options>("mailmove") catch e { return cli.report(e) }
-  var move = Move(old_server.from_env(), new_server.from_env()) catch e {
+  map = if options.map is some(file) { read_map(file) else return 2 } else { FolderMap {} }
+  var move = Move(old_server.from_env(), new_server.from_env(), map) catch e {
     return io.report(2, "mailmove: {e}")
   }
 

@@ -3,7 +3,7 @@ import codec
 import tasks
 import server/scenarios {
   Behavior, FakeResponse, PeerRequest, Peers, checkpoint, peer_address, run_command, set_peer,
-  set_peer_behavior,
+  set_peer_behavior, write_file,
 }
 import ./fake_new { Edit, FakeNew, NewMessage }
 import ./fake_old { Action, FakeOld, day }
@@ -955,6 +955,64 @@ test "a slow run doesn't delete new mail that another run has just copied" {
     })
 
     expect exit_codes == [if call == 12 { 1 } else { 0 }, 0]
+    expect_in_step()
+  })
+}
+
+// ## With a map
+
+fn run_with_map(rules: [Text], options: Str = "") -> scenarios.CommandResult {
+  write_file("firm.json", "[{rules.join(", ")}]")
+  run_command("--map firm.json {options}")
+}
+
+fn run_without_settings(story: fn()) { scenarios.run(main, autostart: false, story) }
+
+test "a map that's missing, or has an illegal name, is refused before any setting" {
+  run_without_settings(() => {
+    expect run_command("--map firm.json") == scenarios.CommandResult {
+      exit_code: 2,
+      stderr: "mailmove: \"firm.json\": no such file or folder\n",
+    }
+
+    expect run_with_map([`{"folder": ["Done"], "label": "100% done"}`]) == scenarios.CommandResult {
+      exit_code: 2,
+      stderr: "mailmove: firm.json: rule 1: \"100% done\" isn't a legal name for a label\n",
+    }
+  })
+}
+
+test "a label rule renames the labels at and below its folder, and uploads nothing" {
+  with_servers(() => {
+    Peers.source.put_folder("clients", ["Clients"])
+    Peers.source.put_folder("odd", ["Clients", "50% a/b"])
+    expect run_command("").exit_code == 0
+    since = checkpoint()
+    run = run_with_map([
+      `{"folder": ["Clients"], "label": "Work/Customers"}`,
+      `{"folder": ["100% done"], "label": "INBOX"}`,
+    ])
+    expect run.exit_code == 0 and run.stderr == ""
+    expect since.outgoing_calls("PUT /messages").is_empty()
+    expect Peers.target.labels.values()
+      == ["Inbox", "Work/Customers/Acme", "INBOX (2)", "Work/Customers", "Work/Customers/50_ a_b"]
+  })
+}
+
+test "a rule that covers no folder is noted once, in whichever pass first finds it so" {
+  with_servers(() => {
+    Peers.script = [(13, :delete_folder("acme"))]
+    run = run_with_map([
+      `{"folder": ["inbox"], "label": "Mail"}`,
+      `{"folder": ["Clients"], "label": "Customers"}`,
+    ])
+    expect run.exit_code == 0 and run.stdout.contains("Pass 3")
+    expect run.stderr == """
+      mailmove: rule 1 covers no folder: inbox
+      copied 3 from Inbox
+      mailmove: rule 2 covers no folder: Clients
+
+      """
     expect_in_step()
   })
 }

@@ -11,7 +11,9 @@ pub data Mailbox is Json { id: Text, state: Text }
 pub data Folder is Json { id: Text, path: List<Text> }
 
 // How a folder is shown to the user. A slash wouldn't do, since names may have one.
-pub fn Folder.title(self) -> Text { @path.join(" > ") }
+pub fn title_of(path: [Text]) -> Text { path.join(" > ") }
+
+pub fn Folder.title(self) -> Text { title_of(@path) }
 
 // One copy of a message, as its folder lists it.
 pub data Entry { id: Text, size: Size, date: Date, is_read: Bool, etag: Text? }

@@ -4,8 +4,10 @@ part pass_terms
 import tasks
 import ./audit
 import ./calls { CallFailure }
+import ./folder_map { FolderMap }
 import ./ids { Owner }
 import ./label_names
+import ./layout { Layout }
 import ./mail { Found }
 import ./new_server { Listing, NewServer }
 import ./old_server { Entry, Folder, OldServer }
@@ -24,9 +26,18 @@ fn version_of(folder: Folder, entry: Entry) -> Version? {
 }
 
 // `fetched` has the message id of what earlier passes downloaded, which keeps later passes short.
-pub type Move { source: OldServer, target: NewServer, fetched: Map<Version, Text> = Map() }
+// `noted` has the numbers of the rules that have been reported to cover no folder.
+pub type Move {
+  source: OldServer,
+  target: NewServer,
+  map: FolderMap,
+  fetched: Map<Version, Text> = Map(),
+  noted: Set<Int> = Set(),
+}
 
-pub fn Move.new(take source: OldServer, take target: NewServer) -> Move { Move { source, target } }
+pub fn Move.new(take source: OldServer, take target: NewServer, take map: FolderMap) -> Move {
+  Move { source, target, map }
+}
 
 // What a pass found in one folder. The counts are none if its messages couldn't be listed.
 data FolderTally { folder: Folder, label: Text, copies: Size?, distinct: Size? }
@@ -100,8 +111,8 @@ pub fn Move.run_pass(edit self) -> Pass {
   mailbox = @source.mailbox()
   owner = Owner(mailbox.id)
   folders = @source.folders()
-  paths = Map.of(folders, folder => (owner.label_id(folder.id), folder.path))
   labels = @target.labels()
+  paths = @lay_out(owner, folders).paths
 
   var pass = Pass { owner, stored: Set.of(@target.messages().filings.keys()) }
   @name_labels(edit pass.work, paths, labels)
@@ -143,6 +154,16 @@ pub fn Move.run_pass(edit self) -> Pass {
   pass.refused.append(refusals)
   if is_complete { @delete_labels(edit pass.work, owner, paths, labels) }
   pass
+}
+
+fn Move.lay_out(edit self, owner: Owner, folders: [Folder]) -> Layout {
+  for rule in @map.idle_rules(folders.map(folder => folder.path)) {
+    if @noted.add(rule.number) {
+      Log.line("mailmove: rule {rule.number} covers no folder: {old_server.title_of(rule.folder)}")
+    }
+  }
+
+  layout.arrange(@map, owner, folders)
 }
 
 // `paths` has each folder's path, and `labels` each existing label's name, both by label id.

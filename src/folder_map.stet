@@ -1,0 +1,70 @@
+// The firm's rules for where each folder goes, as the file that --map names gives them.
+import json { Json, RawJson }
+import ./label_names { Name }
+
+pub type Action = label(Name)
+
+// `number` is the rule's position in the file, from 1.
+pub data Rule { number: Int, folder: List<Text>, action: Action }
+
+// `rules` is by folder path. With no rules, every folder gets a label that's named after its path.
+pub data FolderMap { rules: Map<List<Text>, Rule> = Map() }
+
+// Why a map can't be followed, with a line for each fault.
+pub data Refusal { problems: List<LogLine> }
+
+// A rule as it's written.
+data Written { folder: List<Text>, label: Text }
+Written is Json
+
+data FaultyRule { reason: LogLine }
+
+fn legal_name(text: Text) -> Name {
+  Name.of(text) else fail FaultyRule { reason: "{text} isn't a legal name for a label" }
+}
+
+fn FolderMap.add(edit self, number: Int, source: RawJson) {
+  written = json.decode_strict<Written>(source.text()) catch e { fail FaultyRule { reason: "{e}" } }
+  folder = written.folder
+  if folder.is_empty() { fail FaultyRule { reason: "its folder is empty" } }
+  if @rules.has(folder) {
+    fail FaultyRule { reason: "an earlier rule has the same folder" }
+  }
+
+  @rules[folder] = Rule { number, folder, action: :label(legal_name(written.label)) }
+}
+
+pub fn parse(contents: [u8]) -> FolderMap {
+  sources = json.decode<List<RawJson>>(contents) catch e {
+    fail Refusal { problems: ["it isn't a JSON list of rules: {e}"] }
+  }
+
+  var map = FolderMap {}, problems = List<LogLine>()
+  for i, source in sources {
+    map.add(i + 1, source) catch e { problems.push("rule {i + 1}: {e.reason}") }
+  }
+
+  if not problems.is_empty() { fail Refusal { problems } }
+  map
+}
+
+// Returns the deepest rule that covers the folder at `path`.
+pub fn FolderMap.rule_for(self, path: [Text]) -> Rule? {
+  for depth in reverse 0..=path.size {
+    if @rules.get(path[..depth]) is some(rule) { return rule }
+  }
+
+  none
+}
+
+// Returns the rules that cover none of the folders at `paths`.
+pub fn FolderMap.idle_rules(self, paths: [List<Text>]) -> List<Rule> {
+  var covering = Set<Int>()
+  for path in paths {
+    for depth in 0..=path.size {
+      if @rules.get(path[..depth]) is some(rule) { covering.add(rule.number) }
+    }
+  }
+
+  @rules.values().filter(rule => not covering.has(rule.number))
+}
