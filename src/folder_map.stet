@@ -2,7 +2,7 @@
 import json { Json, RawJson }
 import ./label_names { Name }
 
-pub type Action = label(Name)
+pub type Action = label(Name) | skip
 
 // `number` is the rule's position in the file, from 1.
 pub data Rule { number: Int, folder: List<Text>, action: Action }
@@ -14,13 +14,21 @@ pub data FolderMap { rules: Map<List<Text>, Rule> = Map() }
 pub data Refusal { problems: List<LogLine> }
 
 // A rule as it's written.
-data Written { folder: List<Text>, label: Text }
-Written is Json
+data Written { folder: List<Text>, label: Text?, skip: Bool? }
+Written is Json { null_is_none = false }
 
 data FaultyRule { reason: LogLine }
 
 fn legal_name(text: Text) -> Name {
   Name.of(text) else fail FaultyRule { reason: "{text} isn't a legal name for a label" }
+}
+
+fn Written.action(self) -> Action {
+  match (@label, @skip) {
+    (some(name), none) => :label(legal_name(name))
+    (none, some(true)) => :skip
+    else => fail FaultyRule { reason: "it needs exactly one of \"label\" and \"skip\": true" }
+  }
 }
 
 fn FolderMap.add(edit self, number: Int, source: RawJson) {
@@ -31,7 +39,7 @@ fn FolderMap.add(edit self, number: Int, source: RawJson) {
     fail FaultyRule { reason: "an earlier rule has the same folder" }
   }
 
-  @rules[folder] = Rule { number, folder, action: :label(legal_name(written.label)) }
+  @rules[folder] = Rule { number, folder, action: written.action() }
 }
 
 pub fn parse(contents: [u8]) -> FolderMap {
@@ -67,4 +75,17 @@ pub fn FolderMap.idle_rules(self, paths: [List<Text>]) -> List<Rule> {
   }
 
   @rules.values().filter(rule => not covering.has(rule.number))
+}
+
+// Whether there's a rule for the first `depth` levels of `path`, and none for more of them.
+pub spec fn FolderMap.is_decided_at(self, path: [Text], depth: Int) -> Bool {
+  0 <= depth <= path.size
+    and @rules.has(path[..depth])
+    and every deeper in depth + 1..=path.size { not @rules.has(path[..deeper]) }
+}
+
+pub spec fn FolderMap.leaves_out(self, path: [Text]) -> Bool {
+  any depth in 0..=path.size {
+    @is_decided_at(path, depth) and @rules[path[..depth]].action is :skip
+  }
 }

@@ -29,6 +29,11 @@ test "a faulty rule is named by its number" {
     `{"folder": ["B"], "label": "100% done"}`,
     `{"folder": ["B"], "label": "C", "label": "D"}`,
     `{"folder": ["B"], "label": "C", "note": "D"}`,
+    `{"folder": ["B"], "skip": false}`,
+    `{"folder": ["B"], "skip": "true"}`,
+    `{"folder": ["B"], "label": "C", "skip": true}`,
+    `{"folder": ["B"], "label": "C", "skip": false}`,
+    `{"folder": ["B"], "label": null, "skip": true}`,
   )
   [problem] = problems_in(`[{"folder": ["A"], "label": "A"}, ` + rule + "]")
     else panic("there should be one problem")

@@ -2,7 +2,8 @@
 import cli
 import io
 import web
-import ./folder_map { FolderMap }
+import ./calls { CallFailure }
+import ./folder_map { FolderMap, Refusal }
 import ./new_server { NewServer }
 import ./old_server { OldServer }
 import ./passes { Comparison, Move, Pass }
@@ -53,8 +54,8 @@ fn why_unfinished(last: Pass, comparison: Comparison) -> LogLine? {
     == (last.is_quiet()
       and last.problems().is_empty()
       and comparison.is_exact
-      and every count in comparison.counts {
-        count.label is not none and count.in_label == count.distinct
+      and every row in comparison.rows {
+        if row.count is some(count) { count.label is not none and count.in_label == count.distinct }
       })
 
   if not last.is_quiet() {
@@ -62,7 +63,10 @@ fn why_unfinished(last: Pass, comparison: Comparison) -> LogLine? {
   } else if not last.problems().is_empty() {
     "some mail couldn't be moved"
   } else if not comparison.is_exact
-      or comparison.counts.any(count => count.label is none or count.in_label != count.distinct) {
+      or comparison.rows.any(
+        row => row.count is some(count)
+          and (count.label is none or count.in_label != count.distinct)
+      ) {
     "some labels don't match their folders, so run it again"
   } else {
     none
@@ -81,7 +85,7 @@ fn run(edit move: Move, limit: PassLimit) -> u8 {
 
   last = catch_up(edit move, limit)
   comparison = move.compare(last)
-  Console.print("\n{report.table_of(comparison.counts)}\n")
+  Console.print("\n{report.table_of(comparison.rows)}\n")
   for problem in last.problems() { Log.line("mailmove: {problem}") }
   if why_unfinished(last, comparison) is some(reason) {
     return io.report(1, "mailmove: not finished: {reason}")
@@ -96,7 +100,7 @@ fn read_map(file: cli.File) -> FolderMap? {
   folder_map.parse(io.read(file.path())) catch e {
     match e {
       io.Error(unreadable) => Log.line("mailmove: {unreadable}")
-      folder_map.Refusal(refusal) => for problem in refusal.problems {
+      Refusal(refusal) => for problem in refusal.problems {
         Log.line("mailmove: {file}: {problem}")
       }
     }
@@ -112,5 +116,13 @@ fn main() -> u8 {
     return io.report(2, "mailmove: {e}")
   }
 
-  run(edit move, options.passes) catch e { io.report(3, "mailmove: {e.message}") }
+  run(edit move, options.passes) catch e {
+    match e {
+      CallFailure(failure) => io.report(3, "mailmove: {failure.message}")
+      Refusal(refusal) => {
+        for problem in refusal.problems { Log.line("mailmove: {problem}") }
+        2
+      }
+    }
+  }
 }

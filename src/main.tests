@@ -8,6 +8,7 @@ import server/scenarios {
 import ./fake_new { Edit, FakeNew, NewMessage }
 import ./fake_old { Action, FakeOld, day }
 import ./ids { Owner }
+import ./map_model { Goal, MapRule }
 
 // A server answers only this many `calls` in each `period`, and the others get a 429.
 data RateLimit {
@@ -43,6 +44,7 @@ fn RateLimit.refusal(edit self, server: Str) -> FakeResponse? {
 // Each of `edits` comes just before the new server answers the call with that method and number.
 // Every write of the message that has `troubled`'s contents gets its status, or no answer for 0.
 // `made_for` says which old mailbox each label and message was created for, by its id.
+// `rules` is the map that the program is being run with.
 shared type Servers {
   source: FakeOld,
   target: FakeNew = FakeNew {},
@@ -56,6 +58,16 @@ shared type Servers {
   troubled: (Text, Int)? = none,
   new_calls: Map<Text, Int> = Map(),
   made_for: Map<Text, Text> = Map(),
+  rules: List<MapRule> = [],
+}
+
+fn Servers.goal_of(self, path: [Text]) -> Goal { map_model.goal_of(@rules, path) }
+
+// The old server without the folders that the map leaves out.
+fn Servers.kept(self) -> FakeOld {
+  var kept = @source
+  kept.folders.retain((_, folder) => @goal_of(folder.path) is not :left_out)
+  kept
 }
 
 fn Servers.is_moved(self, id: Str) -> Bool { @made_for.get(id) == @source.mailbox_id }
@@ -67,7 +79,7 @@ fn Servers.expect_no_harm_since(self, before: FakeNew) {
     if not @is_moved(id) {
       expect @target.labels.get(id) == name
     } else if not @target.labels.has(id) {
-      expect not @source.folders.any((folder_id, _) => is_label_of(id, folder_id))
+      expect not @kept().folders.any((folder_id, _) => is_label_of(id, folder_id))
     }
   }
 
@@ -79,14 +91,14 @@ fn Servers.expect_no_harm_since(self, before: FakeNew) {
       if @is_moved(id) { @expect_live_copies_kept(was, now) }
     } else {
       expect @is_moved(id) and own_labels.is_empty()
-      expect @source.copies_of(was.contents).is_empty()
+      expect @kept().copies_of(was.contents).is_empty()
     }
   }
 }
 
 // A message loses nothing that it has from a copy that's still in its folder.
 fn Servers.expect_live_copies_kept(self, was: NewMessage, now: NewMessage) {
-  for folder_id, folder in @source.folders {
+  for folder_id, folder in @kept().folders {
     label = was.labels.first_where(label => is_label_of(label, folder_id)) else continue
     for filed in folder.messages {
       if filed.contents != was.contents { continue }
@@ -736,7 +748,7 @@ fn is_named_after(name: Str, path: [Text]) -> Bool {
 
 // Checks SPEC.md's promises against the two fakes, with none of the program's code.
 fn expect_in_step() {
-  source = Peers.source
+  source = Peers.kept()
   labels = Peers.target.labels
   messages = Peers.target.messages.values()
   expect labels.count((id, _) => Peers.is_moved(id)) == source.folders.size
@@ -744,7 +756,7 @@ fn expect_in_step() {
   for folder_id, folder in source.folders {
     [label] = labels.keys().filter(id => is_label_of(id, folder_id))
       else panic("{folder_id} should have one label")
-    expect is_named_after(labels[label], folder.path)
+    expect Peers.goal_of(folder.path) is :own(path) and is_named_after(labels[label], path)
 
     in_label = messages.filter(message => message.labels.has(label))
     expect Set.of(in_label.map(message => message.contents))
@@ -961,8 +973,13 @@ test "a slow run doesn't delete new mail that another run has just copied" {
 
 // ## With a map
 
-fn run_with_map(rules: [Text], options: Str = "") -> scenarios.CommandResult {
-  write_file("firm.json", "[{rules.join(", ")}]")
+fn rule(folder: [Text], take action: map_model.MapAction) -> MapRule {
+  MapRule { folder: copy folder, action }
+}
+
+fn run_with_map(rules: [MapRule], options: Str = "") -> scenarios.CommandResult {
+  Peers.rules = copy rules
+  write_file("firm.json", "[{rules.map(entry => entry.written()).join(", ")}]")
   run_command("--map firm.json {options}")
 }
 
@@ -975,7 +992,7 @@ test "a map that's missing, or has an illegal name, is refused before any settin
       stderr: "mailmove: \"firm.json\": no such file or folder\n",
     }
 
-    expect run_with_map([`{"folder": ["Done"], "label": "100% done"}`]) == scenarios.CommandResult {
+    expect run_with_map([rule(["Done"], :label("100% done"))]) == scenarios.CommandResult {
       exit_code: 2,
       stderr: "mailmove: firm.json: rule 1: \"100% done\" isn't a legal name for a label\n",
     }
@@ -989,8 +1006,8 @@ test "a label rule renames the labels at and below its folder, and uploads nothi
     expect run_command("").exit_code == 0
     since = checkpoint()
     run = run_with_map([
-      `{"folder": ["Clients"], "label": "Work/Customers"}`,
-      `{"folder": ["100% done"], "label": "INBOX"}`,
+      rule(["Clients"], :label("Work/Customers")),
+      rule(["100% done"], :label("INBOX")),
     ])
     expect run.exit_code == 0 and run.stderr == ""
     expect since.outgoing_calls("PUT /messages").is_empty()
@@ -1002,10 +1019,7 @@ test "a label rule renames the labels at and below its folder, and uploads nothi
 test "a rule that covers no folder is noted once, in whichever pass first finds it so" {
   with_servers(() => {
     Peers.script = [(13, :delete_folder("acme"))]
-    run = run_with_map([
-      `{"folder": ["inbox"], "label": "Mail"}`,
-      `{"folder": ["Clients"], "label": "Customers"}`,
-    ])
+    run = run_with_map([rule(["inbox"], :label("Mail")), rule(["Clients"], :label("Customers"))])
     expect run.exit_code == 0 and run.stdout.contains("Pass 3")
     expect run.stderr == """
       mailmove: rule 1 covers no folder: inbox
@@ -1014,5 +1028,88 @@ test "a rule that covers no folder is noted once, in whichever pass first finds 
 
       """
     expect_in_step()
+  })
+}
+
+test "a rule with two actions, or with an earlier rule's folder, is refused" {
+  run_without_settings(() => {
+    write_file("firm.json", `[{"folder": ["Junk"], "label": "Old junk", "skip": true}]`)
+    both = run_command("--map firm.json")
+    expect both.exit_code == 2 and both.stdout == "" and both.stderr.contains("firm.json: rule 1: ")
+
+    again = run_with_map([
+      rule(["Clients"], :label("Customers")),
+      rule(["Junk"], :skip),
+      rule(["Clients"], :skip),
+    ])
+    expect again == scenarios.CommandResult {
+      exit_code: 2,
+      stderr: "mailmove: firm.json: rule 3: an earlier rule has the same folder\n",
+    }
+  })
+}
+
+test "a folder that's left out is never opened, and gives no date or read mark" {
+  with_servers(() => {
+    Peers.source.put_folder("keep", ["Clients", "Acme", "Keep"])
+    since = checkpoint()
+    run = run_with_map([
+      rule(["Clients", "Acme", "Keep"], :label("Kept")),
+      rule(["Clients"], :skip),
+    ])
+    expect run.exit_code == 0 and run.stdout.ends_with("""
+      Folder                 Label       Copies  Distinct  In label
+      Inbox                  Inbox            3         3         3
+      Clients > Acme         (left out)       -         -         -
+      100% done              100_ done        0         0         0
+      Clients > Acme > Keep  Kept             0         0         0
+
+      Done. Every label matches its folder.
+
+      """)
+    expect since.outgoing_calls("GET /folders/acme").is_empty()
+    expect Peers.target.summary().last() == "invoice: day 3, unread, Inbox"
+    expect_in_step()
+  })
+}
+
+test "a newly skipped folder's label and mail go, but only after a still pass that read the rest" {
+  with_servers(() => {
+    Peers.source.add("acme", "contract")
+    expect run_command("").exit_code == 0
+    before = Peers.target
+
+    rules = [rule(["Clients"], :skip)]
+    if each(true, false) {
+      Peers.script = [(Peers.old_calls + 1, :mark("in", yes, true))]
+    } else {
+      set_peer_behavior("old", Behavior { path: "/folders/empty/messages", response: :status(404) })
+    }
+
+    expect run_with_map(rules, "--passes 1").exit_code == 1 and Peers.target == before
+
+    set_peer_behavior("old", Behavior {})
+    expect run_with_map(rules).exit_code == 0
+    expect Peers.target.summary()[2..] == ["invoice: day 3, unread, Inbox"]
+    expect_in_step()
+  })
+}
+
+test "a map that leaves out every folder is refused" {
+  with_servers(() => {
+    expect run_command("").exit_code == 0
+    writes = Peers.target.writes
+    run = run_with_map([
+      rule(["Inbox"], :skip),
+      rule(["Clients"], :skip),
+      rule(["100% done"], :skip),
+    ])
+    expect run.exit_code == 2 and run.stdout == "" and Peers.target.writes == writes
+    expect run.stderr == """
+      mailmove: the map leaves out every folder, even Inbox
+      mailmove: the map leaves out every folder, even "Clients > Acme"
+      mailmove: the map leaves out every folder, even "100% done"
+
+      """
   })
 }

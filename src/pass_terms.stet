@@ -1,15 +1,17 @@
 // Terms for the claims in passes.stet. Most are about the calls that a function has made so far.
 part of passes
 
-// All of the old server was read, and nothing on it changed meanwhile.
-spec fn saw_whole_mailbox() -> Bool {
-  listed_every_folder() and looked_at_every_copy() and no_read_failed() and stood_still()
+// All that the map doesn't leave out was read, and nothing on the old server changed meanwhile.
+spec fn saw_whole_mailbox(map: FolderMap) -> Bool {
+  listed_every_folder(map) and looked_at_every_copy() and no_read_failed() and stood_still()
 }
 
-spec fn listed_every_folder() -> Bool {
+spec fn listed_every_folder(map: FolderMap) -> Bool {
   OldServer.folders returned _
     and after OldServer.folders returned listed {
-      every folder in listed { OldServer.entries(_, folder) called }
+      every folder in listed {
+        map.leaves_out(folder.path) or OldServer.entries(_, folder) called
+      }
     }
 }
 
@@ -72,10 +74,12 @@ spec fn is_ours(id: Str) -> Bool {
   any OldServer.mailbox returned mailbox { Owner(mailbox.id).owns(id) }
 }
 
-spec fn is_label_of_listed_folder(id: Str) -> Bool {
+spec fn is_own_label_of_listed_folder(map: FolderMap, id: Str) -> Bool {
   any OldServer.mailbox returned mailbox {
     any OldServer.folders returned listed {
-      any folder in listed { id == Owner(mailbox.id).label_id(folder.id) }
+      any folder in listed {
+        id == Owner(mailbox.id).label_id(folder.id) and not map.leaves_out(folder.path)
+      }
     }
   }
 }

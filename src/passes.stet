@@ -12,7 +12,7 @@ import ./mail { Found }
 import ./new_server { Listing, NewServer }
 import ./old_server { Entry, Folder, OldServer }
 import ./plan { Wanted }
-import ./report { FolderCount, Work }
+import ./report { FolderCount, Row, Work }
 
 const calls_at_once = 8
 
@@ -39,8 +39,9 @@ pub fn Move.new(take source: OldServer, take target: NewServer, take map: Folder
   Move { source, target, map }
 }
 
-// What a pass found in one folder. The counts are none if its messages couldn't be listed.
-data FolderTally { folder: Folder, label: Text, copies: Size?, distinct: Size? }
+// What a pass found in one folder. The label is none if the folder is left out, and the counts are
+// none if its messages weren't listed.
+data FolderTally { folder: Folder, label: Text?, copies: Size?, distinct: Size? }
 
 // What a pass has found and done so far.
 // - `stored` has the ids of the messages on the new server.
@@ -70,18 +71,21 @@ pub fn Move.run_pass(edit self) -> Pass {
   claim before OldServer.folders(_) { OldServer.mailbox returned _ }
 
   // Rule 4 of NOTES.md, in terms of what the old server answered.
-  claim before NewServer.delete(_, _, _) { listed_every_folder() }
+  claim before NewServer.delete(_, _, _) { listed_every_folder(old @map) }
   claim before NewServer.delete(_, _, _) { looked_at_every_copy() }
   claim before NewServer.delete(_, _, _) { no_read_failed() }
   claim before NewServer.delete(_, _, _) { stood_still() }
   claim before NewServer.delete(_, _, id) { is_ours(id) }
   claim before NewServer.delete(_, _, id) { was_never_found(id) }
   claim before NewServer.delete_label(_, id) {
-    saw_whole_mailbox() and is_ours(id) and not is_label_of_listed_folder(id)
+    saw_whole_mailbox(old @map) and is_ours(id) and not is_own_label_of_listed_folder(old @map, id)
   }
 
   // Rule 5: it never renames a label that isn't a folder's.
-  claim before NewServer.put_label(_, id, _) { is_label_of_listed_folder(id) }
+  claim before NewServer.put_label(_, id, _) { is_own_label_of_listed_folder(old @map, id) }
+
+  // A folder that's left out is never opened.
+  claim before OldServer.entries(_, folder) { not (old @map).leaves_out(folder.path) }
 
   // Rule 2: the names that are sent were chosen together, beside every label that was listed.
   claim before NewServer.put_label(_, id, name) { was_assigned(id, name) }
@@ -93,7 +97,10 @@ pub fn Move.run_pass(edit self) -> Pass {
   }
 
   // Rule 3: a pass that may end the move has every copy that's on the old server, and no others.
-  claim if succeeds and result.is_quiet() and result.problems().is_empty() { saw_whole_mailbox() }
+  claim if succeeds and result.is_quiet() and result.problems().is_empty() {
+    saw_whole_mailbox(old @map)
+  }
+
   claim if succeeds {
     any OldServer.mailbox returned mailbox { result.owner == Owner(mailbox.id) }
   }
@@ -112,17 +119,19 @@ pub fn Move.run_pass(edit self) -> Pass {
   owner = Owner(mailbox.id)
   folders = @source.folders()
   labels = @target.labels()
-  paths = @lay_out(owner, folders).paths
+  places = @lay_out(owner, folders)
 
   var pass = Pass { owner, stored: Set.of(@target.messages().filings.keys()) }
-  @name_labels(edit pass.work, paths, labels)
+  @name_labels(edit pass.work, places.paths, labels)
   for at, folder in folders {
     invariant if pass.unread.is_empty() {
       no_read_failed() and every OldServer.mailbox returned a { a == mailbox }
     }
 
     invariant after OldServer.folders returned _ {
-      every earlier in folders[..at] { OldServer.entries(_, earlier) called }
+      every earlier in folders[..at] {
+        not places.labels.has(earlier) or OldServer.entries(_, earlier) called
+      }
     }
 
     invariant looked_at_every_copy()
@@ -130,8 +139,13 @@ pub fn Move.run_pass(edit self) -> Pass {
     invariant every found in pass.copies { was_found(found) }
     invariant pass.tallies.map(tally => tally.folder) == folders[..at]
 
+    label = places.labels.get(folder) else {
+      pass.tallies.push(FolderTally { folder, label: none, copies: none, distinct: none })
+      continue
+    }
+
     copied_before = pass.work.copied
-    @copy_folder(edit pass, folder)
+    @copy_folder(edit pass, folder, label)
 
     // A first pass can take hours, so it shows how far it has come.
     copied = pass.work.copied - copied_before
@@ -152,7 +166,7 @@ pub fn Move.run_pass(edit self) -> Pass {
   prove looked_at_every_copy()
   refusals = @change_messages(edit pass.work, owner, wanted, listing)
   pass.refused.append(refusals)
-  if is_complete { @delete_labels(edit pass.work, owner, paths, labels) }
+  if is_complete { @delete_labels(edit pass.work, owner, places.paths, labels) }
   pass
 }
 
@@ -191,21 +205,18 @@ fn Move.delete_labels(
   }
 }
 
-fn Move.copy_folder(edit self, edit pass: Pass, folder: Folder) {
+fn Move.copy_folder(edit self, edit pass: Pass, folder: Folder, label: Text) {
   claim if succeeds and pass.unread.is_empty() {
     (old pass.unread).is_empty() and no_read_failed() and OldServer.mailbox never called
   }
 
   claim if succeeds {
-    every label in pass.read_in_full {
-      (old pass.read_in_full).has(label)
-        or (label == pass.owner.label_id(folder.id) and no_read_failed())
+    every whole in pass.read_in_full {
+      (old pass.read_in_full).has(whole) or (whole == label and no_read_failed())
     }
   }
 
-  claim before Move.copy_message(_, _, from, label, _) {
-    from == folder and label == (old pass.owner).label_id(folder.id)
-  }
+  claim before Move.copy_message(_, _, from, to, _) { from == folder and to == label }
 
   claim OldServer.entries(_, folder) called
   claim if succeeds { looked_at_every_copy() and kept_every_copy(pass.copies) }
@@ -219,7 +230,6 @@ fn Move.copy_folder(edit self, edit pass: Pass, folder: Folder) {
       == (old pass.tallies).map(tally => tally.folder) + [folder]
   }
 
-  label = pass.owner.label_id(folder.id)
   entries = @source.entries(folder) catch e {
     @fail_if_server_is_down(e)
     pass.unread.push(e.message)
@@ -388,7 +398,7 @@ fn Move.change_messages(
 }
 
 // `is_exact` says whether each label holds just the messages that were found in its folder.
-pub data Comparison { counts: List<FolderCount>, is_exact: Bool }
+pub data Comparison { rows: List<Row>, is_exact: Bool }
 
 // Sets what a pass found in each folder beside what the new server now says that its label holds.
 pub fn Move.compare(self, pass: Pass) -> Comparison {
@@ -398,7 +408,7 @@ pub fn Move.compare(self, pass: Pass) -> Comparison {
   }
 
   claim if succeeds {
-    result.counts.map(count => count.folder) == pass.tallies.map(tally => tally.folder.title())
+    result.rows.map(row => row.folder) == pass.tallies.map(tally => tally.folder.title())
   }
 
   names = @target.labels()
@@ -408,13 +418,15 @@ pub fn Move.compare(self, pass: Pass) -> Comparison {
     for label in filing.labels { sizes.increment(label) }
   }
 
-  counts = pass.tallies.map(tally => FolderCount {
+  rows = pass.tallies.map(tally => Row {
     folder: tally.folder.title(),
-    label: names.get(tally.label),
-    copies: tally.copies,
-    distinct: tally.distinct,
-    in_label: sizes.get(tally.label) else 0,
+    count: tally.label.map(label => FolderCount {
+      label: names.get(label),
+      copies: tally.copies,
+      distinct: tally.distinct,
+      in_label: sizes.get(label) else 0,
+    }),
   })
 
-  Comparison { counts, is_exact: audit.is_exact(pass.owner, pass.copies, held) }
+  Comparison { rows, is_exact: audit.is_exact(pass.owner, pass.copies, held) }
 }

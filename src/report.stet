@@ -13,17 +13,26 @@ pub fn pass_line(number: Int, work: Work, is_steady: Bool) -> Text {
 
 // `label` is the label's name, or none if someone has just deleted it. `copies` and `distinct` are
 // none if the folder's messages couldn't be listed.
-pub data FolderCount { folder: Text, label: Text?, copies: Size?, distinct: Size?, in_label: Int }
+pub data FolderCount { label: Text?, copies: Size?, distinct: Size?, in_label: Int }
+
+// `count` is none if the map leaves the folder out.
+pub data Row { folder: Text, count: FolderCount? }
+
+const left_out = "(left out)"
 
 fn cell(count: Size?) -> Text {
   if count is some(number) { "{number}" } else { "?" }
 }
 
-pub fn table_of(counts: [FolderCount]) -> Text {
-  var rows: List<List<Text>> = [["Folder", "Label", "Copies", "Distinct", "In label"]]
-  for FolderCount { folder, label, copies, distinct, in_label } in counts {
-    rows.push([folder, label else "(missing)", cell(copies), cell(distinct), "{in_label}"])
+pub fn table_of(rows: [Row]) -> Text {
+  var lines: List<List<Text>> = [["Folder", "Label", "Copies", "Distinct", "In label"]]
+  for Row { folder, count } in rows {
+    if count is some(FolderCount { label, copies, distinct, in_label }) {
+      lines.push([folder, label else "(missing)", cell(copies), cell(distinct), "{in_label}"])
+    } else {
+      lines.push([folder, left_out, "-", "-", "-"])
+    }
   }
 
-  unicode.format_table(rows, [:left, :left, :right, :right, :right]).trim_end()
+  unicode.format_table(lines, [:left, :left, :right, :right, :right]).trim_end()
 }
