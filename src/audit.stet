@@ -4,8 +4,9 @@ import ./ids { Owner }
 import ./mail { Filing, Found }
 
 // Whether `held`, which has every message on the new server by its id, is what these copies make.
-pub fn is_exact(owner: Owner, copies: [Found], held: Map<Text, Filing>) -> Bool {
-  claim result == holds_exactly(owner, copies, held)
+// `shared` has the labels that folders go into, though the move didn't create them.
+pub fn is_exact(owner: Owner, shared: Set<Text>, copies: [Found], held: Map<Text, Filing>) -> Bool {
+  claim result == holds_exactly(owner, shared, copies, held)
 
   messages = mail.combine(copies)
   has_all = messages.all(
@@ -16,20 +17,29 @@ pub fn is_exact(owner: Owner, copies: [Found], held: Map<Text, Filing>) -> Bool 
   )
 
   has_all and held.all((id, filing) => filing.labels.all(label => {
-    not owner.owns(label) or (messages.get(id) is some(wanted) and wanted.labels.has(label))
+    is_counted = owner.owns(label) or (shared.has(label) and owner.owns(id))
+    not is_counted or (messages.get(id) is some(wanted) and wanted.labels.has(label))
   }))
 }
 
 // Rule 3 of NOTES.md. Each copy's message is under its folder's label, with the earliest date of
-// its copies, and is read only if one of them is. A folder's label holds nothing else.
-pub spec fn holds_exactly(owner: Owner, copies: [Found], held: Map<Text, Filing>) -> Bool {
+// its copies, and is read only if one of them is. A folder's own label holds nothing else, and a
+// shared one holds no other mail of this move's.
+pub spec fn holds_exactly(
+  owner: Owner,
+  shared: Set<Text>,
+  copies: [Found],
+  held: Map<Text, Filing>,
+) -> Bool {
   (every found in copies {
     mail.accounts_for(held, found)
       and mail.has_marks_of_copies(copies, found.message_id, held[found.message_id])
   })
     and every id, filing in held {
       every label in filing.labels {
-        not owner.owns(label) or mail.is_in_folder(copies, id, label)
+        if owner.owns(label) or (owner.owns(id) and shared.has(label)) {
+          mail.is_in_folder(copies, id, label)
+        }
       }
     }
 }

@@ -12,7 +12,7 @@ fn matches(held: [(Text, Filing)]) -> Bool {
     Found { message_id: "m", label: inbox, date: Moment.from_seconds(2), is_read: true },
     Found { message_id: "m", label: archive, date: Moment.from_seconds(1), is_read: false },
   ]
-  is_exact(ann, copies, Map.of_pairs(held))
+  is_exact(ann, Set.of(["shared"]), copies, Map.of_pairs(held))
 }
 
 test "other people's labels and mail don't spoil a match" {
@@ -27,4 +27,9 @@ test "anything missing, extra or different does" {
   expect not matches([("m", filed([inbox, archive])), ("n", filed([inbox]))])
   expect not matches([("m", filed([inbox, archive], seconds: 2))])
   expect not matches([("m", filed([inbox, archive], is_read: false))])
+}
+
+test "a shared label may hold other mail, but no moved mail from outside its folder" {
+  expect matches([("m", filed([inbox, archive])), ("n", filed(["shared"]))])
+  expect not matches([("m", filed([inbox, archive])), (ann.message_id("n"), filed(["shared"]))])
 }

@@ -2,7 +2,7 @@
 import json { Json, RawJson }
 import ./label_names { Name }
 
-pub type Action = label(Name) | skip
+pub type Action = label(Name) | into(Name) | skip
 
 // `number` is the rule's position in the file, from 1.
 pub data Rule { number: Int, folder: List<Text>, action: Action }
@@ -14,7 +14,7 @@ pub data FolderMap { rules: Map<List<Text>, Rule> = Map() }
 pub data Refusal { problems: List<LogLine> }
 
 // A rule as it's written.
-data Written { folder: List<Text>, label: Text?, skip: Bool? }
+data Written { folder: List<Text>, label: Text?, into: Text?, skip: Bool? }
 Written is Json { null_is_none = false }
 
 data FaultyRule { reason: LogLine }
@@ -24,10 +24,13 @@ fn legal_name(text: Text) -> Name {
 }
 
 fn Written.action(self) -> Action {
-  match (@label, @skip) {
-    (some(name), none) => :label(legal_name(name))
-    (none, some(true)) => :skip
-    else => fail FaultyRule { reason: "it needs exactly one of \"label\" and \"skip\": true" }
+  match (@label, @into, @skip) {
+    (some(name), none, none) => :label(legal_name(name))
+    (none, some(name), none) => :into(legal_name(name))
+    (none, none, some(true)) => :skip
+    else => fail FaultyRule {
+      reason: "it needs exactly one of \"label\", \"into\" and \"skip\": true",
+    }
   }
 }
 
@@ -88,4 +91,9 @@ pub spec fn FolderMap.leaves_out(self, path: [Text]) -> Bool {
   any depth in 0..=path.size {
     @is_decided_at(path, depth) and @rules[path[..depth]].action is :skip
   }
+}
+
+// Whether the folder at `path` goes into a shared label, as those below it don't.
+pub spec fn FolderMap.shares(self, path: [Text]) -> Bool {
+  @rules.get(path) is some(rule) and rule.action is :into(_)
 }

@@ -29,6 +29,9 @@ test "a faulty rule is named by its number" {
     `{"folder": ["B"], "label": "100% done"}`,
     `{"folder": ["B"], "label": "C", "label": "D"}`,
     `{"folder": ["B"], "label": "C", "note": "D"}`,
+    `{"folder": ["B"], "into": " C"}`,
+    `{"folder": ["B"], "into": "C", "label": "C"}`,
+    `{"folder": ["B"], "into": "C", "skip": true}`,
     `{"folder": ["B"], "skip": false}`,
     `{"folder": ["B"], "skip": "true"}`,
     `{"folder": ["B"], "label": "C", "skip": true}`,

@@ -16,6 +16,14 @@ pub fn Owner.new(mailbox_id: Str) -> Owner {
 
 pub fn Owner.owns(self, id: Str) -> Bool { id.starts_with(@prefix) }
 
+// Whether any mailbox's move could have made this id.
+pub fn is_from_a_move(id: Str) -> Bool {
+  id.size >= 23
+    and id.bytes[..6] == "moved-".bytes
+    and id.bytes[6..22].all(c => c is '0'..='9' | 'a'..='f')
+    and id.bytes[22] == '-'
+}
+
 // Nothing but the contents goes into this, so true copies get one id wherever they're filed.
 pub fn Owner.message_id(self, contents: [u8]) -> Text {
   claim @owns(result)
@@ -49,4 +57,8 @@ pub proof fn only_tagged_ids_are_owned(mailbox_id: Str, id: Str) {
 // So one mailbox's move never touches what another's created.
 pub proof fn no_id_has_two_owners(a: Str, b: Str, id: Str) {
   claim if Owner(a).owns(id) and Owner(b).owns(id) { tag_of(a) == tag_of(b) }
+}
+
+pub proof fn every_move_is_recognized(mailbox_id: Str, id: Str) {
+  claim if Owner(mailbox_id).owns(id) { is_from_a_move(id) }
 }

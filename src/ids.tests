@@ -17,3 +17,12 @@ test "an id that only looks like the move's isn't owned" {
   id: Text = each("", "moved-", "moved-{tag}", "moved-{tag}0-1", "MOVED-{tag}-1", "x-moved-{tag}-1")
   expect not Owner("ann").owns(id)
 }
+
+test is_from_a_move {
+  Owner("bo").label_id("f7")  => true
+  "inbox"                     => false
+  "moved-"                    => false
+  "moved-from-the-old-firm-1" => false
+  "moved-49915e0d7d4b402e"    => false
+  "moved-49915e0d7d4b402e0-1" => false
+}

@@ -12,6 +12,26 @@ fn is_legal(name: Str) -> Bool {
     and name.split('/').all(level => not level.is_empty() and level.trim_chars(" ") == level)
 }
 
+// What's left of a name without its case or the encoding of its accents. unicode.name_key won't do
+// to find a label, since it also drops a no-break space at either end.
+fn spelling(name: Str) -> Text { unicode.nfc(unicode.fold_full(unicode.nfd(name))) }
+
+// Finds labels by name, as the new server compares names.
+pub type Directory { by_name: Map<Text, Text>, by_spelling: Map<Text, Text> }
+
+// `existing` has the name of every label on the new server, by its id.
+pub fn Directory.new(existing: Map<Text, Text>) -> Directory {
+  Directory {
+    by_name: Map.of_pairs(existing.map((label, name) => (name, label))),
+    by_spelling: Map.of_pairs(existing.map((label, name) => (spelling(name), label))),
+  }
+}
+
+// Returns the label's id. An exact name comes first, in case the server tells ß from ss.
+pub fn Directory.find(self, name: Str) -> Text? {
+  @by_name.get(name) else @by_spelling.get(spelling(name))
+}
+
 fn level_name(folder_name: Str) -> Text {
   var level = ""
   for c in folder_name.trim_chars(" ").chars {

@@ -43,6 +43,18 @@ test "a label keeps its number until the plain name is free" {
   expect names_for([["Tax"]], [("f0", "tax")]) == ["Tax"]
 }
 
+test "a label is found whatever its case or the encoding of its accents, and no more loosely" {
+  directory = Directory(Map.of_pairs([("a", "Caf\u{e9}"), ("b", "Tax"), ("c", "Tax\u{a0}")]))
+  expect directory.find("CAFE\u{301}") == "a" and directory.find("Cafe") is none
+  expect directory.find("tax") == "b" and directory.find("tax\u{a0}") == "c"
+  expect directory.find("Caf\u{e9}\u{a0}") is none
+}
+
+test "of two labels that only some servers tell apart, the one with the exact name is found" {
+  directory = Directory(Map.of_pairs([("a", "Maße"), ("b", "Masse")]))
+  expect directory.find("Maße") == "a" and directory.find("Masse") == "b"
+}
+
 test is_legal {
   "a/b c"         => true
   "x".repeat(200) => true

@@ -61,7 +61,24 @@ shared type Servers {
   rules: List<MapRule> = [],
 }
 
-fn Servers.goal_of(self, path: [Text]) -> Goal { map_model.goal_of(@rules, path) }
+fn Servers.goal_of(self, path: [Text]) -> Goal {
+  var labels = @target.labels
+  labels.retain((id, _) => not @made_for.has(id))
+  map_model.goal_of(@rules, labels, path)
+}
+
+fn Servers.is_shared(self, label: Text) -> Bool {
+  @source.folders.any((_, folder) => @goal_of(folder.path) == :shared(label))
+}
+
+// Whether this is the label that a folder's mail belongs under.
+fn Servers.is_home_of(self, label: Text, folder_id: Str) -> Bool {
+  match @goal_of(@source.folders[folder_id].path) {
+    :own(_) => is_label_of(label, folder_id)
+    :shared(id) => label == id
+    :left_out | :stuck => false
+  }
+}
 
 // The old server without the folders that the map leaves out.
 fn Servers.kept(self) -> FakeOld {
@@ -72,19 +89,20 @@ fn Servers.kept(self) -> FakeOld {
 
 fn Servers.is_moved(self, id: Str) -> Bool { @made_for.get(id) == @source.mailbox_id }
 
-// Checks rules 4 and 5 of NOTES.md on every write, since the end state can't show mail that was
+// Checks rules 4, 5 and 7 of NOTES.md on every write, since the end state can't show mail that was
 // deleted and copied again.
 fn Servers.expect_no_harm_since(self, before: FakeNew) {
   for id, name in before.labels {
     if not @is_moved(id) {
       expect @target.labels.get(id) == name
     } else if not @target.labels.has(id) {
-      expect not @kept().folders.any((folder_id, _) => is_label_of(id, folder_id))
+      expect not @source.folders.any((folder_id, _) => @is_home_of(id, folder_id))
     }
   }
 
   for id, was in before.messages {
-    own_labels = was.labels.filter(label => not @is_moved(label))
+    own_labels =
+      was.labels.filter(label => not @is_moved(label) and not (@is_moved(id) and @is_shared(label)))
     if @target.messages.get(id) is some(now) {
       expect own_labels.all(label => now.labels.has(label))
       expect @is_moved(id) or (now.date == was.date and now.is_read == was.is_read)
@@ -98,8 +116,8 @@ fn Servers.expect_no_harm_since(self, before: FakeNew) {
 
 // A message loses nothing that it has from a copy that's still in its folder.
 fn Servers.expect_live_copies_kept(self, was: NewMessage, now: NewMessage) {
-  for folder_id, folder in @kept().folders {
-    label = was.labels.first_where(label => is_label_of(label, folder_id)) else continue
+  for folder_id, folder in @source.folders {
+    label = was.labels.first_where(label => @is_home_of(label, folder_id)) else continue
     for filed in folder.messages {
       if filed.contents != was.contents { continue }
       expect now.labels.has(label)
@@ -751,15 +769,20 @@ fn expect_in_step() {
   source = Peers.kept()
   labels = Peers.target.labels
   messages = Peers.target.messages.values()
-  expect labels.count((id, _) => Peers.is_moved(id)) == source.folders.size
+  expect labels.count((id, _) => Peers.is_moved(id) or Peers.is_shared(id)) == source.folders.size
 
   for folder_id, folder in source.folders {
-    [label] = labels.keys().filter(id => is_label_of(id, folder_id))
+    [label] = labels.keys().filter(id => Peers.is_home_of(id, folder_id))
       else panic("{folder_id} should have one label")
-    expect Peers.goal_of(folder.path) is :own(path) and is_named_after(labels[label], path)
+    var in_label = copy Peers.target.messages
+    in_label.retain((_, message) => message.labels.has(label))
+    if Peers.goal_of(folder.path) is :own(path) {
+      expect is_named_after(labels[label], path)
+    } else {
+      in_label.retain((id, _) => Peers.is_moved(id))
+    }
 
-    in_label = messages.filter(message => message.labels.has(label))
-    expect Set.of(in_label.map(message => message.contents))
+    expect Set.of(in_label.map((_, message) => message.contents))
       == Set.of(folder.messages.map(message => message.contents))
   }
 
@@ -1033,9 +1056,13 @@ test "a rule that covers no folder is noted once, in whichever pass first finds 
 
 test "a rule with two actions, or with an earlier rule's folder, is refused" {
   run_without_settings(() => {
-    write_file("firm.json", `[{"folder": ["Junk"], "label": "Old junk", "skip": true}]`)
+    first = `{"folder": ["INBOX"], "into": "Inbox"}`
+    write_file(
+      "firm.json",
+      "[{first}, " + `{"folder": ["Junk"], "label": "Old junk", "skip": true}]`,
+    )
     both = run_command("--map firm.json")
-    expect both.exit_code == 2 and both.stdout == "" and both.stderr.contains("firm.json: rule 1: ")
+    expect both.exit_code == 2 and both.stdout == "" and both.stderr.contains("firm.json: rule 2: ")
 
     again = run_with_map([
       rule(["Clients"], :label("Customers")),
@@ -1111,5 +1138,134 @@ test "a map that leaves out every folder is refused" {
       mailmove: the map leaves out every folder, even "100% done"
 
       """
+  })
+}
+
+test "two rules may name one label, as far as the file goes" {
+  run_without_settings(() => {
+    run = run_with_map([
+      rule(["Sent"], :into("Sent")),
+      rule(["SENT"], :into("Sent")),
+      rule(["Trash", "Keep"], :label("Old/Kept")),
+      rule(["Trash"], :skip),
+    ])
+    expect run.exit_code == 2 and run.stdout == "" and run.stderr.contains("OLD_URL")
+  })
+}
+
+// ## Into the new server's own labels
+
+const march_1 = 20_513
+const march_2 = 20_514
+
+// The id of the new server's Inbox has to be escaped in an upload's address.
+fn set_up_firm() {
+  var source = FakeOld {}
+  source.put_folder("in", ["INBOX"])
+  source.put_folder("receipts", ["INBOX", "Receipts"])
+  source.put_folder("sent items", ["Sent Items"])
+  source.put_folder("clients", ["Clients"])
+  source.put_folder("acme", ["Clients", "Acme"])
+  source.put_folder("junk", ["Junk"])
+  source.add("in", "A")
+  source.add("in", "B", day(march_2))
+  source.add("receipts", "C")
+  source.add("sent items", "D")
+  source.add("acme", "A")
+  source.add("junk", "B", day(march_1), is_read: true)
+  source.add("junk", "J")
+  Peers.source = source
+  Peers.target.labels = Map.of_pairs([("sys/in&box +1", "Inbox"), ("sent", "Sent")])
+  Peers.target.apply(:write("N", "Inbox", written_dates[0]))
+}
+
+const firm_map: List<MapRule> = [
+  rule(["INBOX"], :into("inbox")),
+  rule(["Sent Items"], :into("Sent")),
+  rule(["Sent"], :into("Sent")),
+  rule(["Clients"], :label("Customers")),
+  rule(["Junk"], :skip),
+]
+
+const firm_table = """
+  Folder            Label           Copies  Distinct  In label
+  INBOX             Inbox                2         2         2
+  INBOX > Receipts  Inbox/Receipts       1         1         1
+  Sent Items        Sent                 1         1         1
+  Clients           Customers            0         0         0
+  Clients > Acme    Customers/Acme       1         1         1
+  Junk              (left out)           -         -         -
+
+  Done. Every label matches its folder.
+
+  """
+
+const firm_summary: List<Text> = [
+  "A: day 1, unread, Customers/Acme + Inbox",
+  "B: day {march_2}, unread, Inbox",
+  "C: day 1, unread, Inbox/Receipts",
+  "D: day 1, unread, Sent",
+  "N: day 9, unread, Inbox",
+]
+
+test "the firm's map files mail under the new server's Inbox and Sent" {
+  with_servers(() => {
+    set_up_firm()
+    since = checkpoint()
+    run = run_with_map(firm_map)
+    expect run.exit_code == 0 and run.stdout.starts_with("Pass 1: 4 copied")
+    expect run.stdout.ends_with(firm_table)
+    expect run.stderr.count("mailmove: rule 3 covers no folder: Sent\n") == 1
+    expect Peers.target.summary() == firm_summary
+    expect since.outgoing_calls("GET /folders/junk").is_empty()
+    expect_in_step()
+  })
+}
+
+test "mail that's moved to a skipped folder leaves the shared label, which doesn't save it" {
+  with_servers(() => {
+    set_up_firm()
+    expect run_with_map(firm_map).exit_code == 0
+    for contents in ["A", "B"] { Peers.source.apply(:move("in", contents, "junk")) }
+    run = run_with_map(firm_map)
+    expect run.exit_code == 0
+    expect run.stdout.contains("INBOX             Inbox                0         0         0")
+    expect Peers.target.summary() == ["A: day 1, unread, Customers/Acme"] + firm_summary[2..]
+  })
+}
+
+test "a map that comes after a run without one uploads nothing, and removes the old labels" {
+  with_servers(() => {
+    set_up_firm()
+    expect run_command("").stdout.starts_with("Pass 1: 5 copied")
+    expect Set.of(Peers.target.labels.values()).has_all(Set.of(["INBOX (2)", "Sent Items", "Junk"]))
+    since = checkpoint()
+    run = run_with_map(firm_map)
+    expect run.exit_code == 0 and run.stdout.ends_with(firm_table)
+    expect since.outgoing_calls("PUT /messages").is_empty()
+    expect Peers.target.summary() == firm_summary
+    expect Peers.target.labels.values().sorted()
+      == ["Customers", "Customers/Acme", "Inbox", "Inbox/Receipts", "Sent"]
+  })
+}
+
+test "two folders that would go into one label are refused, until one gets a label of its own" {
+  with_servers(() => {
+    set_up_firm()
+    Peers.source.put_folder("sent", ["Sent"])
+    before = Peers.target
+    expect run_with_map(firm_map) == scenarios.CommandResult {
+      exit_code: 2,
+      stderr: "mailmove: folders \"Sent Items\" and Sent would both go into the label Sent\n",
+    }
+
+    expect Peers.target == before
+
+    var rules = firm_map
+    rules[2] = rule(["Sent"], :label("Sent"))
+    run = run_with_map(rules)
+    expect run.exit_code == 0 and run.stdout.contains("\nSent Items        Sent   ")
+    expect run.stdout.contains("\nSent              Sent (2)   ")
+    expect_in_step()
   })
 }

@@ -1,28 +1,36 @@
 // What a map asks for, in the ticket's words and with none of the program's code.
 import json
 
-pub type MapAction = label(Text) | skip
+pub type MapAction = label(Text) | into(Text) | skip
 pub data MapRule { folder: List<Text>, action: MapAction }
 
 pub fn MapRule.written(self) -> Text {
   rule = json.object().put("folder", @folder)
   match @action {
     :label(name) => rule.put("label", name).finish()
+    :into(name) => rule.put("into", name).finish()
     :skip => rule.put("skip", true).finish()
   }
 }
 
 pub fn MapRule.covers(self, path: [Text]) -> Bool { path.first_items(@folder.size) == @folder }
 
-// `own` has the levels of the label's name, before they're cleaned.
-pub type Goal = own(List<Text>) | left_out
+// `own` has the levels of the label's name, before they're cleaned, and `shared` a label's id. A
+// folder is `stuck` if its `into` label isn't among `labels`.
+pub type Goal = own(List<Text>) | shared(Text) | left_out | stuck
 
-pub fn goal_of(rules: [MapRule], path: [Text]) -> Goal {
+// `labels` has the names of the labels that no move created, by id. They have to be ASCII.
+pub fn goal_of(rules: [MapRule], labels: Map<Text, Text>, path: [Text]) -> Goal {
   covering = rules.filter(rule => rule.covers(path))
   rule = covering.max_by(rule => rule.folder.size) else return :own(copy path)
   below = copy path[rule.folder.size..]
   match rule.action {
     :label(name) => :own([name] + below)
+    :into(name) => {
+      label =
+        labels.keys().first_where(id => labels[id].equals_no_case_ascii(name)) else return :stuck
+      if below.is_empty() { :shared(label) } else { :own([labels[label]] + below) }
+    }
     :skip => :left_out
   }
 }

@@ -78,7 +78,9 @@ spec fn is_own_label_of_listed_folder(map: FolderMap, id: Str) -> Bool {
   any OldServer.mailbox returned mailbox {
     any OldServer.folders returned listed {
       any folder in listed {
-        id == Owner(mailbox.id).label_id(folder.id) and not map.leaves_out(folder.path)
+        id == Owner(mailbox.id).label_id(folder.id)
+          and not map.leaves_out(folder.path)
+          and not map.shares(folder.path)
       }
     }
   }

@@ -44,6 +44,7 @@ pub fn Move.new(take source: OldServer, take target: NewServer, take map: Folder
 data FolderTally { folder: Folder, label: Text?, copies: Size?, distinct: Size? }
 
 // What a pass has found and done so far.
+// - `shared` has the labels that folders go into, though the move didn't create them.
 // - `stored` has the ids of the messages on the new server.
 // - `unread` says which folders and copies couldn't be read, and `refused` which messages
 //   couldn't be stored or changed.
@@ -51,6 +52,7 @@ data FolderTally { folder: Folder, label: Text?, copies: Size?, distinct: Size? 
 // - `is_steady` is set once the old server is known not to have changed while it was read.
 pub type Pass {
   owner: Owner,
+  shared: Set<Text>,
   stored: Set<Text>,
   copies: List<Found> = [],
   tallies: List<FolderTally> = [],
@@ -119,9 +121,14 @@ pub fn Move.run_pass(edit self) -> Pass {
   owner = Owner(mailbox.id)
   folders = @source.folders()
   labels = @target.labels()
-  places = @lay_out(owner, folders)
+  places = @lay_out(owner, folders, labels)
 
-  var pass = Pass { owner, stored: Set.of(@target.messages().filings.keys()) }
+  var pass = Pass {
+    owner,
+    shared: copy places.shared,
+    stored: Set.of(@target.messages().filings.keys()),
+  }
+
   @name_labels(edit pass.work, places.paths, labels)
   for at, folder in folders {
     invariant if pass.unread.is_empty() {
@@ -160,7 +167,12 @@ pub fn Move.run_pass(edit self) -> Pass {
 
   // If the old server changed, a copy may have slipped between two pages of any folder's list.
   read_in_full = if pass.is_steady { pass.read_in_full } else { Set() }
-  wanted = Wanted { messages: mail.combine(pass.copies), read_in_full, is_complete }
+  wanted = Wanted {
+    messages: mail.combine(pass.copies),
+    read_in_full,
+    is_complete,
+    shared: pass.shared,
+  }
 
   // This step keeps the proof of rule 4 quick.
   prove looked_at_every_copy()
@@ -170,14 +182,14 @@ pub fn Move.run_pass(edit self) -> Pass {
   pass
 }
 
-fn Move.lay_out(edit self, owner: Owner, folders: [Folder]) -> Layout {
+fn Move.lay_out(edit self, owner: Owner, folders: [Folder], labels: Map<Text, Text>) -> Layout {
   for rule in @map.idle_rules(folders.map(folder => folder.path)) {
     if @noted.add(rule.number) {
       Log.line("mailmove: rule {rule.number} covers no folder: {old_server.title_of(rule.folder)}")
     }
   }
 
-  layout.arrange(@map, owner, folders)
+  layout.arrange(@map, owner, folders, labels)
 }
 
 // `paths` has each folder's path, and `labels` each existing label's name, both by label id.
@@ -404,7 +416,7 @@ pub data Comparison { rows: List<Row>, is_exact: Bool }
 pub fn Move.compare(self, pass: Pass) -> Comparison {
   claim if succeeds and result.is_exact {
     last NewServer.messages returned listing
-      and audit.holds_exactly(pass.owner, pass.copies, listing.filings)
+      and audit.holds_exactly(pass.owner, pass.shared, pass.copies, listing.filings)
   }
 
   claim if succeeds {
@@ -414,8 +426,10 @@ pub fn Move.compare(self, pass: Pass) -> Comparison {
   names = @target.labels()
   held = @target.messages().filings
   var sizes = Map<Text, Int>()
-  for _, filing in held {
-    for label in filing.labels { sizes.increment(label) }
+  for id, filing in held {
+    for label in filing.labels {
+      if not pass.shared.has(label) or pass.owner.owns(id) { sizes.increment(label) }
+    }
   }
 
   rows = pass.tallies.map(tally => Row {
@@ -428,5 +442,5 @@ pub fn Move.compare(self, pass: Pass) -> Comparison {
     }),
   })
 
-  Comparison { rows, is_exact: audit.is_exact(pass.owner, pass.copies, held) }
+  Comparison { rows, is_exact: audit.is_exact(pass.owner, pass.shared, pass.copies, held) }
 }

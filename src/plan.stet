@@ -5,30 +5,44 @@ import ./mail { Filing }
 // What a pass saw on the old server. It `is_complete` if all of it was read and nothing changed
 // meanwhile. Otherwise a message that isn't here may only have moved to a folder that had been
 // read. `read_in_full` has the label of each folder whose copies were all listed and fetched, while
-// nothing changed.
-pub data Wanted { messages: Map<Text, Filing>, read_in_full: Set<Text>, is_complete: Bool }
+// nothing changed. `shared` has the labels that folders go into, though the move didn't create
+// them.
+pub data Wanted {
+  messages: Map<Text, Filing>,
+  read_in_full: Set<Text>,
+  is_complete: Bool,
+  shared: Set<Text> = Set(),
+}
 
 pub type Change = refile(Filing) | delete
 
-fn other_labels(owner: Owner, filing: Filing) -> Set<Text> {
+// Whether `label` stands for a folder on the message with this id. A shared label only does on the
+// move's own mail.
+fn is_folder_label(owner: Owner, wanted: Wanted, id: Text, label: Text) -> Bool {
+  owner.owns(label) or (wanted.shared.has(label) and owner.owns(id))
+}
+
+fn other_labels(owner: Owner, wanted: Wanted, id: Text, filing: Filing) -> Set<Text> {
   claim every label: Text {
-    result.has(label) == (filing.labels.has(label) and not owner.owns(label))
+    result.has(label) == (filing.labels.has(label) and not is_managed(owner, wanted, id, label))
   }
 
   var labels = filing.labels
-  labels.retain(label => not owner.owns(label))
+  labels.retain(label => not is_folder_label(owner, wanted, id, label))
   labels
 }
 
 // The labels of the folders where a message may still have a copy that the pass didn't see.
-fn labels_in_doubt(owner: Owner, wanted: Wanted, held: Filing) -> Set<Text> {
+fn labels_in_doubt(owner: Owner, wanted: Wanted, id: Text, held: Filing) -> Set<Text> {
   claim every label: Text {
-    result.has(label) == (held.labels.has(label) and is_in_doubt(owner, wanted, label))
+    result.has(label) == (held.labels.has(label) and is_in_doubt(owner, wanted, id, label))
   }
 
   if wanted.is_complete { return Set() }
   var labels = held.labels
-  labels.retain(label => owner.owns(label) and not wanted.read_in_full.has(label))
+  labels.retain(
+    label => is_folder_label(owner, wanted, id, label) and not wanted.read_in_full.has(label)
+  )
   labels
 }
 
@@ -46,13 +60,13 @@ fn change_for(owner: Owner, wanted: Wanted, id: Text, held: Filing) -> Change? {
       }
   }
 
-  var target = Filing { ..held, labels: other_labels(owner, held) }
+  var target = Filing { ..held, labels: other_labels(owner, wanted, id, held) }
   if owner.owns(id) {
     if wanted.messages.get(id) is some(filing) {
       target = Filing { ..filing, labels: target.labels.union(filing.labels) }
 
       // The earlier date and the read mark may have come from a copy that couldn't be read.
-      in_doubt = labels_in_doubt(owner, wanted, held)
+      in_doubt = labels_in_doubt(owner, wanted, id, held)
       if not in_doubt.is_empty() {
         target.labels.add_all(in_doubt)
         if held.date < target.date { target.date = held.date }
@@ -90,22 +104,28 @@ pub fn changes(owner: Owner, wanted: Wanted, held: Map<Text, Filing>) -> Map<Tex
   planned
 }
 
+// The labels that the move may put on this message and take off it: those that it created, and on
+// mail that it brought, the shared ones too.
+pub spec fn is_managed(owner: Owner, wanted: Wanted, id: Text, label: Text) -> Bool {
+  if owner.owns(id) { owner.owns(label) or wanted.shared.has(label) } else { owner.owns(label) }
+}
+
 // A message has the labels of exactly the folders that it's in, and its date and read mark. A moved
 // one that's in no folder is only still there if someone has labeled it.
 pub spec fn is_up_to_date(owner: Owner, wanted: Wanted, id: Text, held: Filing) -> Bool {
   if owner.owns(id) and wanted.messages.get(id) is some(filing) {
     held.date == filing.date and held.is_read == filing.is_read and every label: Text {
-      if owner.owns(label) { held.labels.has(label) == filing.labels.has(label) }
+      if is_managed(owner, wanted, id, label) { held.labels.has(label) == filing.labels.has(label) }
     }
   } else {
-    (every label in held.labels { not owner.owns(label) })
+    (every label in held.labels { not is_managed(owner, wanted, id, label) })
       and not (owner.owns(id) and held.labels.is_empty())
   }
 }
 
 // Only moved mail that's known to be gone is deleted, and only if nobody has labeled it. No message
-// loses a label that isn't the move's, or gains one that it wasn't found under, and other mail
-// keeps its date and read mark.
+// loses a label that the move doesn't manage, or gains one that it wasn't found under, and other
+// mail keeps its date and read mark.
 pub spec fn is_harmless(
   owner: Owner,
   wanted: Wanted,
@@ -117,9 +137,9 @@ pub spec fn is_harmless(
     :delete => owner.owns(id)
       and wanted.is_complete
       and not wanted.messages.has(id)
-      and every label in held.labels { owner.owns(label) }
+      and every label in held.labels { is_managed(owner, wanted, id, label) }
     :refile(filing) => (every label in held.labels {
-      owner.owns(label) or filing.labels.has(label)
+      is_managed(owner, wanted, id, label) or filing.labels.has(label)
     })
       and (every label in filing.labels {
         held.labels.has(label)
@@ -130,12 +150,14 @@ pub spec fn is_harmless(
 }
 
 // Whether this is the label of a folder that may have copies that the pass didn't see.
-pub spec fn is_in_doubt(owner: Owner, wanted: Wanted, label: Text) -> Bool {
-  owner.owns(label) and not wanted.is_complete and not wanted.read_in_full.has(label)
+pub spec fn is_in_doubt(owner: Owner, wanted: Wanted, id: Text, label: Text) -> Bool {
+  is_managed(owner, wanted, id, label)
+    and not wanted.is_complete
+    and not wanted.read_in_full.has(label)
 }
 
 pub spec fn has_copy_in_doubt(owner: Owner, wanted: Wanted, id: Text, held: Filing) -> Bool {
-  owner.owns(id) and any label in held.labels { is_in_doubt(owner, wanted, label) }
+  owner.owns(id) and any label in held.labels { is_in_doubt(owner, wanted, id, label) }
 }
 
 // A moved message loses nothing that it may have from a folder that wasn't read in full.
@@ -151,7 +173,7 @@ pub spec fn spares_unread_copies(
       and filing.date <= held.date
       and (filing.is_read or not held.is_read)
       and every label in held.labels {
-        filing.labels.has(label) or not is_in_doubt(owner, wanted, label)
+        filing.labels.has(label) or not is_in_doubt(owner, wanted, id, label)
       })
 }
 
@@ -167,10 +189,10 @@ spec fn adds_only_what_was_found(
     and filing.date == (if held.date < found.date { held.date } else { found.date })
     and filing.is_read == (held.is_read or found.is_read)
     and every label: Text {
-      if owner.owns(label) {
+      if is_managed(owner, wanted, id, label) {
         filing.labels.has(label)
           == (found.labels.has(label)
-            or (held.labels.has(label) and is_in_doubt(owner, wanted, label)))
+            or (held.labels.has(label) and is_in_doubt(owner, wanted, id, label)))
       }
     }
 }

@@ -46,3 +46,23 @@ test "other mail is never deleted, but can't stay under a folder's label" {
   expect change_for(ann, nothing(true), "native", filed([])) is none
   expect change_for(ann, nothing(true), "native", filed([inbox], true)) == :refile(filed([], true))
 }
+
+fn sharing(wanted: Wanted) -> Wanted { Wanted { ..wanted, shared: Set.of(["INBOX"]) } }
+
+test "on moved mail, a shared label comes and goes as a folder's does" {
+  expect change_for(ann, sharing(seen(filed(["INBOX"]))), moved, filed([inbox]))
+    == :refile(filed(["INBOX"]))
+  expect change_for(ann, sharing(seen(filed([archive]))), moved, filed(["INBOX", archive]))
+    == :refile(filed([archive]))
+  expect change_for(ann, sharing(nothing(true)), moved, filed(["INBOX"])) == :delete
+
+  in_doubt = Wanted { ..sharing(seen(filed([archive]))), is_complete: false }
+  expect change_for(ann, in_doubt, moved, filed(["INBOX", archive], true)) is none
+}
+
+test "other mail keeps a shared label, even if another mailbox's move brought it" {
+  id: Text = each("native", Owner("bo").message_id("hello"))
+  expect change_for(ann, sharing(nothing(true)), id, filed(["INBOX"])) is none
+  expect change_for(ann, sharing(nothing(true)), id, filed(["INBOX", archive]))
+    == :refile(filed(["INBOX"]))
+}
