@@ -1269,3 +1269,109 @@ test "two folders that would go into one label are refused, until one gets a lab
     expect_in_step()
   })
 }
+
+test "two folders with one path can't go into one label either" {
+  with_servers(() => {
+    set_up_firm()
+    Peers.source.put_folder("twin", ["INBOX"])
+    run = run_with_map(firm_map)
+    expect run.exit_code == 2 and run.stderr.contains("folders INBOX and INBOX would both go")
+  })
+}
+
+test "a missing label is refused for each folder that needs it, and for no idle rule" {
+  with_servers(() => {
+    set_up_firm()
+    Peers.source.apply(:delete_folder("clients"))
+    before = Peers.target
+    run = run_with_map([
+      rule(["Sent Items"], :into("Sent\u{a0}")),
+      rule(["Clients"], :into("Work")),
+      rule(["Drafts"], :into("Drafts")),
+    ])
+    expect run.exit_code == 2 and run.stdout == "" and Peers.target == before
+    expect run.stderr.lines().size == 3 and run.stderr.contains("rule 3 covers no folder")
+    expect run.stderr.contains(`folder "Sent Items" needs the label "Sent`)
+    expect run.stderr.contains(`"Clients > Acme" needs the label Work, which the new server lacks`)
+  })
+}
+
+test "a label that this mailbox's move or another's created can't be shared" {
+  with_servers(() => {
+    expect run_command("").exit_code == 0
+    Peers.source.mailbox_id = each("ann", "bo")
+    before = Peers.target
+    expect run_with_map([rule(["Inbox"], :into("INBOX"))]) == scenarios.CommandResult {
+      exit_code: 2,
+      stderr: "mailmove: folder Inbox needs the label Inbox, which a move created\n",
+    }
+
+    expect Peers.target == before
+  })
+}
+
+// The first pass makes 16 calls.
+test "a clash that appears during a run stops it before the next pass writes" {
+  with_servers(() => {
+    set_up_firm()
+    Peers.script = [(16, :put_folder("sent", ["Sent"])), (16, :deliver("in", "E", day(1)))]
+    run = run_with_map(firm_map)
+    expect run.exit_code == 2 and run.stderr.contains("would both go into the label Sent")
+    expect run.stdout == "Pass 1: 4 copied, 1 updated, 0 deleted, 3 labels changed.\n"
+    expect Peers.target.summary() == firm_summary
+  })
+}
+
+test "a newly shared folder keeps its own label until a still pass has read every folder" {
+  with_servers(() => {
+    set_up_firm()
+    expect run_command("").exit_code == 0
+    if each(true, false) {
+      Peers.script = [(Peers.old_calls + 1, :mark("in", "A", false))]
+    } else {
+      set_peer_behavior("old", Behavior { path: "/folders/clients/", response: :status(404) })
+    }
+
+    expect run_with_map(firm_map, "--passes 1").exit_code == 1
+    expect Peers.target.summary().has("D: day 1, unread, Sent + Sent Items")
+    expect Peers.target.summary().has("J: day 1, unread, Junk")
+  })
+}
+
+test "once no folder goes into a label, it stays on the mail, and saves it" {
+  with_servers(() => {
+    set_up_firm()
+    expect run_with_map(firm_map).exit_code == 0
+    Peers.source.apply(:delete("in", "B"))
+    expect run_with_map(firm_map[1..]).exit_code == 0
+    expect Peers.target.summary()[..2]
+      == ["A: day 1, unread, Customers/Acme + INBOX (2) + Inbox", firm_summary[1]]
+  })
+}
+
+test "two mailboxes can go into one label, and each counts and changes only its own mail" {
+  with_servers(() => {
+    set_up_firm()
+    expect run_with_map(firm_map).exit_code == 0
+    Peers.source = FakeOld { mailbox_id: "bo" }
+    Peers.source.put_folder("in", ["INBOX"])
+    Peers.source.add("in", "O")
+    run = run_with_map(firm_map)
+    expect run.exit_code == 0 and run.stdout.contains("INBOX   Inbox       1         1         1")
+    expect Peers.target.summary() == firm_summary + ["O: day 1, unread, Inbox"]
+  })
+}
+
+// A run that has nothing to do makes 9 calls to the new server before the final count.
+test "it isn't done if a shared label loses moved mail, or goes, after the quiet pass" {
+  with_servers(() => {
+    set_up_firm()
+    Peers.source.apply(:delete("sent items", "D"))
+    Peers.source.add("receipts", "E")
+    expect run_with_map(firm_map).exit_code == 0
+    action = each(Edit.delete("B"), Edit.delete_label("Sent"))
+    Peers.edits = [("GET", Peers.new_calls["GET"] + 9, action)]
+    run = run_with_map(firm_map)
+    expect run.exit_code == 1 and run.stderr.contains("some labels don't match their folders")
+  })
+}
