@@ -31,6 +31,7 @@ claim never uses NewServer.delete_label except [Move.run_pass]
 data Options is cli.Cli {
   passes: PassLimit = 10,  // stop after this many passes, even if none was quiet
   map: cli.File?,          // a JSON list of rules for where folders go
+  preview: Bool,           // only show which label each folder would get
 }
 
 type PassLimit = Int where it >= 1
@@ -95,6 +96,14 @@ fn run(edit move: Move, limit: PassLimit) -> u8 {
   0
 }
 
+fn run_or_preview(edit move: Move, options: Options) -> u8 {
+  claim if options.preview { Move.run_pass never called and Move.compare never called }
+
+  if not options.preview { return run(edit move, options.passes) }
+  Console.print(report.preview_of(move.preview()))
+  0
+}
+
 // Returns none once it has said why the file won't do.
 fn read_map(file: cli.File) -> FolderMap? {
   folder_map.parse(io.read(file.path())) catch e {
@@ -116,7 +125,7 @@ fn main() -> u8 {
     return io.report(2, "mailmove: {e}")
   }
 
-  run(edit move, options.passes) catch e {
+  run_or_preview(edit move, options) catch e {
     match e {
       CallFailure(failure) => io.report(3, "mailmove: {failure.message}")
       Refusal(refusal) => {

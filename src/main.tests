@@ -1064,11 +1064,10 @@ test "a rule with two actions, or with an earlier rule's folder, is refused" {
     both = run_command("--map firm.json")
     expect both.exit_code == 2 and both.stdout == "" and both.stderr.contains("firm.json: rule 2: ")
 
-    again = run_with_map([
-      rule(["Clients"], :label("Customers")),
-      rule(["Junk"], :skip),
-      rule(["Clients"], :skip),
-    ])
+    again = run_with_map(
+      [rule(["Clients"], :label("Customers")), rule(["Junk"], :skip), rule(["Clients"], :skip)],
+      each("", "--preview"),
+    )
     expect again == scenarios.CommandResult {
       exit_code: 2,
       stderr: "mailmove: firm.json: rule 3: an earlier rule has the same folder\n",
@@ -1254,7 +1253,7 @@ test "two folders that would go into one label are refused, until one gets a lab
     set_up_firm()
     Peers.source.put_folder("sent", ["Sent"])
     before = Peers.target
-    expect run_with_map(firm_map) == scenarios.CommandResult {
+    expect run_with_map(firm_map, each("", "--preview")) == scenarios.CommandResult {
       exit_code: 2,
       stderr: "mailmove: folders \"Sent Items\" and Sent would both go into the label Sent\n",
     }
@@ -1373,5 +1372,58 @@ test "it isn't done if a shared label loses moved mail, or goes, after the quiet
     Peers.edits = [("GET", Peers.new_calls["GET"] + 9, action)]
     run = run_with_map(firm_map)
     expect run.exit_code == 1 and run.stderr.contains("some labels don't match their folders")
+  })
+}
+
+// ## A preview
+
+test "a preview shows each folder's label and the notes, and only lists folders and labels" {
+  with_servers(() => {
+    set_up_firm()
+    since = checkpoint()
+    expect run_with_map(firm_map, "--preview") == scenarios.CommandResult {
+      exit_code: 0,
+      stdout: """
+        Folder            Label
+        INBOX             Inbox
+        INBOX > Receipts  Inbox/Receipts
+        Sent Items        Sent
+        Clients           Customers
+        Clients > Acme    Customers/Acme
+        Junk              (left out)
+
+        """,
+      stderr: "mailmove: rule 3 covers no folder: Sent\n",
+    }
+
+    for call in ["PUT", "PATCH", "DELETE", "GET /messages", "GET /folders/"] {
+      expect since.outgoing_calls(call).is_empty()
+    }
+  })
+}
+
+// A second pass would drop the number.
+test "a preview needs no map, and shows the names of a first pass" {
+  with_servers(() => {
+    expect run_command("").exit_code == 0
+    Peers.source.apply(:put_folder("empty", ["Inbox"]))
+    Peers.source.apply(:delete_folder("in"))
+    before = Peers.target
+    run = run_command("--preview")
+    expect run.exit_code == 0 and Peers.target == before
+    expect run.stdout == """
+      Folder          Label
+      Clients > Acme  Clients/Acme
+      Inbox           Inbox (2)
+
+      """
+  })
+}
+
+test "a preview fails if a server is down" {
+  with_servers(() => {
+    set_peer(each("old", "new"), :down)
+    run = run_command("--preview")
+    expect run.exit_code == 3 and run.stdout == ""
   })
 }

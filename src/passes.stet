@@ -2,6 +2,7 @@
 part pass_terms
 
 import tasks
+import web
 import ./audit
 import ./calls { CallFailure }
 import ./folder_map { FolderMap }
@@ -180,6 +181,23 @@ pub fn Move.run_pass(edit self) -> Pass {
   pass.refused.append(refusals)
   if is_complete { @delete_labels(edit pass.work, owner, places.paths, labels) }
   pass
+}
+
+// Returns each folder's title, and the name that a first pass would give its label. That's none if
+// the folder is left out.
+pub fn Move.preview(edit self) -> List<(Text, Text?)> {
+  // Rule 8 of NOTES.md. This call only sends a GET.
+  claim never uses network except [web.Client.get_json]
+  claim OldServer.entries never called and NewServer.messages never called
+
+  owner = Owner(@source.mailbox().id)
+  folders = @source.folders()
+  labels = @target.labels()
+  places = @lay_out(owner, folders, labels)
+
+  var names = copy labels
+  for label, name in label_names.assign(places.paths, labels) { names[label] = name }
+  folders.map(folder => (folder.title(), places.labels.get(folder).map(label => names[label])))
 }
 
 fn Move.lay_out(edit self, owner: Owner, folders: [Folder], labels: Map<Text, Text>) -> Layout {

@@ -36,3 +36,10 @@ pub fn table_of(rows: [Row]) -> Text {
 
   unicode.format_table(lines, [:left, :left, :right, :right, :right]).trim_end()
 }
+
+// Each folder comes with its label's name, or none if it's left out.
+pub fn preview_of(rows: [(Text, Text?)]) -> Text {
+  var lines: List<List<Text>> = [["Folder", "Label"]]
+  for (folder, label) in rows { lines.push([folder, label else left_out]) }
+  unicode.format_table(lines, []).trim_end()
+}
