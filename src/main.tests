@@ -789,7 +789,8 @@ fn expect_in_step() {
   for id, message in Peers.target.messages {
     if not Peers.is_moved(id) { continue }
     copies = source.copies_of(message.contents)
-    if copies.is_empty() and message.labels == ["starred"] { continue }
+    is_saved = message.labels.any(label => not Peers.is_moved(label) and not Peers.is_shared(label))
+    if copies.is_empty() and is_saved { continue }
     expect messages.count(other => other.contents == message.contents) == 1
     expect copies.map(filed => filed.date).min() == message.moment()
     expect copies.any(filed => filed.is_read) == message.is_read
@@ -1000,9 +1001,13 @@ fn rule(folder: [Text], take action: map_model.MapAction) -> MapRule {
   MapRule { folder: copy folder, action }
 }
 
-fn run_with_map(rules: [MapRule], options: Str = "") -> scenarios.CommandResult {
+fn write_map(rules: [MapRule]) {
   Peers.rules = copy rules
   write_file("firm.json", "[{rules.map(entry => entry.written()).join(", ")}]")
+}
+
+fn run_with_map(rules: [MapRule], options: Str = "") -> scenarios.CommandResult {
+  write_map(rules)
   run_command("--map firm.json {options}")
 }
 
@@ -1425,5 +1430,141 @@ test "a preview fails if a server is down" {
     set_peer(each("old", "new"), :down)
     run = run_command("--preview")
     expect run.exit_code == 3 and run.stdout == ""
+  })
+}
+
+// ## Whatever the map says
+
+type RuleFolder = Int where 0 <= it <= 6
+data DrawnRule { folder: RuleFolder, kind: Index, name: Index }
+type DrawnMap = List<DrawnRule> where it.size <= 7
+
+const rule_folders: List<List<Text>> = [
+  ["INBOX"],
+  ["INBOX", "Receipts"],
+  ["Sent Items"],
+  ["Clients"],
+  ["Clients", "Acme"],
+  ["Junk"],
+  ["Drafts"],
+]
+
+const rule_names: List<Text> = ["inbox", "Sent", "Inbox/Receipts", "Junk"]
+
+// Of two rules for one folder, the later is kept. Half of the `into` rules name a label that's
+// missing, or that a move created.
+fn rules_of(drawn: DrawnMap) -> List<MapRule> {
+  rules = drawn.map(pick => rule(rule_folders[pick.folder], match pick.kind {
+    0 => :skip
+    1 => :label(rule_names[pick.name])
+    2 => :into(rule_names[pick.name])
+    else => :into(rule_names[pick.name % 2])
+  }))
+
+  Map.of(rules, entry => (entry.folder, entry)).values()
+}
+
+fn Servers.should_refuse(self) -> Bool {
+  goals = @source.folders.map((_, folder) => @goal_of(folder.path))
+  goals.has(:stuck)
+    or goals.all(goal => goal is :left_out)
+    or goals.any(goal => goal is :shared(_) and goals.count(other => other == goal) > 1)
+}
+
+test "from any map to any other, a run is refused or ends in step, and a preview says which" (
+  first: DrawnMap,
+  second: DrawnMap,
+) {
+  set_time_limit(120s)
+  with_servers(() => {
+    set_up_firm()
+    for rules in [rules_of(first), rules_of(second)] {
+      before = Peers.target
+      preview = run_with_map(rules, "--preview")
+      expect Peers.target == before
+
+      since = checkpoint()
+      run = run_with_map(rules)
+      if Peers.should_refuse() {
+        expect run.exit_code == 2 and run == preview and Peers.target == before
+        continue
+      }
+
+      expect run.exit_code == 0 and preview.exit_code == 0
+      expect_in_step()
+      expect since.outgoing_calls("PUT /messages").size
+        == Peers.target.messages.count((id, _) => not before.messages.has(id))
+
+      paths = Peers.source.folders.map((_, folder) => folder.path)
+      idle = rules.count(entry => not paths.any(path => entry.covers(path)))
+      expect run.stderr.count("covers no folder") == idle and run.stderr.starts_with(preview.stderr)
+    }
+  })
+}
+
+const firm_folders: List<Text> = ["in", "sent items", "acme", "junk"]
+const firm_homes: List<List<Text>> = [["INBOX"], ["Sent Items"], ["Clients", "Acme"], ["Junk"]]
+
+// A folder may be renamed into or out of any rule, but never so that the map has to be refused.
+fn Step.action_in_firm(self) -> Action {
+  folder = firm_folders[@folder]
+  contents: Text = ["A", "B", "D", "J"][@message]
+  paths: List<List<Text>> = [firm_homes[@folder], ["Junk", folder], ["INBOX", folder], [folder]]
+  match @kind {
+    :put_folder => :put_folder(folder, paths[@other])
+    :delete_folder => :delete_folder(folder)
+    :deliver => :deliver(folder, contents, day(@other))
+    :mark => :mark(folder, contents, @other > 1)
+    :move => :move(folder, contents, firm_folders[@other])
+    :delete => :delete(folder, contents)
+  }
+}
+
+type EarlierRun = no_run | with_map | without_map
+
+fn set_up_firm_after(earlier: EarlierRun) {
+  set_up_firm()
+  match earlier {
+    :no_run => {}
+    :with_map => expect run_with_map(firm_map).exit_code == 0
+    :without_map => expect run_command("").exit_code == 0
+  }
+}
+
+test "whatever staff do meanwhile, a run with a map ends in step" (
+  steps: Steps,
+  earlier: EarlierRun,
+) {
+  set_time_limit(120s)
+  with_servers(() => {
+    set_up_firm_after(earlier)
+    Peers.script = steps.map(step => (Peers.old_calls + step.call, step.action_in_firm()))
+    expect run_with_map(firm_map, "--passes 30").exit_code == 0
+    expect_in_step()
+  })
+}
+
+test "whatever fails while a map is brought in, running it again finishes the move" {
+  set_time_limit(120s)
+  with_servers(() => {
+    set_up_firm_after(:without_map)
+    write_map(firm_map)
+    if simulate(() => run_command("--map firm.json")).exit_code == 0 { expect_in_step() }
+    expect run_with_map(firm_map).exit_code == 0 and Peers.target.summary() == firm_summary
+    expect_in_step()
+  })
+}
+
+test "two runs that bring in a map at once, against servers that often fail, do no harm" {
+  set_time_limit(120s)
+  with_servers(() => {
+    set_up_firm_after(:without_map)
+    write_map(firm_map)
+    for server in ["old", "new"] { set_peer(server, :flaky(15)) }
+    _ = simulate(only: [], () => tasks.map_index(2, _ => run_command("--map firm.json")))
+
+    for server in ["old", "new"] { set_peer(server, :ok) }
+    expect run_with_map(firm_map).exit_code == 0 and Peers.target.summary() == firm_summary
+    expect_in_step()
   })
 }
