@@ -8,7 +8,10 @@ pub type Action = label(Name) | into(Name) | skip
 pub data Rule { number: Int, folder: List<Text>, action: Action }
 
 // `rules` is by folder path. With no rules, every folder gets a label that's named after its path.
-pub data FolderMap { rules: Map<List<Text>, Rule> = Map() }
+pub type FolderMap { pub readonly rules: Map<List<Text>, Rule> }
+  claim every path, rule in @rules { rule.folder == path }
+
+pub fn FolderMap.new() -> FolderMap { FolderMap { rules: Map() } }
 
 // Why a map can't be followed, with a line for each fault.
 pub data Refusal { problems: List<LogLine> }
@@ -50,7 +53,7 @@ pub fn parse(contents: [u8]) -> FolderMap {
     fail Refusal { problems: ["it isn't a JSON list of rules: {e}"] }
   }
 
-  var map = FolderMap {}, problems = List<LogLine>()
+  var map = FolderMap(), problems = List<LogLine>()
   for i, source in sources {
     map.add(i + 1, source) catch e { problems.push("rule {i + 1}: {e.reason}") }
   }
@@ -61,6 +64,12 @@ pub fn parse(contents: [u8]) -> FolderMap {
 
 // Returns the deepest rule that covers the folder at `path`.
 pub fn FolderMap.rule_for(self, path: [Text]) -> Rule? {
+  claim if result is some(rule) {
+    @is_decided_at(path, rule.folder.size) and @rules[path[..rule.folder.size]] == rule
+  } else {
+    every depth in 0..=path.size { not @rules.has(path[..depth]) }
+  }
+
   for depth in reverse 0..=path.size {
     if @rules.get(path[..depth]) is some(rule) { return rule }
   }
@@ -88,6 +97,7 @@ pub spec fn FolderMap.is_decided_at(self, path: [Text], depth: Int) -> Bool {
 }
 
 pub spec fn FolderMap.leaves_out(self, path: [Text]) -> Bool {
+  opaque
   any depth in 0..=path.size {
     @is_decided_at(path, depth) and @rules[path[..depth]].action is :skip
   }

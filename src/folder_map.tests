@@ -10,7 +10,7 @@ test "a file that isn't a list is refused" {
   expect problem.starts_with("it isn't a JSON list of rules: ")
 }
 
-test "an empty list is a map" { expect parse("[]") == FolderMap {} }
+test "an empty list is a map" { expect parse("[]") == FolderMap() }
 
 test "a faulty rule is named by its number" {
   rule: Text = each(

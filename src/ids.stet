@@ -6,6 +6,7 @@ import sha256
 // The move of one old mailbox. All of its ids share a prefix, which tells them from everything else
 // on the new server, including what was moved there from another mailbox.
 pub type Owner { prefix: Text }
+  claim is_from_a_move(@prefix)
 
 // 64 bits of the hash of a mailbox's id.
 pub spec fn tag_of(mailbox_id: Str) -> [u8] { sha256.sha256(mailbox_id)[..8] }
@@ -59,6 +60,6 @@ pub proof fn no_id_has_two_owners(a: Str, b: Str, id: Str) {
   claim if Owner(a).owns(id) and Owner(b).owns(id) { tag_of(a) == tag_of(b) }
 }
 
-pub proof fn every_move_is_recognized(mailbox_id: Str, id: Str) {
-  claim if Owner(mailbox_id).owns(id) { is_from_a_move(id) }
+pub proof fn every_move_is_recognized(owner: Owner, id: Str) {
+  claim if owner.owns(id) { is_from_a_move(id) }
 }

@@ -25,6 +25,10 @@ fn place_of(
   directory: Directory,
   folder: Folder,
 ) -> Place {
+  claim (result is :left_out) == map.leaves_out(folder.path)
+  claim if result is :own(_) { not map.shares(folder.path) }
+  claim if result is :shared(label) { map.shares(folder.path) and not ids.is_from_a_move(label) }
+
   rule = map.rule_for(folder.path) else return :own(folder.path)
   below = folder.path[rule.folder.size..]
   match rule.action {
@@ -54,12 +58,51 @@ pub fn arrange(
   folders: [Folder],
   existing: Map<Text, Text>,
 ) -> Layout {
+  claim if succeeds {
+    places_each(result, map, folders) and not result.labels.is_empty()
+  }
+
+  claim if succeeds { follows(result, map, owner) }
+  claim if succeeds { names_only(result, map, owner, folders) }
+  claim if succeeds { shares_only(result, folders) }
+
+  // Rule 2 of NOTES.md, whatever the map says.
+  claim if succeeds { keeps_folders_apart(result.labels) }
+
+  // Rule 7: a move only renames and deletes labels that it owns.
+  claim if succeeds {
+    every label in result.shared { not ids.is_from_a_move(label) and not owner.owns(label) }
+  }
+
   directory = Directory(existing)
   var layout = Layout {}, sharers = Map<Text, Folder>(), problems = List<LogLine>()
-  for folder in folders {
+  for at, folder in folders {
+    invariant if problems.is_empty() { places_each(layout, map, folders[..at]) }
+    invariant follows(layout, map, owner)
+    invariant keeps_folders_apart(layout.labels)
+    invariant every _, label in layout.labels { owner.owns(label) or layout.shared.has(label) }
+    invariant names_only(layout, map, owner, folders)
+    invariant every label in layout.shared {
+      not ids.is_from_a_move(label) and not owner.owns(label)
+    }
+
+    invariant every label in layout.shared { sharers.has(label) and folders.has(sharers[label]) }
+    invariant every label, sharer in sharers {
+      layout.labels.get(sharer) == label
+        and place_of(map, existing, directory, sharer) == :shared(label)
+    }
+
+    invariant every placed, label in layout.labels {
+      label == owner.label_id(placed.id) or sharers.get(label) == placed
+    }
+
     match place_of(map, existing, directory, folder) {
       :own(path) => {
         label = owner.label_id(folder.id)
+        prove every other, taken in layout.labels { other.id == folder.id or taken != label } by {
+          ids.folders_never_share_a_label(owner, other.id, folder.id)
+        }
+
         layout.labels[folder] = label
         layout.paths[label] = path
       }
@@ -67,6 +110,8 @@ pub fn arrange(
         both: LogLine = "folders {first.title()} and {folder.title()}"
         problems.push("{both} would both go into the label {existing[label]}")
       } else {
+        prove not layout.shared.has(label) and not owner.owns(label)
+        prove every _, taken in layout.labels { taken != label }
         sharers[label] = folder
         layout.labels[folder] = label
         layout.shared.add(label)
@@ -86,4 +131,50 @@ pub fn arrange(
   }
 
   layout
+}
+
+// A folder has a label unless the map leaves it out.
+pub spec fn places_each(layout: Layout, map: FolderMap, folders: [Folder]) -> Bool {
+  every folder in folders { layout.labels.has(folder) or map.leaves_out(folder.path) }
+}
+
+// That label is a shared one if the map says so, and otherwise the folder's own.
+pub spec fn follows(layout: Layout, map: FolderMap, owner: Owner) -> Bool {
+  every folder, label in layout.labels {
+    not map.leaves_out(folder.path)
+      and if map.shares(folder.path) {
+        layout.shared.has(label)
+      } else {
+        label == owner.label_id(folder.id) and layout.paths.has(label)
+      }
+  }
+}
+
+// The only labels to be named are these folders' own.
+pub spec fn names_only(layout: Layout, map: FolderMap, owner: Owner, folders: [Folder]) -> Bool {
+  opaque
+  every label, _ in layout.paths {
+    any folder in folders {
+      has_own_label(map, folder) and label == owner.label_id(folder.id)
+    }
+  }
+}
+
+// A label is only shared while one of these folders goes into it.
+spec fn shares_only(layout: Layout, folders: [Folder]) -> Bool {
+  opaque
+  every label in layout.shared {
+    any folder in folders { layout.labels.get(folder) == label }
+  }
+}
+
+pub spec fn has_own_label(map: FolderMap, folder: Folder) -> Bool {
+  not map.leaves_out(folder.path) and not map.shares(folder.path)
+}
+
+pub spec fn keeps_folders_apart(labels: Map<Folder, Text>) -> Bool {
+  opaque
+  every a, a_label in labels {
+    every b, b_label in labels { a.id == b.id or a_label != b_label }
+  }
 }

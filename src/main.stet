@@ -120,7 +120,7 @@ fn read_map(file: cli.File) -> FolderMap? {
 
 fn main() -> u8 {
   options = cli.read<Options>("mailmove") catch e { return cli.report(e) }
-  map = if options.map is some(file) { read_map(file) else return 2 } else { FolderMap {} }
+  map = if options.map is some(file) { read_map(file) else return 2 } else { FolderMap() }
   var move = Move(old_server.from_env(), new_server.from_env(), map) catch e {
     return io.report(2, "mailmove: {e}")
   }

@@ -78,9 +78,7 @@ spec fn is_own_label_of_listed_folder(map: FolderMap, id: Str) -> Bool {
   any OldServer.mailbox returned mailbox {
     any OldServer.folders returned listed {
       any folder in listed {
-        id == Owner(mailbox.id).label_id(folder.id)
-          and not map.leaves_out(folder.path)
-          and not map.shares(folder.path)
+        layout.has_own_label(map, folder) and id == Owner(mailbox.id).label_id(folder.id)
       }
     }
   }

@@ -87,6 +87,20 @@ pub fn Move.run_pass(edit self) -> Pass {
   // Rule 5: it never renames a label that isn't a folder's.
   claim before NewServer.put_label(_, id, _) { is_own_label_of_listed_folder(old @map, id) }
 
+  // Nothing is written until the map has been accepted, and mail goes where it says.
+  claim before NewServer.put_label(_, _, _) { layout.arrange returned _ }
+  claim before Move.copy_folder(_, _, folder, label) {
+    last layout.arrange returned places and places.labels.get(folder) == label
+  }
+
+  claim before Move.change_messages(_, _, _, wanted, _) {
+    last layout.arrange returned places and identical(wanted.shared, places.shared)
+  }
+
+  claim if succeeds {
+    last layout.arrange returned places and identical(result.shared, places.shared)
+  }
+
   // A folder that's left out is never opened.
   claim before OldServer.entries(_, folder) { not (old @map).leaves_out(folder.path) }
 
@@ -123,6 +137,7 @@ pub fn Move.run_pass(edit self) -> Pass {
   folders = @source.folders()
   labels = @target.labels()
   places = @lay_out(owner, folders, labels)
+  prove layout.places_each(places, old @map, folders)
 
   var pass = Pass {
     owner,
@@ -138,7 +153,7 @@ pub fn Move.run_pass(edit self) -> Pass {
 
     invariant after OldServer.folders returned _ {
       every earlier in folders[..at] {
-        not places.labels.has(earlier) or OldServer.entries(_, earlier) called
+        (old @map).leaves_out(earlier.path) or OldServer.entries(_, earlier) called
       }
     }
 
@@ -148,6 +163,7 @@ pub fn Move.run_pass(edit self) -> Pass {
     invariant pass.tallies.map(tally => tally.folder) == folders[..at]
 
     label = places.labels.get(folder) else {
+      prove (old @map).leaves_out(folder.path)
       pass.tallies.push(FolderTally { folder, label: none, copies: none, distinct: none })
       continue
     }
@@ -210,8 +226,11 @@ fn Move.lay_out(edit self, owner: Owner, folders: [Folder], labels: Map<Text, Te
   layout.arrange(@map, owner, folders, labels)
 }
 
-// `paths` has each folder's path, and `labels` each existing label's name, both by label id.
+// `paths` has the levels of each label to name, and `labels` each existing label's name, both by
+// id.
 fn Move.name_labels(self, edit work: Work, paths: Map<Text, List<Text>>, labels: Map<Text, Text>) {
+  claim before NewServer.put_label(_, id, _) { paths.has(id) }
+
   for label, name in label_names.assign(paths, labels) {
     if labels.get(label) == name { continue }
     @target.put_label(label, name)
