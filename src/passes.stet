@@ -414,6 +414,9 @@ fn Move.change_messages(
     owner.owns(id) and wanted.is_complete and not wanted.messages.has(id)
   }
 
+  // It reads no more mail, which keeps the proof of rule 4 quick.
+  claim OldServer.entries never called and Move.copy_message never called
+
   // What's sent is what the plan's claims are about.
   claim before NewServer.refile(_, _, id, filing) {
     listing.filings.get(id) is some(held)
