@@ -191,8 +191,6 @@ pub fn Move.run_pass(edit self) -> Pass {
     shared: pass.shared,
   }
 
-  // This step keeps the proof of rule 4 quick.
-  prove looked_at_every_copy()
   refusals = @change_messages(edit pass.work, owner, wanted, listing)
   pass.refused.append(refusals)
   if is_complete { @delete_labels(edit pass.work, owner, places.paths, labels) }
