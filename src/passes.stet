@@ -191,6 +191,8 @@ pub fn Move.run_pass(edit self) -> Pass {
     shared: pass.shared,
   }
 
+  // This step keeps the proof of rule 4 quick.
+  prove if is_complete { saw_whole_mailbox(old @map) }
   refusals = @change_messages(edit pass.work, owner, wanted, listing)
   pass.refused.append(refusals)
   if is_complete { @delete_labels(edit pass.work, owner, places.paths, labels) }
@@ -412,7 +414,7 @@ fn Move.change_messages(
     owner.owns(id) and wanted.is_complete and not wanted.messages.has(id)
   }
 
-  // It reads no more mail, which keeps the proof of rule 4 quick.
+  // It reads no more mail, so what rule 4 needs still holds at each deletion.
   claim OldServer.entries never called and Move.copy_message never called
 
   // What's sent is what the plan's claims are about.
