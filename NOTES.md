@@ -1,7 +1,8 @@
 # Notes
 
 ## Open questions
-None.
+- Should a message that's over `--max-size`, but that an earlier run already moved, be listed as left
+  behind? It's taken not to be, since there's nothing to save by hand. Rule 4 keeps it either way.
 
 ## Rules that must always hold
 1. Two messages become one only if their contents match exactly, whatever their identifiers say.
@@ -10,7 +11,8 @@ None.
    legal name.
 3. When the command says that it's done, each label holds exactly the distinct messages of its
    folder, with their dates and read marks. Only a shared label, which is one that the map puts a
-   folder `into`, may hold other mail too.
+   folder `into`, may hold other mail too. "Finished" says the same of all but the copies that it
+   names as left behind.
 4. No mail is lost. The old server is only read, and a moved message is deleted from the new one
    only when it's known to be gone from every old folder that the map doesn't leave out.
 5. Mail and labels that this move didn't create are never deleted or renamed, and that mail keeps
@@ -18,6 +20,8 @@ None.
 6. A run that fails or is killed can simply be run again, and nothing is stored twice.
 7. A shared label is never renamed or deleted, and mail that this move didn't bring never loses it.
 8. A preview changes nothing on either server.
+9. No message over the size limit is ever uploaded.
+10. Every copy that's left behind for its size is named, and the run then never says "Done".
 
 ## Other rules
 - API.md defines both servers, and what makes a label name legal. Real providers will need
@@ -77,3 +81,13 @@ None.
   exits with 2 and prints no counts, even if earlier passes wrote.
 - A preview gives a run's notes and refusals, and the names that its first pass would choose. A later
   pass may drop a number, once the label that had the plain name has given it up.
+
+### With a size limit
+- A copy that's over the limit isn't left behind if its message is on the new server already, from a
+  run with a higher limit or none. It's counted, refiled and deleted like any other, and isn't named.
+- Only its contents can show that. So a pass fetches the copies that are over the limit if the new
+  server has moved mail that no other copy accounts for, as it does before any message is deleted.
+  Otherwise they aren't fetched.
+- If such a fetch fails, rule 4 comes first: deletions wait and the run exits with 1, as for any copy
+  that can't be read. The failure is reported, and the copy is also in the list of those left behind.
+- That list comes with the counts, so a run that stops with 2 or 3 prints neither.
