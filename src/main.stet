@@ -28,13 +28,17 @@ claim never uses NewServer.delete except [Move.run_pass]
 claim never uses NewServer.delete_label except [Move.run_pass]
 
 // Moves the mailbox at OLD_URL to NEW_URL, signing in with OLD_TOKEN and NEW_TOKEN.
-data Options is cli.Cli {
+data Options {
   passes: PassLimit = 10,  // stop after this many passes, even if none was quiet
   map: cli.File?,          // a JSON list of rules for where folders go
+  max_size: SizeLimit?,    // leave behind, and list, messages that are larger than this
   preview: Bool,           // only show which label each folder would get
 }
 
+Options is cli.Cli { max_size as "--max-size BYTES" }
+
 type PassLimit = Int where it >= 1
+type SizeLimit = Int where it >= 1
 
 // Returns the last pass.
 fn catch_up(edit move: Move, limit: PassLimit) -> Pass {
@@ -49,7 +53,7 @@ fn catch_up(edit move: Move, limit: PassLimit) -> Pass {
   }
 }
 
-// Returns none if the move is done.
+// Returns none if the move is done, apart from any copies that are over the size limit.
 fn why_unfinished(last: Pass, comparison: Comparison) -> LogLine? {
   claim (result is none)
     == (last.is_quiet()
@@ -88,8 +92,14 @@ fn run(edit move: Move, limit: PassLimit) -> u8 {
   comparison = move.compare(last)
   Console.print("\n{report.table_of(comparison.rows)}\n")
   for problem in last.problems() { Log.line("mailmove: {problem}") }
+  for oversized in last.left_behind { Log.line("mailmove: {oversized.notice()}") }
   if why_unfinished(last, comparison) is some(reason) {
     return io.report(1, "mailmove: not finished: {reason}")
+  }
+
+  if not last.left_behind.is_empty() {
+    Console.print(report.finished_line(last.left_behind.size))
+    return 4
   }
 
   Console.print("Done. Every label matches its folder.")
@@ -121,7 +131,7 @@ fn read_map(file: cli.File) -> FolderMap? {
 fn main() -> u8 {
   options = cli.read<Options>("mailmove") catch e { return cli.report(e) }
   map = if options.map is some(file) { read_map(file) else return 2 } else { FolderMap() }
-  var move = Move(old_server.from_env(), new_server.from_env(), map) catch e {
+  var move = Move(old_server.from_env(), new_server.from_env(), map, options.max_size) catch e {
     return io.report(2, "mailmove: {e}")
   }
 

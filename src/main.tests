@@ -1568,3 +1568,176 @@ test "two runs that bring in a map at once, against servers that often fail, do 
     expect_in_step()
   })
 }
+
+// ## With a size limit
+
+test "a size limit has to be a whole number of at least 1, whatever the settings" {
+  run_without_settings(() => {
+    run = run_command("--max-size {each("0", "25MB", "-1", "1.5", "1e3", "1,000", "")}")
+    expect run.exit_code == 2 and run.stdout == ""
+    expect run.stderr.contains("--max-size") and not run.stderr.contains("OLD_URL")
+  })
+}
+
+test "a size limit is accepted alone, and with a map and a preview" {
+  run_without_settings(() => {
+    write_map([rule(["Junk"], :skip)])
+    run = run_command(each("--max-size 1", "--max-size 26214400 --map firm.json --preview"))
+    expect run.exit_code == 2 and run.stdout == "" and run.stderr.contains("OLD_URL")
+  })
+}
+
+const mail_a = "A".repeat(1000)
+const mail_b = "B".repeat(1001)
+const mail_c = "C".repeat(20)
+const mail_d = "D".repeat(5000)
+
+fn set_up_sizes() {
+  var source = FakeOld {}
+  source.put_folder("in", ["Inbox"])
+  source.put_folder("clients", ["Clients"])
+  source.put_folder("scans", ["Scans"])
+  source.add("in", mail_a)
+  source.add("in", mail_b, day(2))
+  source.add("clients", mail_b, day(3))
+  source.add("clients", mail_c)
+  source.add("scans", mail_d, day(4))
+  Peers.source = source
+}
+
+// The new server's summary, with one letter for each message's contents.
+fn lettered_summary() -> List<Text> {
+  Peers.target.summary().map(line => line[..1] + line[line.find_or_end(':')..])
+}
+
+const size_notices: List<Text> = [
+  "mailmove: over the size limit: message 2 of Inbox, dated 1970-01-03T00:00:00.000Z, 1001 bytes",
+  "mailmove: over the size limit: message 1 of Clients, dated 1970-01-04T00:00:00.000Z, 1001 bytes",
+  "mailmove: over the size limit: message 1 of Scans, dated 1970-01-05T00:00:00.000Z, 5000 bytes",
+]
+
+fn notices_in(stderr: Str) -> List<Text> {
+  stderr.lines().filter(line => line.contains("over the size limit")).map(line => copy line)
+}
+
+test "copies over the size limit are left behind and named, and one of just that size is moved" {
+  with_servers(() => {
+    set_up_sizes()
+    since = checkpoint()
+    expect run_command("--max-size 1000") == scenarios.CommandResult {
+      exit_code: 4,
+      stdout: """
+        Pass 1: 2 copied, 0 updated, 0 deleted, 3 labels changed.
+        Pass 2: 0 copied, 0 updated, 0 deleted, 0 labels changed.
+
+        Folder   Label    Copies  Distinct  In label
+        Inbox    Inbox         2         1         1
+        Clients  Clients       2         1         1
+        Scans    Scans         1         0         0
+
+        Finished, apart from 3 copies over the size limit.
+
+        """,
+      stderr: "copied 1 from Inbox\ncopied 1 from Clients\n{size_notices.join("\n")}\n",
+    }
+
+    expect since.outgoing_calls("PUT /messages").size == 2
+    expect lettered_summary() == ["A: day 1, unread, Inbox", "C: day 1, unread, Clients"]
+  })
+}
+
+test "copies that are left behind hold up no move or deletion" {
+  with_servers(() => {
+    set_up_sizes()
+    expect run_command("--max-size 1000").exit_code == 4
+    Peers.source.apply(:delete("clients", mail_c))
+    Peers.source.apply(:move("in", mail_a, "clients"))
+    since = checkpoint()
+    run = run_command("--max-size 1000")
+    expect run.exit_code == 4
+      and notices_in(run.stderr) == size_notices
+      and run.stdout.ends_with("""
+        Inbox    Inbox         1         0         0
+        Clients  Clients       2         1         1
+        Scans    Scans         1         0         0
+
+        Finished, apart from 3 copies over the size limit.
+
+        """)
+    expect since.outgoing_calls("PUT /messages").is_empty()
+    expect lettered_summary() == ["A: day 1, unread, Clients"]
+  })
+}
+
+test "a higher limit moves what was left behind" {
+  with_servers(() => {
+    set_up_sizes()
+    expect run_command("--max-size 1000").exit_code == 4
+    run = run_command("--max-size 5000")
+    expect run.exit_code == 0 and run.stderr == "copied 1 from Inbox\ncopied 1 from Scans\n"
+    expect run.stdout.ends_with("""
+      Inbox    Inbox         2         2         2
+      Clients  Clients       2         2         2
+      Scans    Scans         1         1         1
+
+      Done. Every label matches its folder.
+
+      """)
+    expect_in_step()
+  })
+}
+
+const inbox_only: List<MapRule> = [rule(["Clients"], :skip), rule(["Scans"], :skip)]
+
+test "copies in folders that the map leaves out aren't named" {
+  with_servers(() => {
+    set_up_sizes()
+    run = run_with_map(inbox_only, "--max-size 1000")
+    expect run.exit_code == 4 and notices_in(run.stderr) == size_notices[..1]
+    expect run.stdout.ends_with("\nFinished, apart from 1 copy over the size limit.\n")
+  })
+}
+
+test "if something else is wrong too, it exits with 1 and still names what was left behind" {
+  with_servers(() => {
+    set_up_sizes()
+    Peers.troubled = (mail_a, 422)
+    run = run_with_map(inbox_only, "--max-size 1000")
+    expect run.exit_code == 1 and notices_in(run.stderr) == size_notices[..1]
+    expect run.stderr.contains("won't take message 1 of Inbox")
+    expect not run.stdout.contains("Done") and not run.stdout.contains("Finished")
+  })
+}
+
+test "a size limit makes no difference to a preview" {
+  with_servers(() => {
+    set_up_sizes()
+    expect run_command("--preview --max-size 1") == run_command("--preview")
+  })
+}
+
+test "mail that was moved before the limit was given stays, and isn't called left behind" {
+  with_servers(() => {
+    set_up_sizes()
+    expect run_command("").exit_code == 0
+    before = Peers.target
+    expect run_command("--max-size {each(1, 1000)}") == run_command("") and Peers.target == before
+  })
+}
+
+test "such mail is still refiled and deleted, beside mail that's left behind" {
+  with_servers(() => {
+    set_up_sizes()
+    expect run_command("--max-size 1001").exit_code == 4
+    Peers.source.apply(:move("in", mail_b, "scans"))
+    Peers.source.apply(:mark("scans", mail_b, true))
+    run = run_command("--max-size 1000")
+    expect run.exit_code == 4 and notices_in(run.stderr) == size_notices[2..]
+    expect run.stdout.contains("Scans    Scans         2         1         1")
+    expect lettered_summary()[1] == "B: day 2, read, Clients + Scans"
+
+    for folder in ["clients", "scans"] { Peers.source.apply(:delete(folder, mail_b)) }
+    expect run_command("--max-size 1000").exit_code == 4
+    expect lettered_summary() == ["A: day 1, unread, Inbox", "C: day 1, unread, Clients"]
+  })
+}

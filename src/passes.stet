@@ -5,6 +5,7 @@ import tasks
 import web
 import ./audit
 import ./calls { CallFailure }
+import ./dates
 import ./folder_map { FolderMap }
 import ./ids { Owner }
 import ./label_names
@@ -32,17 +33,33 @@ pub type Move {
   source: OldServer,
   target: NewServer,
   map: FolderMap,
+  max_size: Int?,
   fetched: Map<Version, Text> = Map(),
   noted: Set<Int> = Set(),
 }
 
-pub fn Move.new(take source: OldServer, take target: NewServer, take map: FolderMap) -> Move {
-  Move { source, target, map }
+pub fn Move.new(
+  take source: OldServer,
+  take target: NewServer,
+  take map: FolderMap,
+  max_size: Int?,
+) -> Move {
+  Move { source, target, map, max_size }
 }
 
-// What a pass found in one folder. The label is none if the folder is left out, and the counts are
+fn Move.is_over_limit(self, entry: Entry) -> Bool { @max_size is some(most) and entry.size > most }
+
+// A copy that's over the size limit, in the folder that `label` stands for.
+pub data Oversized { folder: Folder, label: Text, entry: Entry }
+
+pub fn Oversized.notice(self) -> LogLine {
+  details: LogLine = "dated {dates.format(@entry.date)}, {@entry.size} bytes"
+  "over the size limit: message {@entry.id} of {@folder.title()}, {details}"
+}
+
+// What a pass found in one folder. The label is none if the folder is left out, and the count is
 // none if its messages weren't listed.
-data FolderTally { folder: Folder, label: Text?, copies: Size?, distinct: Size? }
+data FolderTally { folder: Folder, label: Text?, copies: Size? }
 
 // What a pass has found and done so far.
 // - `shared` has the labels that folders go into, though the move didn't create them.
@@ -50,6 +67,8 @@ data FolderTally { folder: Folder, label: Text?, copies: Size?, distinct: Size? 
 // - `unread` says which folders and copies couldn't be read, and `refused` which messages
 //   couldn't be stored or changed.
 // - `read_in_full` has the labels of the folders in which nothing was unread.
+// - `left_behind` has the copies that are over the size limit, unless they were found to have been
+//   moved already.
 // - `is_steady` is set once the old server is known not to have changed while it was read.
 pub type Pass {
   owner: Owner,
@@ -60,6 +79,7 @@ pub type Pass {
   unread: List<LogLine> = [],
   refused: List<LogLine> = [],
   read_in_full: Set<Text> = Set(),
+  pub readonly left_behind: Set<Oversized> = Set(),
   pub readonly work: Work = Work {},
   pub readonly is_steady: Bool = false,
 }
@@ -164,7 +184,7 @@ pub fn Move.run_pass(edit self) -> Pass {
 
     label = places.labels.get(folder) else {
       prove (old @map).leaves_out(folder.path)
-      pass.tallies.push(FolderTally { folder, label: none, copies: none, distinct: none })
+      pass.tallies.push(FolderTally { folder, label: none, copies: none })
       continue
     }
 
@@ -179,6 +199,7 @@ pub fn Move.run_pass(edit self) -> Pass {
   // In the other order, mail that arrived after the check could be in the listing, if a second run
   // had copied it, and would look as if it had been deleted from the old server.
   listing = @target.messages()
+  @recognize_oversized(edit pass, listing)
   pass.is_steady = @source.mailbox() == mailbox
   is_complete = pass.is_steady and pass.unread.is_empty()
 
@@ -279,13 +300,21 @@ fn Move.copy_folder(edit self, edit pass: Pass, folder: Folder, label: Text) {
       == (old pass.tallies).map(tally => tally.folder) + [folder]
   }
 
-  entries = @source.entries(folder) catch e {
+  listed = @source.entries(folder) catch e {
     @fail_if_server_is_down(e)
     pass.unread.push(e.message)
-    pass.tallies.push(FolderTally { folder, label, copies: none, distinct: none })
+    pass.tallies.push(FolderTally { folder, label, copies: none })
     return
   }
 
+  pass.tallies.push(FolderTally { folder, label, copies: listed.size })
+  for entry in listed {
+    if @is_over_limit(entry) {
+      pass.left_behind.add(Oversized { folder: copy folder, label, entry })
+    }
+  }
+
+  entries = listed.filter(entry => not @is_over_limit(entry))
   outcomes = tasks.map(entries, max_tasks: calls_at_once, entry => {
     @copy_message(pass, folder, label, entry)
   })
@@ -302,13 +331,37 @@ fn Move.copy_folder(edit self, edit pass: Pass, folder: Folder, label: Text) {
   prove if outcomes.all(outcome => outcome is not :unread(_)) { OldServer.download never failed }
   prove if outcomes.all(outcome => outcome is not :unread(_)) { OldServer.mailbox never called }
 
-  for i, outcome in outcomes {
-    if outcome is :stored(found) and version_of(folder, entries[i]) is some(version) {
-      @fetched[version] = found.message_id
-    }
+  for i, outcome in outcomes { @remember(folder, entries[i], outcome) }
+  pass.record(outcomes)
+  if not outcomes.any(outcome => outcome is :unread(_)) { pass.read_in_full.add(label) }
+}
+
+// A run with a higher limit may have moved some of the copies that are over this one. Only their
+// contents can tell that mail from mail that's gone from the old server.
+fn Move.recognize_oversized(edit self, edit pass: Pass, listing: Listing) {
+  if pass.left_behind.is_empty() { return }
+
+  // The plan is made from this listing, so it has to count even what another run has just stored.
+  pass.stored = Set.of(listing.filings.keys())
+  candidates = pass.left_behind.keys()
+  outcomes = tasks.map(candidates, max_tasks: calls_at_once, oversized => {
+    @copy_message(pass, oversized.folder, oversized.label, oversized.entry)
+  })
+
+  pass.left_behind = Set()
+  for i, oversized in candidates {
+    @remember(oversized.folder, oversized.entry, outcomes[i])
+    if outcomes[i] is not :stored(_) { pass.left_behind.add(oversized) }
+    if outcomes[i] is :unread(_) { pass.read_in_full.swap_remove(oversized.label) }
   }
 
-  pass.record(folder, label, outcomes)
+  pass.record(outcomes)
+}
+
+fn Move.remember(edit self, folder: Folder, entry: Entry, outcome: CopyOutcome) {
+  if outcome is :stored(found) | :oversized(found) and version_of(folder, entry) is some(version) {
+    @fetched[version] = found.message_id
+  }
 }
 
 // One damaged folder or message shouldn't hold up the rest, but there's no going on without the
@@ -317,7 +370,7 @@ fn Move.fail_if_server_is_down(self, failed_read: CallFailure) {
   if not failed_read.is_missing { _ = @source.mailbox() }
 }
 
-fn Pass.record(edit self, folder: Folder, label: Text, outcomes: [CopyOutcome]) {
+fn Pass.record(edit self, outcomes: [CopyOutcome]) {
   claim if @unread.is_empty() {
     (old @unread).is_empty() and every outcome in outcomes { outcome is not :unread(_) }
   }
@@ -333,25 +386,19 @@ fn Pass.record(edit self, folder: Folder, label: Text, outcomes: [CopyOutcome]) 
     if outcome is :stored(found) | :refused(found, _) { @copies.has(found) }
   }
 
-  var message_ids = Set<Text>()
   for outcome in outcomes {
     match outcome {
       :stored(found) => if @stored.add(found.message_id) { @work.copied += 1 }
       :refused(_, problem) => @refused.push(problem)
+      :oversized(_) => {}
       :unread(problem) => @unread.push(problem)
     }
 
-    if outcome is :stored(found) | :refused(found, _) {
-      message_ids.add(found.message_id)
-      @copies.push(found)
-    }
+    if outcome is :stored(found) | :refused(found, _) { @copies.push(found) }
   }
-
-  if not outcomes.any(outcome => outcome is :unread(_)) { @read_in_full.add(label) }
-  @tallies.push(FolderTally { folder, label, copies: outcomes.size, distinct: message_ids.size })
 }
 
-type CopyOutcome = stored(Found) | refused(Found, LogLine) | unread(LogLine)
+type CopyOutcome = stored(Found) | refused(Found, LogLine) | oversized(Found) | unread(LogLine)
 
 // A message is uploaded as soon as it's fetched, so that only a few are in memory at a time. The
 // labels of its other copies are added once every folder has been read.
@@ -380,10 +427,10 @@ fn Move.copy_message(self, pass: Pass, folder: Folder, label: Text, entry: Entry
     OldServer.download never failed and OldServer.mailbox never called
   }
 
-  if version_of(folder, entry) is some(version)
-      and @fetched.get(version) is some(known)
-      and pass.stored.has(known) {
-    return :stored(Found { message_id: known, label, date: entry.date, is_read: entry.is_read })
+  if version_of(folder, entry) is some(version) and @fetched.get(version) is some(known) {
+    found = Found { message_id: known, label, date: entry.date, is_read: entry.is_read }
+    if pass.stored.has(known) { return :stored(found) }
+    if @is_over_limit(entry) { return :oversized(found) }
   }
 
   contents = @source.download(folder, entry) catch e {
@@ -394,6 +441,7 @@ fn Move.copy_message(self, pass: Pass, folder: Folder, label: Text, entry: Entry
   message_id = pass.owner.message_id(contents)
   found = Found { message_id, label, date: entry.date, is_read: entry.is_read }
   if pass.stored.has(message_id) { return :stored(found) }
+  if @is_over_limit(entry) { return :oversized(found) }
   match @target.upload(found, contents) {
     :stored => :stored(found)
     :refused(why) =>
@@ -472,12 +520,17 @@ pub fn Move.compare(self, pass: Pass) -> Comparison {
     }
   }
 
+  var distinct = Map<Text, Size>()
+  for _, filing in mail.combine(pass.copies) {
+    for label in filing.labels { distinct.get_or_insert(label, 0) += 1 }
+  }
+
   rows = pass.tallies.map(tally => Row {
     folder: tally.folder.title(),
     count: tally.label.map(label => FolderCount {
       label: names.get(label),
       copies: tally.copies,
-      distinct: tally.distinct,
+      distinct: tally.copies.map(_ => distinct.get(label) else 0),
       in_label: sizes.get(label) else 0,
     }),
   })

@@ -11,6 +11,11 @@ pub fn pass_line(number: Int, work: Work, is_steady: Bool) -> Text {
   "Pass {number}: {messages}, {labels} changed.{note}"
 }
 
+pub fn finished_line(left_behind: Size) -> Text {
+  noun = if left_behind == 1 { "copy" } else { "copies" }
+  "Finished, apart from {left_behind} {noun} over the size limit."
+}
+
 // `label` is the label's name, or none if someone has just deleted it. `copies` and `distinct` are
 // none if the folder's messages couldn't be listed.
 pub data FolderCount { label: Text?, copies: Size?, distinct: Size?, in_label: Int }
