@@ -1741,3 +1741,49 @@ test "such mail is still refiled and deleted, beside mail that's left behind" {
     expect lettered_summary() == ["A: day 1, unread, Inbox", "C: day 1, unread, Clients"]
   })
 }
+
+test "a copy over the limit isn't fetched while all moved mail is accounted for" {
+  with_servers(() => {
+    set_up_sizes()
+    Peers.target.apply(:write("N", "Other", written_dates[0]))
+    since = checkpoint()
+    expect run_command("--max-size 1000").exit_code == 4
+    Peers.source.apply(:move("in", mail_a, "clients"))
+    expect run_command("--max-size 1000").exit_code == 4
+    expect lettered_summary()[0] == "A: day 1, unread, Clients"
+    for path in ["in/messages/2", "clients/messages/1", "scans/messages/1"] {
+      expect since.outgoing_calls("GET /folders/{path}").is_empty()
+    }
+  })
+}
+
+test "moved mail loses nothing while a copy over the limit, which may be its own, can't be fetched" {
+  with_servers(() => {
+    set_up_sizes()
+    expect run_command("").exit_code == 0
+    before = Peers.target
+    at = each(0..3)
+    path: Text =
+      ["/folders/in/messages/2", "/folders/clients/messages/1", "/folders/scans/messages/1"][at]
+    set_peer_behavior("old", Behavior { path, response: :status(each(404, 500)) })
+    run = run_command("--max-size 1000")
+    expect run.exit_code == 1 and run.stderr.count("can't fetch message") == 1
+    expect notices_in(run.stderr) == [size_notices[at]] and Peers.target == before
+  })
+}
+
+// The starred message stays, and no copy accounts for it in either pass.
+test "a copy over the limit is fetched once in a run if it has an ETag" {
+  with_servers(() => {
+    set_up_sizes()
+    expect run_command("--max-size 1000").exit_code == 4
+    Peers.target.apply(:star(mail_c))
+    Peers.source.apply(:delete("clients", mail_c))
+    Peers.source.has_etags = each(true, false)
+    since = checkpoint()
+    run = run_command("--max-size 1000")
+    expect run.exit_code == 4 and notices_in(run.stderr) == size_notices
+    fetches = since.outgoing_calls("GET /folders/scans/messages/").size
+    expect fetches == if Peers.source.has_etags { 1 } else { 2 }
+  })
+}

@@ -337,9 +337,10 @@ fn Move.copy_folder(edit self, edit pass: Pass, folder: Folder, label: Text) {
 }
 
 // A run with a higher limit may have moved some of the copies that are over this one. Only their
-// contents can tell that mail from mail that's gone from the old server.
+// contents can tell that mail from mail that's gone from the old server, so they're fetched
+// unless the other copies account for all of the moved mail.
 fn Move.recognize_oversized(edit self, edit pass: Pass, listing: Listing) {
-  if pass.left_behind.is_empty() { return }
+  if pass.left_behind.is_empty() or pass.accounts_for(listing) { return }
 
   // The plan is made from this listing, so it has to count even what another run has just stored.
   pass.stored = Set.of(listing.filings.keys())
@@ -356,6 +357,12 @@ fn Move.recognize_oversized(edit self, edit pass: Pass, listing: Listing) {
   }
 
   pass.record(outcomes)
+}
+
+// Whether the pass has found a copy of every moved message that's listed.
+fn Pass.accounts_for(self, listing: Listing) -> Bool {
+  messages = mail.combine(@copies)
+  listing.filings.all((id, _) => not @owner.owns(id) or messages.has(id))
 }
 
 fn Move.remember(edit self, folder: Folder, entry: Entry, outcome: CopyOutcome) {
