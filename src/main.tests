@@ -44,7 +44,7 @@ fn RateLimit.refusal(edit self, server: Str) -> FakeResponse? {
 // Each of `edits` comes just before the new server answers the call with that method and number.
 // Every write of the message that has `troubled`'s contents gets its status, or no answer for 0.
 // `made_for` says which old mailbox each label and message was created for, by its id.
-// `rules` is the map that the program is being run with.
+// `rules` is the map that the program is being run with, and `max_size` its size limit.
 shared type Servers {
   source: FakeOld,
   target: FakeNew = FakeNew {},
@@ -59,6 +59,7 @@ shared type Servers {
   new_calls: Map<Text, Int> = Map(),
   made_for: Map<Text, Text> = Map(),
   rules: List<MapRule> = [],
+  max_size: Int? = none,
 }
 
 fn Servers.goal_of(self, path: [Text]) -> Goal {
@@ -88,6 +89,12 @@ fn Servers.kept(self) -> FakeOld {
 }
 
 fn Servers.is_moved(self, id: Str) -> Bool { @made_for.get(id) == @source.mailbox_id }
+
+fn Servers.is_left_behind(self, contents: [u8]) -> Bool {
+  @max_size is some(most)
+    and contents.size > most
+    and not @target.messages.any((id, message) => @is_moved(id) and message.contents == contents)
+}
 
 // Checks rules 4, 5 and 7 of NOTES.md on every write, since the end state can't show mail that was
 // deleted and copied again.
@@ -139,6 +146,10 @@ fn Servers.respond_as_new(edit self, request: PeerRequest) -> FakeResponse {
 
   @new_calls.increment(method)
   if method == "GET" { return @target.respond(request) }
+  if request.route is ["PUT", "messages", _] and @max_size is some(most) {
+    expect (request.binary_body?.size else request.body.size) <= most
+  }
+
   if @troubled is some((contents, status)) and request.route is [_, "messages", id] {
     written = @target.messages.get(id)?.contents else copy request.body.bytes
     if written == contents.bytes { return FakeResponse { status } }
@@ -766,7 +777,11 @@ fn is_named_after(name: Str, path: [Text]) -> Bool {
 
 // Checks SPEC.md's promises against the two fakes, with none of the program's code.
 fn expect_in_step() {
-  source = Peers.kept()
+  var source = Peers.kept()
+  for _, edit folder in source.folders {
+    folder.messages.retain(message => not Peers.is_left_behind(message.contents))
+  }
+
   labels = Peers.target.labels
   messages = Peers.target.messages.values()
   expect labels.count((id, _) => Peers.is_moved(id) or Peers.is_shared(id)) == source.folders.size
@@ -1785,5 +1800,100 @@ test "a copy over the limit is fetched once in a run if it has an ETag" {
     expect run.exit_code == 4 and notices_in(run.stderr) == size_notices
     fetches = since.outgoing_calls("GET /folders/scans/messages/").size
     expect fetches == if Peers.source.has_etags { 1 } else { 2 }
+  })
+}
+
+test "a copy that's listed twice, as when pages shift, is named once" {
+  with_servers(() => {
+    set_up_sizes()
+    entry = `{"id":"1","size":5000,"date":"1970-01-05T00:00:00Z","read":false}`
+    body = "\{\"items\":[{entry},{entry}]}"
+    set_peer_behavior("old", Behavior { path: "/folders/scans/messages", body })
+    expect notices_in(run_command("--max-size 1000").stderr) == size_notices
+  })
+}
+
+// The first pass makes 9 calls.
+test "the list is of what the last pass found" {
+  with_servers(() => {
+    set_up_sizes()
+    Peers.script = [(9, :delete("in", mail_b)), (9, :delete("clients", mail_b))]
+    run = run_command("--max-size 1000 --passes {each(2, 10)}")
+    expect run.exit_code == 4 and notices_in(run.stderr) == size_notices[2..]
+  })
+}
+
+fn run_with_limit(max_size: Int, options: Str = "") -> scenarios.CommandResult {
+  Peers.max_size = max_size
+  run_command("--max-size {max_size} {options}")
+}
+
+// The run named just the copies that aren't on the new server, and all the others are in step.
+fn expect_finished(run: scenarios.CommandResult) {
+  var notices = List<Text>()
+  for _, folder in Peers.kept().folders {
+    for filed in folder.messages {
+      if not Peers.is_left_behind(filed.contents) { continue }
+      line: LogLine = "message {filed.id} of {folder.path.join(" > ")}, dated {filed.date}"
+      notices.push("mailmove: over the size limit: {line}, {filed.contents.size} bytes")
+    }
+  }
+
+  expect notices_in(run.stderr) == notices
+  expect run.exit_code == if notices.is_empty() { 0 } else { 4 }
+  expect run.stdout.contains("Done") == notices.is_empty()
+  expect_in_step()
+}
+
+// These are on either side of the invoice's size and the letters'.
+const size_limits: List<Int> = [6, 7, 23, 24]
+
+test "whatever staff do, and whatever an earlier limit was, just what's left behind is named" (
+  steps: Steps,
+  has_etags: Bool,
+  earlier: Index?,
+  limit: Index,
+) {
+  set_time_limit(120s)
+  with_servers(() => {
+    Peers.source.has_etags = has_etags
+    if earlier is some(first) { expect_finished(run_with_limit(size_limits[first])) }
+    Peers.script = steps.map(step => (Peers.old_calls + step.call, step.action()))
+    expect_finished(run_with_limit(size_limits[limit], "--passes 30"))
+  })
+}
+
+// B is on the new server and has to be refiled, C has to be deleted, and D isn't there.
+fn move_sizes_and_then_change() {
+  set_up_sizes()
+  expect run_with_limit(1001).exit_code == 4
+  Peers.source.apply(:move("in", mail_b, "scans"))
+  Peers.source.apply(:delete("clients", mail_c))
+}
+
+test "whatever fails under a size limit, running it again finishes the move" {
+  set_time_limit(120s)
+  with_servers(() => {
+    move_sizes_and_then_change()
+    run = simulate(() => run_with_limit(1000))
+    if run.exit_code is 0 | 4 { expect_finished(run) }
+    expect_finished(run_with_limit(1000))
+    expect lettered_summary() == ["A: day 1, unread, Inbox", "B: day 2, unread, Clients + Scans"]
+  })
+}
+
+test "a slow run doesn't delete large mail that a run with no limit has just copied" {
+  with_servers(() => {
+    set_up_sizes()
+    expect run_command("--max-size 1000").exit_code == 4
+    Peers.slow_call = Peers.old_calls + each(0..9)
+    since = checkpoint()
+    _ = tasks.map([true, false], is_slow => {
+      if not is_slow { _ = tasks.sleep(10s) }
+      run_command(if is_slow { "--max-size 1000" } else { "" })
+    })
+
+    expect since.outgoing_calls("DELETE").is_empty()
+    expect_in_step()
   })
 }
