@@ -6,7 +6,7 @@ import ./calls { CallFailure }
 import ./folder_map { FolderMap, Refusal }
 import ./new_server { NewServer }
 import ./old_server { OldServer }
-import ./passes { Comparison, Move, Pass }
+import ./passes { Comparison, Move, Oversized, Pass }
 import ./report
 
 // The first two only send a GET, so every write is one of NewServer's.
@@ -78,9 +78,12 @@ fn why_unfinished(last: Pass, comparison: Comparison) -> LogLine? {
   }
 }
 
+fn name_left_behind(oversized: Oversized) { Log.line("mailmove: {oversized.notice()}") }
+
 fn run(edit move: Move, limit: PassLimit) -> u8 {
-  claim if succeeds and result == 0 {
+  claim if succeeds and result is 0 | 4 {
     last Move.run_pass returned pass
+      and pass.left_behind.is_empty() == (result == 0)
       and pass.is_quiet()
       and pass.problems().is_empty()
       and any Move.compare(_, compared) returned comparison {
@@ -88,11 +91,17 @@ fn run(edit move: Move, limit: PassLimit) -> u8 {
       }
   }
 
+  // Rule 10 of NOTES.md.
+  claim if succeeds {
+    last Move.run_pass returned pass
+      and every left in pass.left_behind { name_left_behind(left) called }
+  }
+
   last = catch_up(edit move, limit)
   comparison = move.compare(last)
   Console.print("\n{report.table_of(comparison.rows)}\n")
   for problem in last.problems() { Log.line("mailmove: {problem}") }
-  for oversized in last.left_behind { Log.line("mailmove: {oversized.notice()}") }
+  for oversized in last.left_behind { name_left_behind(oversized) }
   if why_unfinished(last, comparison) is some(reason) {
     return io.report(1, "mailmove: not finished: {reason}")
   }

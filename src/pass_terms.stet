@@ -1,9 +1,18 @@
 // Terms for the claims in passes.stet. Most are about the calls that a function has made so far.
 part of passes
 
-// All that the map doesn't leave out was read, and nothing on the old server changed meanwhile.
-spec fn saw_whole_mailbox(map: FolderMap) -> Bool {
-  listed_every_folder(map) and looked_at_every_copy() and no_read_failed() and stood_still()
+// All that the map doesn't leave out was listed, all of it that's within the size limit was read,
+// and nothing on the old server changed meanwhile.
+spec fn saw_whole_mailbox(map: FolderMap, max_size: Int?) -> Bool {
+  listed_every_folder(map)
+    and looked_at_copies_within(max_size)
+    and no_read_failed()
+    and stood_still()
+}
+
+// The code has its own test, so that a slip there can't change the claims too.
+spec fn fits(size: Int, max_size: Int?) -> Bool {
+  if max_size is some(most) { size <= most } else { true }
 }
 
 spec fn listed_every_folder(map: FolderMap) -> Bool {
@@ -21,6 +30,33 @@ spec fn looked_at_every_copy() -> Bool {
   }
 }
 
+spec fn looked_at_copies_within(max_size: Int?) -> Bool {
+  after OldServer.entries(_, folder) returned entries {
+    every entry in entries {
+      if fits(entry.size, max_size) { Move.copy_message(folder: folder, entry: entry) returned _ }
+    }
+  }
+}
+
+// Each listed copy that's over the limit is one of these, or was found to be on the new server.
+spec fn has_all_left_behind(copies: Set<Oversized>, max_size: Int?) -> Bool {
+  after OldServer.entries(_, folder) returned entries {
+    every entry in entries {
+      fits(entry.size, max_size)
+        or (any left in copies { left.folder == folder and left.entry == entry })
+        or Move.copy_message(folder: folder, entry: entry) returned :stored(_)
+    }
+  }
+}
+
+spec fn has_all_moved(owner: Owner, copies: [Found], listing: Listing) -> Bool {
+  every id, _ in listing.filings {
+    if owner.owns(id) {
+      any found in copies { found.message_id == id }
+    }
+  }
+}
+
 spec fn no_read_failed() -> Bool {
   OldServer.entries never failed and OldServer.download never failed
 }
@@ -34,6 +70,7 @@ spec fn stood_still() -> Bool {
     and (after OldServer.folders returned _ { OldServer.mailbox returned _ })
     and (after OldServer.entries returned _ { OldServer.mailbox returned _ })
     and (after Move.copy_folder returned _ { OldServer.mailbox returned _ })
+    and (after Move.recognize_oversized returned _ { OldServer.mailbox returned _ })
     and (after NewServer.labels returned _ { OldServer.mailbox returned _ })
     and after NewServer.messages returned _ { OldServer.mailbox returned _ }
 }
@@ -52,7 +89,7 @@ spec fn was_found(found: Found) -> Bool {
 
 spec fn was_never_found(id: Str) -> Bool {
   every Move.copy_message returned outcome {
-    if outcome is :stored(found) | :refused(found, _) { found.message_id != id }
+    if outcome is :stored(found) | :refused(found, _) | :oversized(found) { found.message_id != id }
   }
 }
 

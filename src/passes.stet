@@ -100,8 +100,9 @@ pub fn Move.run_pass(edit self) -> Pass {
   claim before NewServer.delete(_, _, _) { stood_still() }
   claim before NewServer.delete(_, _, id) { is_ours(id) }
   claim before NewServer.delete(_, _, id) { was_never_found(id) }
+  claim before NewServer.delete_label(_, _) { saw_whole_mailbox(old @map, old @max_size) }
   claim before NewServer.delete_label(_, id) {
-    saw_whole_mailbox(old @map) and is_ours(id) and not is_own_label_of_listed_folder(old @map, id)
+    is_ours(id) and not is_own_label_of_listed_folder(old @map, id)
   }
 
   // Rule 5: it never renames a label that isn't a folder's.
@@ -135,7 +136,13 @@ pub fn Move.run_pass(edit self) -> Pass {
 
   // Rule 3: a pass that may end the move has every copy that's on the old server, and no others.
   claim if succeeds and result.is_quiet() and result.problems().is_empty() {
-    saw_whole_mailbox(old @map)
+    saw_whole_mailbox(old @map, old @max_size)
+  }
+
+  // Rule 10: it has every copy that was left behind, and none that's within the limit.
+  claim if succeeds { has_all_left_behind(result.left_behind, old @max_size) }
+  claim if succeeds {
+    every left in result.left_behind { not fits(left.entry.size, old @max_size) }
   }
 
   claim if succeeds {
@@ -177,7 +184,10 @@ pub fn Move.run_pass(edit self) -> Pass {
       }
     }
 
-    invariant looked_at_every_copy()
+    invariant looked_at_copies_within(old @max_size)
+    invariant has_all_left_behind(pass.left_behind, old @max_size)
+    invariant every left in pass.left_behind { not fits(left.entry.size, old @max_size) }
+    invariant every Move.copy_message returned outcome { outcome is not :oversized(_) }
     invariant kept_every_copy(pass.copies)
     invariant every found in pass.copies { was_found(found) }
     invariant pass.tallies.map(tally => tally.folder) == folders[..at]
@@ -200,6 +210,13 @@ pub fn Move.run_pass(edit self) -> Pass {
   // had copied it, and would look as if it had been deleted from the old server.
   listing = @target.messages()
   @recognize_oversized(edit pass, listing)
+  prove pass.owner == owner
+  prove if not has_all_moved(owner, pass.copies, listing) { looked_at_every_copy() }
+  prove kept_every_copy(pass.copies)
+  prove every Move.copy_message returned outcome {
+    if outcome is :oversized(found) { not listing.filings.has(found.message_id) }
+  }
+
   pass.is_steady = @source.mailbox() == mailbox
   is_complete = pass.is_steady and pass.unread.is_empty()
 
@@ -213,9 +230,17 @@ pub fn Move.run_pass(edit self) -> Pass {
   }
 
   // This step keeps the proof of rule 4 quick.
-  prove if is_complete { saw_whole_mailbox(old @map) }
+  prove if is_complete { saw_whole_mailbox(old @map, old @max_size) }
+  prove every found in pass.copies { wanted.messages.has(found.message_id) }
+  prove if has_all_moved(owner, pass.copies, listing) {
+    every id, _ in listing.filings { not owner.owns(id) or wanted.messages.has(id) }
+  }
+
+  prove if not has_all_moved(owner, pass.copies, listing) { looked_at_every_copy() }
+  prove every id, _ in listing.filings { wanted.messages.has(id) or was_never_found(id) }
   refusals = @change_messages(edit pass.work, owner, wanted, listing)
   pass.refused.append(refusals)
+  prove if is_complete { saw_whole_mailbox(old @map, old @max_size) }
   if is_complete { @delete_labels(edit pass.work, owner, places.paths, labels) }
   pass
 }
@@ -289,7 +314,17 @@ fn Move.copy_folder(edit self, edit pass: Pass, folder: Folder, label: Text) {
   claim before Move.copy_message(_, _, from, to, _) { from == folder and to == label }
 
   claim OldServer.entries(_, folder) called
-  claim if succeeds { looked_at_every_copy() and kept_every_copy(pass.copies) }
+  claim if succeeds {
+    looked_at_copies_within(@max_size) and kept_every_copy(pass.copies)
+  }
+
+  claim if succeeds { has_all_left_behind(pass.left_behind, @max_size) }
+  claim every left in old pass.left_behind { pass.left_behind.has(left) }
+  claim every left in pass.left_behind {
+    (old pass.left_behind).has(left) or not fits(left.entry.size, @max_size)
+  }
+
+  claim every Move.copy_message returned outcome { outcome is not :oversized(_) }
   claim every found in old pass.copies { pass.copies.has(found) }
   claim if succeeds {
     every found in pass.copies { (old pass.copies).has(found) or was_found(found) }
@@ -312,6 +347,10 @@ fn Move.copy_folder(edit self, edit pass: Pass, folder: Folder, label: Text) {
     if @is_over_limit(entry) {
       pass.left_behind.add(Oversized { folder: copy folder, label, entry })
     }
+  }
+
+  prove every entry in listed {
+    fits(entry.size, @max_size) or pass.left_behind.has(Oversized { folder, label, entry })
   }
 
   entries = listed.filter(entry => not @is_over_limit(entry))
@@ -340,6 +379,36 @@ fn Move.copy_folder(edit self, edit pass: Pass, folder: Folder, label: Text) {
 // contents can tell that mail from mail that's gone from the old server, so they're fetched
 // unless the other copies account for all of the moved mail.
 fn Move.recognize_oversized(edit self, edit pass: Pass, listing: Listing) {
+  claim if succeeds and pass.unread.is_empty() {
+    (old pass.unread).is_empty() and no_read_failed() and OldServer.mailbox never called
+  }
+
+  claim OldServer.entries never called
+  claim if succeeds { kept_every_copy(pass.copies) }
+  claim every found in old pass.copies { pass.copies.has(found) }
+  claim if succeeds {
+    every found in pass.copies { (old pass.copies).has(found) or was_found(found) }
+  }
+
+  // It looks at every copy if there's any message that might be deleted.
+  claim if succeeds and not has_all_moved(pass.owner, pass.copies, listing) {
+    every left in old pass.left_behind {
+      Move.copy_message(folder: left.folder, entry: left.entry) returned _
+    }
+  }
+
+  claim every Move.copy_message returned outcome {
+    if outcome is :oversized(found) { not listing.filings.has(found.message_id) }
+  }
+
+  claim every left in pass.left_behind { (old pass.left_behind).has(left) }
+  claim if succeeds {
+    every left in old pass.left_behind {
+      pass.left_behind.has(left)
+        or Move.copy_message(folder: left.folder, entry: left.entry) returned :stored(_)
+    }
+  }
+
   if pass.left_behind.is_empty() or pass.accounts_for(listing) { return }
 
   // The plan is made from this listing, so it has to count even what another run has just stored.
@@ -349,8 +418,25 @@ fn Move.recognize_oversized(edit self, edit pass: Pass, listing: Listing) {
     @copy_message(pass, oversized.folder, oversized.label, oversized.entry)
   })
 
+  prove every Move.copy_message returned outcome { outcomes.has(outcome) }
+  prove every outcome in outcomes {
+    if outcome is :stored(found) | :refused(found, _) { was_found(found) }
+  }
+
+  prove if outcomes.all(outcome => outcome is not :unread(_)) { OldServer.download never failed }
+  prove if outcomes.all(outcome => outcome is not :unread(_)) { OldServer.mailbox never called }
+  prove every i, left in candidates {
+    if outcomes[i] is :stored(_) {
+      Move.copy_message(folder: left.folder, entry: left.entry) returned :stored(_)
+    }
+  }
+
   pass.left_behind = Set()
   for i, oversized in candidates {
+    invariant every at in 0..i {
+      outcomes[at] is :stored(_) or pass.left_behind.has(candidates[at])
+    }
+
     @remember(oversized.folder, oversized.entry, outcomes[i])
     if outcomes[i] is not :stored(_) { pass.left_behind.add(oversized) }
     if outcomes[i] is :unread(_) { pass.read_in_full.swap_remove(oversized.label) }
@@ -361,6 +447,8 @@ fn Move.recognize_oversized(edit self, edit pass: Pass, listing: Listing) {
 
 // Whether the pass has found a copy of every moved message that's listed.
 fn Pass.accounts_for(self, listing: Listing) -> Bool {
+  claim result == has_all_moved(@owner, @copies, listing)
+
   messages = mail.combine(@copies)
   listing.filings.all((id, _) => not @owner.owns(id) or messages.has(id))
 }
@@ -412,7 +500,7 @@ type CopyOutcome = stored(Found) | refused(Found, LogLine) | oversized(Found) | 
 fn Move.copy_message(self, pass: Pass, folder: Folder, label: Text, entry: Entry) -> CopyOutcome {
   // Rule 1 of NOTES.md. A copy is known by the contents that came from its own address, now or
   // under the same ETag in an earlier pass.
-  claim if succeeds and result is :stored(found) | :refused(found, _) {
+  claim if succeeds and result is :stored(found) | :refused(found, _) | :oversized(found) {
     found.label == label
       and found.date == entry.date
       and found.is_read == entry.is_read
@@ -423,6 +511,12 @@ fn Move.copy_message(self, pass: Pass, folder: Folder, label: Text, entry: Entry
   claim before NewServer.upload(_, found, contents) {
     found.message_id == pass.owner.message_id(contents)
       and any OldServer.download returned fetched { fetched == contents }
+  }
+
+  // Rule 9, by the bytes that are sent. A copy is held back only if it's over the limit.
+  claim before NewServer.upload(_, _, contents) { fits(contents.size, @max_size) }
+  claim if succeeds and result is :oversized(found) {
+    not fits(entry.size, @max_size) and not pass.stored.has(found.message_id)
   }
 
   // It's only called stored if the new server has listed it or taken it.
@@ -466,7 +560,10 @@ fn Move.change_messages(
   listing: Listing,
 ) -> List<LogLine> {
   claim before NewServer.delete(_, _, id) {
-    owner.owns(id) and wanted.is_complete and not wanted.messages.has(id)
+    owner.owns(id)
+      and wanted.is_complete
+      and not wanted.messages.has(id)
+      and listing.filings.has(id)
   }
 
   // It reads no more mail, so what rule 4 needs still holds at each deletion.
