@@ -365,7 +365,6 @@ fn Move.copy_folder(edit self, edit pass: Pass, folder: Folder, label: Text) {
     if outcome is :stored(found) | :refused(found, _) { was_found(found) }
   }
 
-  prove every entry in entries { Move.copy_message(entry: entry) returned _ }
   prove every entry in entries { Move.copy_message(folder: folder, entry: entry) returned _ }
   prove if outcomes.all(outcome => outcome is not :unread(_)) { OldServer.download never failed }
   prove if outcomes.all(outcome => outcome is not :unread(_)) { OldServer.mailbox never called }
