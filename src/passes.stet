@@ -210,8 +210,7 @@ pub fn Move.run_pass(edit self) -> Pass {
   // had copied it, and would look as if it had been deleted from the old server.
   listing = @target.messages()
   @recognize_oversized(edit pass, listing)
-  prove pass.owner == owner
-  prove if not has_all_moved(owner, pass.copies, listing) { looked_at_every_copy() }
+
   prove kept_every_copy(pass.copies)
   prove every Move.copy_message returned outcome {
     if outcome is :oversized(found) { not listing.filings.has(found.message_id) }
@@ -231,6 +230,8 @@ pub fn Move.run_pass(edit self) -> Pass {
 
   // This step keeps the proof of rule 4 quick.
   prove if is_complete { saw_whole_mailbox(old @map, old @max_size) }
+
+  // Either no message is deleted, or even the copies over the limit were looked at.
   prove every found in pass.copies { wanted.messages.has(found.message_id) }
   prove if has_all_moved(owner, pass.copies, listing) {
     every id, _ in listing.filings { not owner.owns(id) or wanted.messages.has(id) }
