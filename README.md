@@ -34,6 +34,7 @@ which is otherwise 10. Progress and problems go to standard error.
 | 1 | Not finished: the mailbox kept changing, or some mail couldn't be moved. The counts are printed |
 | 2 | A wrong option or setting, or a map that's refused |
 | 3 | A server is down, full or refuses the token, or another call that the run can't do without failed |
+| 4 | Finished, apart from copies over the size limit, which are named |
 
 It's safe to stop it and run it again. It keeps no files, so each run reads all of the old mail once,
 but only uploads what's missing. **Stop running it once staff have switched to the new server,**
@@ -41,6 +42,20 @@ since it makes moved mail match the old one again.
 
 In a label's name, what the new server forbids becomes `_`, and a long name is cut. If the name is
 taken, even by one of the server's own labels such as Inbox, it gets a number.
+
+## Leaving large messages behind
+With `--max-size BYTES`, a copy that the old server lists as larger than that isn't uploaded. It
+counts under Copies but not under Distinct, and the rest of the move goes on. The run ends with a list
+on standard error of what to save by hand:
+
+    mailmove: over the size limit: message 41 of Scans, dated 2026-11-05T08:30:00.000Z, 31457280 bytes
+
+If nothing else is wrong, it then exits with 4, and in place of "Done" it says:
+
+    Finished, apart from 1 copy over the size limit.
+
+A large message that an earlier run has already moved stays, and is kept in step like any other. To
+tell it from deleted mail, a run sometimes has to download the copies that are over the limit.
 
 ## Saying where folders go
 `--map FILE` takes a JSON list of rules, which can serve the whole firm:
@@ -92,9 +107,15 @@ are made. They say what a run never does, and what "Done" means, but not that a 
   the new server. That those are the names that the map asks for is only tested.
 - Nothing is deleted unless, in that same pass, every listed folder that isn't left out was listed in
   turn, every copy in it was fetched or recognized by its ETag, none of those calls failed, and the
-  old server gave the same state before and after. Even then, a message is deleted only if its id is
-  this move's and no copy had that id, and a label only if it's this move's and its folder wasn't
-  listed, is left out or goes into a shared label.
+  old server gave the same state before and after. For a message, that includes the copies over the
+  size limit, and for a label it doesn't. Even then, a message is deleted only if its id is this
+  move's and no copy had that id, and a label only if it's this move's and its folder wasn't listed,
+  is left out or goes into a shared label.
+- No upload has more bytes than the size limit. Each copy that a pass lists as over the limit is on
+  its list of those left behind, unless its contents were found on the new server, and no copy within
+  the limit is. A run that ends with 0, 1 or 4 reports each one on its last pass's list. Handing the
+  option to the move, the words of the report, and that mail which was already moved is kept off the
+  list, are only tested.
 - An id counts as this move's exactly when it starts with `moved-`, 64 bits of the SHA-256 of the
   old mailbox's id, and a dash. Two mailboxes' moves share no id unless those bits are the same.
 - Only listed folders' own labels are created or renamed. A shared label's id is never one that a move
@@ -112,18 +133,21 @@ are made. They say what a run never does, and what "Done" means, but not that a 
   the folders that it was found in, apart from shared labels on other mail, and a moved one has its
   combined date and read mark. A moved one that wasn't found is still there only if it has someone
   else's label.
-- Unless it's a preview, it exits with 0 only if its last pass read all that isn't left out of an
-  unchanged old server, and the check of the messages, below, passed against just the copies that
-  this pass found.
+- Unless it's a preview, it exits with 0 or 4 only if its last pass listed all that isn't left out of
+  an unchanged old server and read all of it that's within the size limit, and the check of the
+  messages, below, passed against just the copies that this pass found and didn't leave behind. It's
+  0 only if none was left behind, and 4 only if some were. That "Done" is printed only with 0 is only
+  tested.
 - The final count has a row for each folder that the last pass listed, even one whose messages
   couldn't be listed. The numbers in it, and printing it, are only tested.
 
 ## What's checked on every run
 - Each label name is legal before it's sent.
-- Before it says "Done", it lists the new server again, and checks that every folder's label is
-  there and holds exactly the messages that were found in it, with their dates and read marks. A
-  shared label may hold other mail too. The check of the messages is proved to pass a listing exactly
-  when it matches. Noticing that an empty folder's label is missing is only tested.
+- Before it says "Done" or "Finished", it lists the new server again, and checks that every folder's
+  label is there and holds exactly the messages that were found in it and not left behind, with their
+  dates and read marks. A shared label may hold other mail too. The check of the messages is proved to
+  pass a listing exactly when it matches. Noticing that an empty folder's label is missing is only
+  tested.
 
 ## What's only tested
 - Everything to do with HTTP: addresses, paging, parsing, writing dates, retries, rate limits and
@@ -135,10 +159,12 @@ are made. They say what a run never does, and what "Done" means, but not that a 
 - The numbers and the text that are printed, including a preview's.
 
 Whole runs are tested against fake servers, with staff acting at random on either one, random maps,
-failed and late calls, rate limits, and two runs at once. The fakes check after every write that no
-live mail was deleted or lost its folder's label, and that nothing of anyone else's was harmed. A
-script kills and resumes the built program on 10,000 copies, and then brings in a map. By hand,
-100,000 copies in 600 folders, one of them 50 MB, took one to three minutes against the stand-ins,
-and 120 MB of memory. Bringing in the map took four. Up to eight messages are in memory at a time.
+size limits, failed and late calls, rate limits, and two runs at once. The fakes check after every
+write that no live mail was deleted or lost its folder's label, and that nothing of anyone else's
+was harmed. A script kills and resumes the built program on 10,000 copies, and then brings in a map.
+Another moves 4,000 with a limit of 25 MB, and then lowers it. By hand, 100,000 copies in 600
+folders, one of them 50 MB, took one to three minutes against the stand-ins, and 120 MB of memory.
+Bringing in the map took four. A run with a limit that most of 140,000 copies were over took two and
+a half, and 220 MB. Up to eight messages are in memory at a time.
 
 It hasn't met a real provider. NOTES.md says what it takes on trust.
