@@ -211,6 +211,9 @@ pub fn Move.run_pass(edit self) -> Pass {
   listing = @target.messages()
   @recognize_oversized(edit pass, listing)
 
+  // Rule 4 needs these facts below, but the prover only finds them before the next call.
+  prove pass.owner == owner
+  prove if not has_all_moved(owner, pass.copies, listing) { looked_at_every_copy() }
   prove kept_every_copy(pass.copies)
   prove every Move.copy_message returned outcome {
     if outcome is :oversized(found) { not listing.filings.has(found.message_id) }
