@@ -89,57 +89,80 @@ move, or if every folder is left out.
 It gives the same notes and refusals as a run, reads no mail and changes nothing.
 
 ## What's proved
-The proofs start from what the servers answered, once it has been parsed, and stop at the calls that
-are made. They say what a run never does, and what "Done" means, but not that a run gets there.
+The proofs start from the options, the map and the servers' answers, once those have been read and
+handed to the move. They stop at the calls that it makes and the exit code that it chooses. They say
+what a run never does, and what "Done" means, but not that a run gets there.
 
+"Moved mail" is what this mailbox's move brought to the new server, and "other mail" is the rest. A
+folder's "own label" is the one that the move created for it.
+
+**Recognizing copies**
 - Two copies get the same id on the new server exactly when their contents have the same SHA-256.
 - A message is uploaded with just the bytes that were fetched, under the id of those bytes. A fetch
-  is accepted only with the listed size and ETag. A copy that isn't fetched again gets the id that's
-  remembered for its own folder, id, ETag, size and date. Remembering the right one there is only
-  tested.
+  is accepted only with the listed size and ETag.
+- A copy that isn't fetched again gets the id that's remembered for its folder, id, ETag, size and
+  date. Remembering the right id is only tested.
 - Combining copies loses none, and makes up no label, date or read mark. A message has its copies'
   earliest date, and is read if any of them is.
-- In a pass that accepts the map, a folder is left out exactly when the deepest rule that covers it
-  says `skip`, and its messages are then never listed. A folder with an `into` rule of its own goes to
-  a shared label, and any other to its own. Finding the shared label by its name is only tested.
-- Whatever the map says, folders with different ids get different label ids. Their own labels get
-  names that differ in more than case, from each other and from every other label that was listed on
-  the new server. That those are the names that the map asks for is only tested.
-- Nothing is deleted unless, in that same pass, every listed folder that isn't left out was listed in
-  turn, every copy in it was fetched or recognized by its ETag, none of those calls failed, and the
-  old server gave the same state before and after. For a message, that includes the copies over the
-  size limit, and for a label it doesn't. Even then, a message is deleted only if its id is this
-  move's and no copy had that id, and a label only if it's this move's and its folder wasn't listed,
-  is left out or goes into a shared label.
-- No upload has more bytes than the size limit. Each copy that a pass lists as over the limit is on
-  its list of those left behind, unless its contents were found on the new server, and no copy within
-  the limit is. A run that ends with 0, 1 or 4 reports each one on its last pass's list. Handing the
-  option to the move, the words of the report, and that mail which was already moved is kept off the
-  list, are only tested.
-- An id counts as this move's exactly when it starts with `moved-`, 64 bits of the SHA-256 of the
-  old mailbox's id, and a dash. Two mailboxes' moves share no id unless those bits are the same.
-- Only listed folders' own labels are created or renamed. A shared label's id is never one that a move
-  makes, so it's never renamed or deleted.
-- Every call is a GET, apart from the five writes in src/new_server.stet. That those go to the new
-  server is only tested. A preview makes none of them, and lists no messages.
-- No change that's sent deletes a message that has someone else's label, takes such a label off,
-  adds a label that the message wasn't found under, or alters the date or read mark of other mail.
-  A shared label counts as someone else's, except on this mailbox's moved mail. That's by the new
-  server's last listing. That a write is dropped if the message has changed since is only tested.
-- No change that's sent takes from a moved message the label of a folder that wasn't read in full,
-  or, while it has such a label, its read mark or an earlier date. Handing the plan the right list
-  of such folders is only tested.
-- If a complete pass plans no change, each message listed on the new server has the labels of just
-  the folders that it was found in, apart from shared labels on other mail, and a moved one has its
-  combined date and read mark. A moved one that wasn't found is still there only if it has someone
-  else's label.
-- Unless it's a preview, it exits with 0 or 4 only if its last pass listed all that isn't left out of
-  an unchanged old server and read all of it that's within the size limit, and the check of the
-  messages, below, passed against just the copies that this pass found and didn't leave behind. It's
-  0 only if none was left behind, and 4 only if some were. That "Done" is printed only with 0 is only
-  tested.
+- A message or a label counts as this move's exactly when its id starts with `moved-`, 64 bits of the
+  SHA-256 of the old mailbox's id, and a dash. Two mailboxes' moves share no id unless those bits match.
+
+**Folders and labels**
+- A folder is left out exactly when the deepest rule that covers it says `skip`. Its messages are
+  then never listed.
+- A folder with an `into` rule of its own goes to a shared label, and any other to its own label.
+  Finding the shared label by its name is only tested.
+- Whatever the map says, two folders never get the same label.
+- An own label's name differs in more than case from every other label's that was listed or named in
+  that pass. Case goes by Unicode's default rules, so Turkish "IŞIK" and "Işık" count as different.
+  That the names are those that the map asks for is only tested.
+- Only listed folders' own labels are created or renamed. A shared label is never renamed or deleted.
+
+**Deleting**
+- Nothing is deleted except in a *complete* pass. That's one that listed every folder that isn't left
+  out, and fetched each copy or recognized it by its ETag, while none of those calls failed and the
+  old server's state stayed the same. It may pass over copies that are over the size limit, but then
+  it deletes no message.
+- A message is deleted only if it's moved mail, and the pass found no copy of it.
+- A label is deleted only if this move created it, and its folder is gone, is left out or goes into a
+  shared label.
+
+**Changing messages**
+
+These rules are about the plan of changes, which is made from what a pass found and from the new
+server's last listing. Handing the plan the right labels, dates and read marks, and the right list of
+folders that were read in full, is only tested. So is dropping a write if the message has changed
+since the listing.
+- A message never loses someone else's label, and isn't deleted while it has one. A shared label
+  counts as someone else's, except on moved mail.
+- A message only gains the labels of folders that it was found in. Other mail keeps its date and read
+  mark.
+- Unless the pass is complete, moved mail keeps the label of a folder that wasn't read in full. While
+  it has such a label, it also keeps its read mark and an earlier date.
+- If a complete pass plans no change, moved mail has just its folders' labels, besides other people's,
+  and its combined date and read mark. Other mail has no folder's own label. Moved mail that wasn't
+  found is still there only if it has someone else's label.
+
+**The size limit**
+- No upload has more bytes than the limit.
+- Each copy over the limit is on its pass's list of those left behind, unless its contents were found
+  on the new server. No copy within the limit is on that list.
+- A run that ends with 0, 1 or 4 reports every copy on its last pass's list.
+- Two things are only tested for a large message that an earlier run moved: that it's kept off the
+  list, and that it's filed under the right folders' labels. The final check wouldn't notice a wrong
+  label there.
+
+**Finishing**
+- A run chooses exit code 0 or 4 only if its last pass was complete, and the final check of the
+  messages, below, passed against just the copies that this pass found and didn't leave behind.
+- It chooses 0 only if no copy was left behind, and 4 only if some were.
 - The final count has a row for each folder that the last pass listed, even one whose messages
-  couldn't be listed. The numbers in it, and printing it, are only tested.
+  couldn't be listed.
+
+**Writing to the servers**
+- Every call is a GET, apart from the five writes in src/new_server.stet. That those go to the new
+  server is only tested.
+- A preview makes none of those writes, and lists no messages.
 
 ## What's checked on every run
 - Each label name is legal before it's sent.
@@ -156,7 +179,10 @@ are made. They say what a run never does, and what "Done" means, but not that a 
   one that failed or was killed can be run again.
 - Reading the map's file, noting rules that cover nothing, and that a map is refused just when it
   should be.
-- The numbers and the text that are printed, including a preview's.
+- Handing the options and the map to the move.
+- That the program exits with the code that the run chose, or with 2 or 3 if the run stops, and that
+  it prints "Done" only with 0.
+- The numbers and the text that are printed, including a preview's and the list of copies left behind.
 
 Whole runs are tested against fake servers, with staff acting at random on either one, random maps,
 size limits, failed and late calls, rate limits, and two runs at once. The fakes check after every
