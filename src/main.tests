@@ -1897,3 +1897,37 @@ test "a slow run doesn't delete large mail that a run with no limit has just cop
     expect_in_step()
   })
 }
+
+// ## A pass that would delete most of the moved mail
+
+// Delivers this many different messages, which are "{word} 0", "{word} 1" and so on.
+fn fill(folder_id: Str, count: Int, word: Str) {
+  for i in 0..count { Peers.source.add(folder_id, "{word} {i}") }
+}
+
+// Each folder comes with the number of its messages, and its name is also its id.
+fn set_up_folders(sizes: [(Str, Int)]) {
+  Peers.source = FakeOld {}
+  for (name, count) in sizes {
+    Peers.source.put_folder(name, [copy name])
+    fill(name, count, name)
+  }
+}
+
+fn held_under(name: Str) -> Int {
+  target = Peers.target
+  target.messages.count((_, message) => message.labels.any(label => target.labels[label] == name))
+}
+
+test "an old mailbox that has been emptied doesn't wipe the moved mail" {
+  set_time_limit(120s)
+  with_servers(() => {
+    set_up_folders([("Inbox", 200), ("Clients", 50)])
+    expect run_command("").exit_code == 0
+    before = Peers.target
+    for name in ["Inbox", "Clients"] { Peers.source.folders[name].messages = [] }
+    run = run_command("")
+    expect Peers.target.messages.size == 250
+    expect run.exit_code == 1 and not run.stdout.contains("Done") and Peers.target == before
+  })
+}
