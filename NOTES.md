@@ -22,6 +22,8 @@
 8. A preview changes nothing on either server.
 9. No message over the size limit is ever uploaded.
 10. Every copy that's left behind for its size is named, and the run then never says "Done".
+11. Without `--allow-deletions`, no pass deletes most of the moved mail, unless that's under 20
+    messages.
 
 ## Other rules
 - API.md defines both servers, and what makes a label name legal. Real providers will need

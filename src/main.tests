@@ -45,6 +45,7 @@ fn RateLimit.refusal(edit self, server: Str) -> FakeResponse? {
 // Every write of the message that has `troubled`'s contents gets its status, or no answer for 0.
 // `made_for` says which old mailbox each label and message was created for, by its id.
 // `rules` is the map that the program is being run with, and `max_size` its size limit.
+// `deleted` counts the messages that have been deleted since a pass last listed the folders.
 shared type Servers {
   source: FakeOld,
   target: FakeNew = FakeNew {},
@@ -60,6 +61,8 @@ shared type Servers {
   made_for: Map<Text, Text> = Map(),
   rules: List<MapRule> = [],
   max_size: Int? = none,
+  allows_deletions: Bool = false,
+  deleted: Int = 0,
 }
 
 fn Servers.goal_of(self, path: [Text]) -> Goal {
@@ -134,6 +137,13 @@ fn Servers.expect_live_copies_kept(self, was: NewMessage, now: NewMessage) {
   }
 }
 
+// Checks rule 11 of NOTES.md on every deletion.
+fn Servers.count_deletion(edit self) {
+  @deleted += 1
+  kept = @target.messages.count((id, _) => @is_moved(id))
+  expect @allows_deletions or @deleted < 20 or @deleted <= kept
+}
+
 fn Servers.respond_as_new(edit self, request: PeerRequest) -> FakeResponse {
   if @new_down_from is some(write) and write <= @target.writes {
     return FakeResponse { status: 503 }
@@ -162,6 +172,7 @@ fn Servers.respond_as_new(edit self, request: PeerRequest) -> FakeResponse {
   }
 
   @expect_no_harm_since(before)
+  if @target.messages.size < before.messages.size { @count_deletion() }
   response
 }
 
@@ -177,6 +188,7 @@ Servers is Peers {
       if call == @old_calls { @source.apply(action) }
     }
 
+    if request.route == ["GET", "folders"] { @deleted = 0 }
     delay_ms = if @slow_call == @old_calls { 30_000 } else { 0 }
     @old_calls += 1
     FakeResponse { ..@source.respond(request), delay_ms }
@@ -1929,5 +1941,47 @@ test "an old mailbox that has been emptied doesn't wipe the moved mail" {
     run = run_command("")
     expect Peers.target.messages.size == 250
     expect run.exit_code == 1 and not run.stdout.contains("Done") and Peers.target == before
+  })
+}
+
+type LossKind = emptied | folder_deleted | skipped
+type AroundTwenty = Int where 18 <= it <= 23
+type UpToTwentyTwo = Int where 0 <= it <= 22
+
+// Of the moved mail, `lost` messages are gone from the old server, `starred` more are gone but have
+// someone's own label, and `kept` are still there. `arrived` are new, and `others` aren't the
+// move's.
+data Loss {
+  kind: LossKind,
+  lost: AroundTwenty,
+  starred: Index,
+  kept: UpToTwentyTwo,
+  arrived: Index,
+  others: Index,
+}
+
+test "however moved mail goes, it's deleted unless it's 20 or more and over half" (loss: Loss) {
+  set_time_limit(120s)
+  with_servers(() => {
+    set_up_folders([("Inbox", loss.kept), ("Old", loss.lost + loss.starred)])
+    expect run_command("").exit_code == 0
+    for i in 0..loss.starred { Peers.target.apply(:star("Old {i}")) }
+    for _ in 0..loss.others { Peers.target.apply(:write("N", "Other", written_dates[0])) }
+    fill("Inbox", loss.arrived, "new")
+    if loss.kind is :emptied { Peers.source.folders["Old"].messages = [] }
+    if loss.kind is :folder_deleted { Peers.source.apply(:delete_folder("Old")) }
+
+    since = checkpoint()
+    run = run_with_map(if loss.kind is :skipped { [rule(["Old"], :skip)] } else { [] })
+    rest = loss.starred + loss.kept + loss.arrived
+    if loss.lost < 20 or loss.lost <= rest {
+      expect run.exit_code == 0
+      expect_in_step()
+      return
+    }
+
+    expect run.exit_code == 1 and since.outgoing_calls("DELETE").is_empty()
+    expect run.stderr.contains("{loss.lost} of the {loss.lost + rest} ")
+    expect held_under("Old") == loss.lost and held_under("Inbox") == loss.kept + loss.arrived
   })
 }
