@@ -1,8 +1,7 @@
 # Notes
 
 ## Open questions
-- Should a message that's over `--max-size`, but that an earlier run already moved, be listed as left
-  behind? It's taken not to be, since there's nothing to save by hand. Rule 4 keeps it either way.
+None.
 
 ## Rules that must always hold
 1. Two messages become one only if their contents match exactly, whatever their identifiers say.
@@ -60,7 +59,8 @@
 - Mail that reached the new server some other way isn't combined with moved mail. Nor is mail that
   was moved there from another old mailbox.
 - A message that's deleted from the old server is kept on the new one if someone has given it a
-  label of their own there. It only loses its folders' labels.
+  label of their own there. It only loses its folders' labels, even in a pass that holds back. It
+  counts as moved mail there, but not as mail that would be deleted.
 
 ### With a map
 - A rule covers the folder with exactly its path, and all below it. The deepest rule wins.

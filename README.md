@@ -31,7 +31,7 @@ which is otherwise 10. Progress and problems go to standard error.
 | Exit code | Meaning |
 |-|-|
 | 0 | Done, or a preview was printed |
-| 1 | Not finished: the mailbox kept changing, or some mail couldn't be moved. The counts are printed |
+| 1 | Not finished: the mailbox kept changing, some mail couldn't be moved, or a pass held back from deleting. The counts are printed |
 | 2 | A wrong option or setting, or a map that's refused |
 | 3 | A server is down, full or refuses the token, or another call that the run can't do without failed |
 | 4 | Finished, apart from copies over the size limit, which are named |
@@ -42,6 +42,23 @@ since it makes moved mail match the old one again.
 
 In a label's name, what the new server forbids becomes `_`, and a long name is cut. If the name is
 taken, even by one of the server's own labels such as Inbox, it gets a number.
+
+## When most of the mail is gone
+An old mailbox that suddenly looks empty may be a closed account's. So a pass *holds back* if it
+would delete at least 20 messages, and more than half of this mailbox's moved mail, counting what it
+has just copied. Mail that a `skip` rule would delete counts too. The pass then deletes no message or
+label, and leaves those messages as they are. It does its other work, and the run prints the counts
+and exits with 1:
+
+    mailmove: not finished: 250 of the 251 moved messages would be deleted, so the last pass deleted nothing. If they should go, run it with --allow-deletions
+
+`--allow-deletions` lifts this rule, and no other.
+
+**Smaller losses are still followed:** up to 19 messages, or up to half of the moved mail, in each
+pass.
+
+**A mailbox is known only by its id.** Another old server's mailbox with the same id is taken for the
+same one, so the first one's mail counts as gone. If a mailbox's id changes, its mail is stored again.
 
 ## Leaving large messages behind
 With `--max-size BYTES`, a copy that the old server lists as larger than that isn't uploaded. It

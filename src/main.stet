@@ -33,6 +33,7 @@ data Options {
   map: cli.File?,          // a JSON list of rules for where folders go
   max_size: SizeLimit?,    // leave behind, and list, messages that are larger than this
   preview: Bool,           // only show which label each folder would get
+  allow_deletions: Bool,   // let a pass delete most of the moved mail
 }
 
 Options is cli.Cli { max_size as "--max-size BYTES" }
@@ -48,7 +49,7 @@ fn catch_up(edit move: Move, limit: PassLimit) -> Pass {
   loop {
     pass = move.run_pass()
     Console.print(report.pass_line(number, pass.work, pass.is_steady))
-    if pass.is_quiet() or number == limit { return pass }
+    if pass.is_quiet() or pass.held_back is not none or number == limit { return pass }
     number += 1
   }
 }
@@ -63,7 +64,10 @@ fn why_unfinished(last: Pass, comparison: Comparison) -> LogLine? {
         if row.count is some(count) { count.label is not none and count.in_label == count.distinct }
       })
 
-  if not last.is_quiet() {
+  if last.held_back is some(wipe) {
+    loss: LogLine = "{wipe.deletions} of the {wipe.moved} moved messages would be deleted"
+    "{loss}, so the last pass deleted nothing. If they should go, run it with --allow-deletions"
+  } else if not last.is_quiet() {
     "no pass was quiet, so run it again once the mailbox has stopped changing"
   } else if not last.problems().is_empty() {
     "some mail couldn't be moved"
@@ -140,7 +144,13 @@ fn read_map(file: cli.File) -> FolderMap? {
 fn main() -> u8 {
   options = cli.read<Options>("mailmove") catch e { return cli.report(e) }
   map = if options.map is some(file) { read_map(file) else return 2 } else { FolderMap() }
-  var move = Move(old_server.from_env(), new_server.from_env(), map, options.max_size) catch e {
+  var move = Move(
+    old_server.from_env(),
+    new_server.from_env(),
+    map,
+    options.max_size,
+    options.allow_deletions,
+  ) catch e {
     return io.report(2, "mailmove: {e}")
   }
 

@@ -1944,6 +1944,91 @@ test "an old mailbox that has been emptied doesn't wipe the moved mail" {
   })
 }
 
+test "a run holds back from a wipe, but does its other work, until it's allowed to delete" {
+  set_time_limit(120s)
+  with_servers(() => {
+    set_up_folders([("Inbox", 200), ("Clients", 50)])
+    expect run_command("").exit_code == 0
+    set_up_folders([("Welcome", 1)])
+    first = run_command("")
+    expect first.exit_code == 1 and first.stdout == """
+      Pass 1: 1 copied, 0 updated, 0 deleted, 1 label changed.
+
+      Folder   Label    Copies  Distinct  In label
+      Welcome  Welcome       1         1         1
+
+
+      """
+    notice = "mailmove: not finished: 250 of the 251 moved messages would be deleted, so the last "
+      + "pass deleted nothing. If they should go, run it with --allow-deletions\n"
+    expect first.stderr == "copied 1 from Welcome\n{notice}"
+
+    second = run_command("")
+    expect second.exit_code == 1 and second.stderr == notice
+    expect held_under("Inbox") == 200 and held_under("Clients") == 50
+
+    Peers.allows_deletions = true
+    third = run_command("--allow-deletions")
+    expect third.exit_code == 0 and third.stdout.contains("Done")
+    expect third.stdout.starts_with("Pass 1: 0 copied, 0 updated, 250 deleted, 2 labels changed.")
+    expect Peers.target.labels.values() == ["Welcome"] and Peers.target.messages.size == 1
+  })
+}
+
+test "half of the moved mail, or 19 messages, are still deleted, and one more isn't" {
+  with_servers(() => {
+    (moved, gone, deleted, exit_code) =
+      each((40, 20, 20, 0), (40, 21, 0, 1), (19, 19, 19, 0), (20, 20, 0, 1))
+    set_up_folders([("Inbox", moved)])
+    expect run_command("").exit_code == 0
+    for i in 0..gone { Peers.source.apply(:delete("Inbox", "Inbox {i}")) }
+    expect run_command("").exit_code == exit_code and held_under("Inbox") == moved - deleted
+  })
+}
+
+test "mail that's all moved to another folder isn't a wipe" {
+  with_servers(() => {
+    set_up_folders([("Inbox", 40), ("Archive", 0)])
+    expect run_command("").exit_code == 0
+    for i in 0..40 { Peers.source.apply(:move("Inbox", "Inbox {i}", "Archive")) }
+    expect run_command("").exit_code == 0 and held_under("Archive") == 40
+  })
+}
+
+test "a skip rule that would delete most of the moved mail is held back too" {
+  with_servers(() => {
+    set_up_folders([("Junk", 30), ("Inbox", 10)])
+    expect run_command("").exit_code == 0
+    before = Peers.target
+    expect run_with_map([rule(["Junk"], :skip)]).exit_code == 1 and Peers.target == before
+  })
+}
+
+test "--allow-deletions deletes nothing while a folder can't be read" {
+  with_servers(() => {
+    set_up_folders([("Inbox", 30), ("Clients", 1)])
+    expect run_command("").exit_code == 0
+    before = Peers.target
+    Peers.source.folders["Inbox"].messages = []
+    set_peer_behavior("old", Behavior { path: "/folders/Clients/", response: :status(404) })
+    expect run_command("--allow-deletions").exit_code == 1 and Peers.target == before
+  })
+}
+
+test "--allow-deletions takes no value, and goes with the other options" {
+  run_without_settings(() => {
+    (options, skip, fault) = each(
+      ("", true, "OLD_URL"),
+      ("=yes", true, "--allow-deletions"),
+      (" --max-size 1000 --map firm.json --preview", true, "OLD_URL"),
+      (" --map firm.json", false, "firm.json"),
+    )
+    write_file("firm.json", "[\{\"folder\": [\"Junk\"], \"skip\": {skip}}]\n")
+    run = run_command("--allow-deletions{options}")
+    expect run.exit_code == 2 and run.stdout == "" and run.stderr.contains(fault)
+  })
+}
+
 type LossKind = emptied | folder_deleted | skipped
 type AroundTwenty = Int where 18 <= it <= 23
 type UpToTwentyTwo = Int where 0 <= it <= 22

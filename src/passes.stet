@@ -13,7 +13,7 @@ import ./layout { Layout }
 import ./mail { Found }
 import ./new_server { Listing, NewServer }
 import ./old_server { Entry, Folder, OldServer }
-import ./plan { Wanted }
+import ./plan { Wanted, Wipe }
 import ./report { FolderCount, Row, Work }
 
 const calls_at_once = 8
@@ -34,6 +34,7 @@ pub type Move {
   target: NewServer,
   map: FolderMap,
   max_size: Int?,
+  allows_deletions: Bool,
   fetched: Map<Version, Text> = Map(),
   noted: Set<Int> = Set(),
 }
@@ -43,8 +44,9 @@ pub fn Move.new(
   take target: NewServer,
   take map: FolderMap,
   max_size: Int?,
+  allows_deletions: Bool,
 ) -> Move {
-  Move { source, target, map, max_size }
+  Move { source, target, map, max_size, allows_deletions }
 }
 
 fn Move.is_over_limit(self, entry: Entry) -> Bool { @max_size is some(most) and entry.size > most }
@@ -70,6 +72,7 @@ data FolderTally { folder: Folder, label: Text?, copies: Size? }
 // - `left_behind` has the copies that are over the size limit, unless they were found to have been
 //   moved already.
 // - `is_steady` is set once the old server is known not to have changed while it was read.
+// - `held_back` is set if the pass deleted nothing because it would have deleted too much.
 pub type Pass {
   owner: Owner,
   shared: Set<Text>,
@@ -82,10 +85,11 @@ pub type Pass {
   pub readonly left_behind: Set<Oversized> = Set(),
   pub readonly work: Work = Work {},
   pub readonly is_steady: Bool = false,
+  pub readonly held_back: Wipe? = none,
 }
 
 // A quiet pass found nothing to do, on an old server that stood still.
-pub fn Pass.is_quiet(self) -> Bool { @is_steady and @work == Work {} }
+pub fn Pass.is_quiet(self) -> Bool { @is_steady and @work == Work {} and @held_back is none }
 
 pub fn Pass.problems(self) -> List<LogLine> { @unread + @refused }
 
@@ -242,10 +246,14 @@ pub fn Move.run_pass(edit self) -> Pass {
 
   prove if not has_all_moved(owner, pass.copies, listing) { looked_at_every_copy() }
   prove every id, _ in listing.filings { wanted.messages.has(id) or was_never_found(id) }
-  refusals = @change_messages(edit pass.work, owner, wanted, listing)
+  (refusals, held_back) = @change_messages(edit pass.work, owner, wanted, listing)
   pass.refused.append(refusals)
+  pass.held_back = held_back
   prove if is_complete { saw_whole_mailbox(old @map, old @max_size) }
-  if is_complete { @delete_labels(edit pass.work, owner, places.paths, labels) }
+  if is_complete and held_back is none {
+    @delete_labels(edit pass.work, owner, places.paths, labels)
+  }
+
   pass
 }
 
@@ -554,14 +562,14 @@ fn Move.copy_message(self, pass: Pass, folder: Folder, label: Text, entry: Entry
 }
 
 // Returns a line for each change that the new server wouldn't make. Those don't count as work, so
-// that they don't call for another pass.
+// that they don't call for another pass. Also returns any wipe that it held back from.
 fn Move.change_messages(
   self,
   edit work: Work,
   owner: Owner,
   wanted: Wanted,
   listing: Listing,
-) -> List<LogLine> {
+) -> (List<LogLine>, Wipe?) {
   claim before NewServer.delete(_, _, id) {
     owner.owns(id)
       and wanted.is_complete
@@ -584,7 +592,8 @@ fn Move.change_messages(
   }
 
   changes = plan.changes(owner, wanted, listing.filings)
-  ids = changes.keys()
+  held_back = if @allows_deletions { none } else { plan.wipe_in(changes, owner, listing.filings) }
+  ids = changes.keys().filter(id => held_back is none or changes[id] is not :delete)
   problems = tasks.map(ids, max_tasks: calls_at_once, id => match changes[id] {
     :refile(filing) => @target.refile(listing, id, filing)
     :delete => @target.delete(listing, id)
@@ -601,7 +610,7 @@ fn Move.change_messages(
     }
   }
 
-  refusals
+  (refusals, held_back)
 }
 
 // `is_exact` says whether each label holds just the messages that were found in its folder.

@@ -104,6 +104,16 @@ pub fn changes(owner: Owner, wanted: Wanted, held: Map<Text, Filing>) -> Map<Tex
   planned
 }
 
+// How many messages a pass would delete, out of all of this mailbox's moved mail.
+pub data Wipe { deletions: Int, moved: Int }
+
+// Returns none unless these changes delete so much that the old server may have lost it by mistake.
+pub fn wipe_in(changes: Map<Text, Change>, owner: Owner, held: Map<Text, Filing>) -> Wipe? {
+  deletions = changes.count((_, change) => change is :delete)
+  moved = held.count((id, _) => owner.owns(id))
+  if deletions >= 20 and deletions > moved - deletions { Wipe { deletions, moved } } else { none }
+}
+
 // The labels that the move may put on this message and take off it: those that it created, and on
 // mail that it brought, the shared ones too.
 pub spec fn is_managed(owner: Owner, wanted: Wanted, id: Text, label: Text) -> Bool {
