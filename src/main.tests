@@ -38,6 +38,17 @@ fn RateLimit.refusal(edit self, server: Str) -> FakeResponse? {
   refusal
 }
 
+// The calls that begin with `prefix`, as in "old GET /mailbox", get this status. That starts after
+// `spared` of them, and ends once it has happened so many `times`.
+data Trouble { prefix: Text, status: Int, spared: Int = 0, times: Int? = none, seen: Int = 0 }
+
+fn Trouble.response(edit self, call: Str) -> FakeResponse? {
+  if not call.starts_with(@prefix) { return none }
+  @seen += 1
+  if @seen <= @spared or (@times is some(times) and @seen > @spared + times) { return none }
+  FakeResponse { status: @status }
+}
+
 // Staff take each action in `script` just before the old server answers its call of that number.
 // The answer to `slow_call` takes 30 s to arrive, and every call from `down_from` on gets a 503.
 // So does every call to the new server, once it has had `new_down_from` writes.
@@ -55,6 +66,7 @@ shared type Servers {
   down_from: Int? = none,
   new_down_from: Int? = none,
   limit: RateLimit? = none,
+  troubles: List<Trouble> = [],
   edits: List<(Text, Int, Edit)> = [],
   troubled: (Text, Int)? = none,
   new_calls: Map<Text, Int> = Map(),
@@ -180,6 +192,11 @@ Servers is Peers {
   fn respond(edit self, request: PeerRequest) -> FakeResponse {
     if edit @limit is some(limit) and limit.refusal(request.peer) is some(refusal) {
       return refusal
+    }
+
+    target = "{request.peer} {request.route[0]} /{request.route[1..].join("/")}"
+    for edit trouble in @troubles {
+      if trouble.response(target) is some(response) { return response }
     }
 
     if request.peer == "new" { return @respond_as_new(request) }
@@ -2068,5 +2085,21 @@ test "however moved mail goes, it's deleted unless it's 20 or more and over half
     expect run.exit_code == 1 and since.outgoing_calls("DELETE").is_empty()
     expect run.stderr.contains("{loss.lost} of the {loss.lost + rest} ")
     expect held_under("Old") == loss.lost and held_under("Inbox") == loss.kept + loss.arrived
+  })
+}
+
+// ## Calls that are tried again
+
+const damaged_archive = Trouble { prefix: "old GET /folders/Archive/messages/", status: 500 }
+
+test "one 503 is tried again, even beside 200 messages that can't be fetched" {
+  set_time_limit(120s)
+  with_servers(() => {
+    set_up_folders([("Archive", 200), ("Inbox", 10)])
+    blip = Trouble { prefix: "old GET /mailbox", status: 503, spared: 99, times: 1 }
+    Peers.troubles = [damaged_archive, blip]
+    run = run_command("")
+    expect run.exit_code == 1 and held_under("Inbox") == 10
+    expect run.stderr.count("can't fetch message") == 200
   })
 }
