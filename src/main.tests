@@ -2103,3 +2103,35 @@ test "one 503 is tried again, even beside 200 messages that can't be fetched" {
     expect run.stderr.count("can't fetch message") == 200
   })
 }
+
+type FailedTries = Int where 1 <= it <= 4
+type Spared = Int where 0 <= it <= 59
+
+// The server is asked whether it's still up after each damaged message, so 60 times in a pass. If
+// those messages had more or fewer than five tries each, one would get through, or Inbox's
+// wouldn't.
+test "however others have fared, each call gets its five tries" (
+  is_old: Bool,
+  kind: Index,
+  spared: Spared,
+  times: FailedTries,
+) {
+  set_time_limit(120s)
+  with_servers(() => {
+    set_up_folders([("Archive", 60), ("Inbox", 2)])
+    (damaged, check): (Text, Text) = if is_old {
+      ("old GET /folders/Archive/messages/", "old GET /mailbox")
+    } else {
+      ("new PUT /messages/", "new GET /labels")
+    }
+
+    status = [500, 502, 503, 504][kind]
+    Peers.troubles = [
+      Trouble { prefix: damaged, status: 500, times: 5 * 60 },
+      Trouble { prefix: check, status, spared: 59 - spared, times },
+    ]
+    run = run_command("--passes 1")
+    expect run.exit_code == 1 and run.stderr.count(" of Archive") == 60
+    expect held_under("Archive") == 0 and held_under("Inbox") == 2
+  })
+}
