@@ -54,7 +54,8 @@ None.
 - Nor does a folder whose messages can't be listed. Its row has `?` for its own counts.
 - The run stops if the new server is full (507), or won't create, rename or delete a label.
 - A call that gets a 429 waits, for as long as any Retry-After asks, and is tried again for 15 minutes.
-  One that times out or gets a 500, 502, 503 or 504 is tried up to five times.
+  One that times out or gets a 500, 502, 503 or 504 is tried up to five times, however others have
+  fared.
 - If the old server lists no folders at all, the run fails and changes nothing.
 - Mail that reached the new server some other way isn't combined with moved mail. Nor is mail that
   was moved there from another old mailbox.

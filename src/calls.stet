@@ -10,7 +10,14 @@ pub data CallFailure { message: LogLine, is_missing: Bool = false }
 // Every call is safe to repeat, since ids are ours and changes are conditional.
 pub fn with_retries(api: web.Client) -> web.Client {
   statuses: List<u16> = [500, 502, 503, 504]
-  retry = web.Retry { max_attempts: 5, statuses, first_delay: 1s, keep_last_response: true }
+  retry = web.Retry {
+    max_attempts: 5,
+    statuses,
+    first_delay: 1s,
+    budget: false,  // Damaged messages would use it up, and leave other calls with one try.
+    keep_last_response: true,
+  }
+
   web.Client { ..api, timeout: 60s, retry }
 }
 
