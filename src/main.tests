@@ -39,14 +39,34 @@ fn RateLimit.refusal(edit self, server: Str) -> FakeResponse? {
 }
 
 // The calls that begin with `prefix`, as in "old GET /mailbox", get this status. That starts after
-// `spared` of them, and ends once it has happened so many `times`.
-data Trouble { prefix: Text, status: Int, spared: Int = 0, times: Int? = none, seen: Int = 0 }
+// `spared` of them, and ends once it has happened so many `times`. The answer has an error page of
+// `page_size` bytes, and `wait` as its Retry-After. If it `counts_down`, that has the seconds that
+// are left, and the trouble ends with them.
+data Trouble {
+  prefix: Text,
+  status: Int,
+  spared: Int = 0,
+  times: Int? = none,
+  page_size: Size = 0,
+  wait: Int? = none,
+  counts_down: Bool = false,
+  seen: Int = 0,
+  began: Moment? = none,
+}
 
 fn Trouble.response(edit self, call: Str) -> FakeResponse? {
   if not call.starts_with(@prefix) { return none }
   @seen += 1
   if @seen <= @spared or (@times is some(times) and @seen > @spared + times) { return none }
-  FakeResponse { status: @status }
+  var response = FakeResponse { status: @status, body: "x".repeat(@page_size) }
+  wait = @wait else return response
+
+  began = @began else Clock.now()
+  @began = began
+  left = if @counts_down { wait - (Clock.now() - began).seconds() } else { wait }
+  if @counts_down and left <= 0 { return none }
+  response.headers.push(("retry-after", "{left}"))
+  response
 }
 
 // Staff take each action in `script` just before the old server answers its call of that number.
@@ -2133,5 +2153,56 @@ test "however others have fared, each call gets its five tries" (
     run = run_command("--passes 1")
     expect run.exit_code == 1 and run.stderr.count(" of Archive") == 60
     expect held_under("Archive") == 0 and held_under("Inbox") == 2
+  })
+}
+
+// ## Retry-After
+
+const any_fetch = "old GET /folders/Inbox/messages/"
+const any_upload = "new PUT /messages/"
+
+test "a wait of 15 minutes or more stops the run at once, and no more calls are started" {
+  with_servers(() => {
+    set_up_folders([("Inbox", 200)])
+    (prefix, status, wait) = each(
+      (any_fetch, 429, 900),
+      (any_fetch, 503, 900),
+      (any_upload, 503, 3600),
+      (any_upload, 429, 100_000),
+    )
+    Peers.troubles = [Trouble { prefix, status, wait }]
+    began = Clock.monotonic()
+    since = checkpoint()
+    run = run_command("")
+    expect since.outgoing_calls("GET /folders/Inbox/messages/").size == 8
+    expect since.outgoing_calls("GET /mailbox").size == 1
+    expect since.outgoing_calls("GET /labels").size == 1
+    expect run.exit_code == 3 and Clock.monotonic() - began < 1s
+    expect run.stderr.contains("on the {prefix[..3]} server")
+    expect run.stderr.contains("a wait of {wait} seconds")
+  })
+}
+
+test "a 503 that asks for ten minutes is waited out" {
+  set_time_limit(120s)
+  with_servers(() => {
+    set_up_folders([("Inbox", 200)])
+    Peers.troubles = [Trouble { prefix: any_fetch, status: 503, wait: 600, counts_down: true }]
+    since = checkpoint()
+    run = run_command("")
+    expect since.outgoing_calls("GET /folders/Inbox/messages/").size == 8 + 200
+    expect run.exit_code == 0 and run.stdout.contains("Done")
+  })
+}
+
+test "a 429 is waited out even if its error page is larger than the message" {
+  with_servers(() => {
+    set_up_folders([("Inbox", 0)])
+    Peers.source.add("Inbox", "m".repeat(2000))
+    Peers.troubles = [
+      Trouble { prefix: any_fetch, status: 429, times: 1, page_size: 8000, wait: 20 },
+    ]
+    began = Clock.monotonic()
+    expect run_command("").exit_code == 0 and Clock.monotonic() - began >= 20s
   })
 }
