@@ -23,6 +23,7 @@ None.
 10. Every copy that's left behind for its size is named, and the run then never says "Done".
 11. Without `--allow-deletions`, no pass deletes most of the moved mail, unless that's under 20
     messages.
+12. No call that got a 429 or a 503 is repeated before its Retry-After is up.
 
 ## Other rules
 - API.md defines both servers, and what makes a label name legal. Real providers will need

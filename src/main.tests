@@ -77,6 +77,7 @@ fn Trouble.response(edit self, call: Str) -> FakeResponse? {
 // `made_for` says which old mailbox each label and message was created for, by its id.
 // `rules` is the map that the program is being run with, and `max_size` its size limit.
 // `deleted` counts the messages that have been deleted since a pass last listed the folders.
+// `waits` has the time when each call that was told to wait may come back.
 shared type Servers {
   source: FakeOld,
   target: FakeNew = FakeNew {},
@@ -95,6 +96,7 @@ shared type Servers {
   max_size: Int? = none,
   allows_deletions: Bool = false,
   deleted: Int = 0,
+  waits: Map<Text, Moment> = Map(),
 }
 
 fn Servers.goal_of(self, path: [Text]) -> Goal {
@@ -208,27 +210,37 @@ fn Servers.respond_as_new(edit self, request: PeerRequest) -> FakeResponse {
   response
 }
 
+fn Servers.respond_to(edit self, call: Str, request: PeerRequest) -> FakeResponse {
+  if edit @limit is some(limit) and limit.refusal(request.peer) is some(refusal) { return refusal }
+  for edit trouble in @troubles {
+    if trouble.response(call) is some(response) { return response }
+  }
+
+  if request.peer == "new" { return @respond_as_new(request) }
+  if @down_from is some(number) and number <= @old_calls { return FakeResponse { status: 503 } }
+  for (number, action) in @script {
+    if number == @old_calls { @source.apply(action) }
+  }
+
+  if request.route == ["GET", "folders"] { @deleted = 0 }
+  delay_ms = if @slow_call == @old_calls { 30_000 } else { 0 }
+  @old_calls += 1
+  FakeResponse { ..@source.respond(request), delay_ms }
+}
+
 Servers is Peers {
+  // Checks rule 12 of NOTES.md on every call.
   fn respond(edit self, request: PeerRequest) -> FakeResponse {
-    if edit @limit is some(limit) and limit.refusal(request.peer) is some(refusal) {
-      return refusal
+    call = "{request.peer} {request.route[0]} /{request.route[1..].join("/")}"
+    now = Clock.now()
+    if @waits.get(call) is some(allowed) { expect now >= allowed }
+
+    response = @respond_to(call, request)
+    if response.headers is [("retry-after", text)] and response.status is 429 | 503 {
+      @waits[call] = now + 1s * (text.to_int() else panic("it's in seconds"))
     }
 
-    target = "{request.peer} {request.route[0]} /{request.route[1..].join("/")}"
-    for edit trouble in @troubles {
-      if trouble.response(target) is some(response) { return response }
-    }
-
-    if request.peer == "new" { return @respond_as_new(request) }
-    if @down_from is some(call) and call <= @old_calls { return FakeResponse { status: 503 } }
-    for (call, action) in @script {
-      if call == @old_calls { @source.apply(action) }
-    }
-
-    if request.route == ["GET", "folders"] { @deleted = 0 }
-    delay_ms = if @slow_call == @old_calls { 30_000 } else { 0 }
-    @old_calls += 1
-    FakeResponse { ..@source.respond(request), delay_ms }
+    response
   }
 }
 
@@ -2204,5 +2216,79 @@ test "a 429 is waited out even if its error page is larger than the message" {
     ]
     began = Clock.monotonic()
     expect run_command("").exit_code == 0 and Clock.monotonic() - began >= 20s
+  })
+}
+
+// In the run after `move_and_then_change`, the first call with each prefix is the only one under
+// way.
+const call_kinds: List<Text> = [
+  "old GET /mailbox",
+  "old GET /folders",
+  "old GET /folders/in/messages",
+  "old GET /folders/in/messages/1",
+  "new GET /labels",
+  "new GET /messages",
+  "new PUT /labels/",
+  "new PUT /messages/",
+  "new PATCH /messages/{Owner("ann").message_id(no)}",
+  "new DELETE /messages/",
+  "new DELETE /labels/",
+]
+
+type CallKind = Int where 0 <= it < 11
+data Refusals { kind: CallKind, is_429: Bool, wait: Index, times: FailedTries, has_page: Bool }
+
+fn Refusals.seconds(self) -> Int { [20, 299, 450, 899][@wait] }
+
+fn Refusals.trouble(self) -> Trouble {
+  Trouble {
+    prefix: call_kinds[@kind],
+    status: if @is_429 { 429 } else { 503 },
+    times: @times,
+    page_size: if @has_page { 8000 } else { 0 },
+    wait: @seconds(),
+  }
+}
+
+test "any call waits as it's told, unless that comes to 15 minutes in all" (refusals: Refusals) {
+  set_time_limit(120s)
+  with_servers(() => {
+    move_and_then_change()
+    Peers.troubles = [refusals.trouble()]
+    run = run_command("")
+    if refusals.seconds() * refusals.times < 900 {
+      expect run.exit_code == 0
+      expect_in_step()
+    } else {
+      expect run.exit_code == 3 and run.stderr.contains("a wait of {refusals.seconds()} seconds")
+      expect run.stderr.contains("on the {call_kinds[refusals.kind][..3]} server")
+    }
+  })
+}
+
+test "a call that has used up its tries isn't repeated too soon by the next pass" {
+  with_servers(() => {
+    move_and_then_change()
+    prefix = call_kinds[each(2, 3, 7, 8, 9)]
+    Peers.troubles = [Trouble { prefix, status: 503, times: 5, wait: 100 }]
+    run = run_command("")
+    expect run.exit_code == 0 and Peers.troubles[0].seen > 5
+    expect_in_step()
+  })
+}
+
+// Each damaged message leads to the same check that the server is up: at once after the 403, and
+// some seconds later after the 500s.
+test "a call that one task was told to wait with isn't made by another" {
+  with_servers(() => {
+    set_up_folders([("Inbox", 2)])
+    (damaged, check) = each((any_fetch, "old GET /mailbox"), (any_upload, "new GET /labels"))
+    Peers.troubles = [
+      Trouble { prefix: damaged, status: 403, times: 1 },
+      Trouble { prefix: damaged, status: 500 },
+      Trouble { prefix: copy check, status: each(429, 503), spared: 1, times: 1, wait: 60 },
+    ]
+    run = run_command("--passes 1")
+    expect run.exit_code == 1 and run.stderr.count(" of Inbox") == 2
   })
 }
