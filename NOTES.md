@@ -54,9 +54,14 @@ None.
   the server still answers other calls. It's named at the end, and the move isn't done.
 - Nor does a folder whose messages can't be listed. Its row has `?` for its own counts.
 - The run stops if the new server is full (507), or won't create, rename or delete a label.
-- A call that gets a 429 waits, for as long as any Retry-After asks, and is tried again for 15 minutes.
-  One that times out or gets a 500, 502, 503 or 504 is tried up to five times, however others have
-  fared.
+- A call that times out or gets a 500, 502, 503 or 504 is tried up to five times, however others have
+  fared. A 429 doesn't use up a try, but a 503 does, even with a Retry-After.
+- A Retry-After holds for that method and address, whatever the query, for the rest of the run. Other
+  calls go on meanwhile. A later run doesn't know of it.
+- Each wait that a 429 or a 503 asks for is added to the call's total, even after its last try. At 15
+  minutes the run stops with 3, and drops the calls that are under way.
+- A 429 with no Retry-After is tried again for 15 minutes, and then the call fails. That stops the
+  run, unless it was fetching a message or listing one folder.
 - If the old server lists no folders at all, the run fails and changes nothing.
 - Mail that reached the new server some other way isn't combined with moved mail. Nor is mail that
   was moved there from another old mailbox.

@@ -33,12 +33,16 @@ which is otherwise 10. Progress and problems go to standard error.
 | 0 | Done, or a preview was printed |
 | 1 | Not finished: the mailbox kept changing, some mail couldn't be moved, or a pass held back from deleting. The counts are printed |
 | 2 | A wrong option or setting, or a map that's refused |
-| 3 | A server is down, full or refuses the token, or another call that the run can't do without failed |
+| 3 | A server is down, full, refuses the token or would keep a call waiting for 15 minutes, or another call that the run can't do without failed |
 | 4 | Finished, apart from copies over the size limit, which are named |
 
 It's safe to stop it and run it again. It keeps no files, so each run reads all of the old mail once,
 but only uploads what's missing. **Stop running it once staff have switched to the new server,**
 since it makes moved mail match the old one again.
+
+A call that gets a 429 or a 503 isn't repeated until its Retry-After is up. If that would keep it
+waiting for 15 minutes or more in all, the run stops, and names the server and the wait that it asked
+for. Wait that long before you run it again.
 
 In a label's name, what the new server forbids becomes `_`, and a long name is cut. If the name is
 taken, even by one of the server's own labels such as Inbox, it gets a number.

@@ -2,43 +2,148 @@
 import backoff
 import error
 import json { Json }
+import tasks
 import web
 
 // `message` says what went wrong, and on which server.
 pub data CallFailure { message: LogLine, is_missing: Bool = false }
 
-// Every call is safe to repeat, since ids are ours and changes are conditional.
-pub fn with_retries(api: web.Client) -> web.Client {
-  statuses: List<u16> = [500, 502, 503, 504]
+// A server has asked for more of a wait than one call may have. This isn't a CallFailure, since
+// nothing may handle it by making another call.
+pub data LongWait { server: Text, asked: Duration }
+
+LongWait is Shown {
+  fn text(self) -> LogLine {
+    wait: LogLine = "a call on the {@server} server asked for a wait of {@asked.seconds()} seconds"
+    "{wait}, and would have waited 15 minutes or more in all, so run it again later"
+  }
+}
+
+const longest_wait = 15m
+
+// When each call that was told to wait may be made again. Another task or a later pass may make the
+// same call, so they all share this.
+shared port Waits = WaitList { add, left }
+
+type WaitList { ends: Map<Text, MonotonicTime> = Map() }
+
+default Waits = WaitList {}
+
+fn WaitList.add(edit self, key: Text, end: MonotonicTime) {
+  edit latest = @ends.get_or_insert(key, end)
+  latest = max(latest, end)
+}
+
+fn WaitList.left(self, key: Text, now: MonotonicTime) -> Duration {
+  (@ends.get(key) else now) - now
+}
+
+// `name` is "old" or "new". `api` is private, so that no call can get past the waits.
+pub type Server { name: Text, api: web.Client }
+
+pub fn Server.new(take name: Text, take api: web.Client) -> Server {
+  Server { name, api: web.Client { ..api, timeout: 60s } }
+}
+
+fn wait_asked_by(sent: web.SendResult) -> Duration? {
+  :response(response) = sent else return none
+  if response.status is not 429 | 503 { return none }
+  response.retry_after(Clock.now(), limit: forever)
+}
+
+// Sends a call once any wait for it is up, and again for as long as it gets a 429. That comes from
+// a server that's working, so it doesn't use up a try. `waited` is the call's total so far.
+fn Server.when_allowed(
+  self,
+  key: Text,
+  edit waited: Duration,
+  send: fn() -> web.SendResult,
+) -> web.SendResult {
+  var delays = backoff.Backoff.new(first_delay: 1s, max_delay: 1m)
+  loop {
+    left = Waits.left(key, Clock.monotonic())
+    if left > 0s {
+      if tasks.sleep(left) is not :woke { return :canceled(none) }
+      continue
+    }
+
+    sent = send()
+    asked = wait_asked_by(sent)
+    if asked is some(wait) {
+      waited += wait
+      if waited >= longest_wait { fail LongWait { server: @name, asked: wait } }
+      Waits.add(key, Clock.monotonic() + wait)
+    }
+
+    // If with_retries saw a long Retry-After, it would give up.
+    if sent.status() == 503 { return :response(web.Response { status: 503 }) }
+    if sent.status() != 429 or waited >= longest_wait { return sent }
+
+    delay = delays.next_delay()
+    waited += max(delay - (asked else 0s), 0s)
+    if tasks.sleep(delay) is not :woke { return :canceled(none) }
+  }
+}
+
+// Every call is safe to repeat, since ids are ours and changes are conditional. `send` makes one
+// attempt at `call`, which has to set `truncate_body`, or an error page could hide its Retry-After.
+fn Server.with_retries(
+  self,
+  path: Url,
+  call: web.Request,
+  send: fn() -> web.SendResult,
+) -> web.Response {
+  require call.truncate_body
+
+  // True copies are uploaded with different queries.
+  (address, _) = (@api.site.address_of(path) else "").cut('?')
+  key = "{call.method} {address}"
   retry = web.Retry {
     max_attempts: 5,
-    statuses,
+    statuses: [500, 502, 503, 504],
     first_delay: 1s,
-    budget: false,  // Damaged messages would use it up, and leave other calls with one try.
+    retry_truncated: true,
     keep_last_response: true,
   }
 
-  web.Client { ..api, timeout: 60s, retry }
-}
+  // A Client's own retries won't do, since damaged messages would use up their budget.
+  var waited = 0s, long_wait: LongWait? = none
+  sent = web.with_retries(call, retry, () => @when_allowed(key, edit waited, send) catch e {
+    long_wait = e
+    :canceled(none)
+  })
 
-const longest_rate_limit = 15m
-
-// Repeats a call for as long as it gets a 429. That comes from a server that's working, so it's
-// given far more time than an error is.
-pub fn when_allowed<T: Owned>(call: fn() -> T fails error.Error) -> T {
-  deadline = Clock.monotonic() + longest_rate_limit
-  var delays = backoff.Backoff.new(max_attempts: Int.max_value(), first_delay: 1s, max_delay: 1m)
-  loop {
-    return call() catch e {
-      is_worth_waiting = e.code == "429" and Clock.monotonic() + e.wait() < deadline
-      if is_worth_waiting and delays.wait(at_least: e.wait()) { continue }
-      fail e
-    }
-  }
+  if long_wait is some(e) { fail e }
+  sent.require_success(call)
 }
 
 // The time limit for sending or fetching a message, which allows for a line as slow as 10 KB/s.
-pub fn transfer_time(bytes: Size) -> Duration { 60s + 1s * (bytes / 10_000) }
+fn transfer_time(bytes: Size) -> Duration { 60s + 1s * (bytes / 10_000) }
+
+pub fn Server.write(self, path: Url, request: web.Request) {
+  timeout = transfer_time(request.body.data().size)
+  call = web.Request { ..request, timeout, truncate_body: true }
+  _ = @with_retries(path, call, () => @api.send(path, call))
+}
+
+// `size` is the size of the message at `path`, or none if it's JSON.
+pub fn Server.get(self, path: Url, size: Size?) -> web.Response {
+  claim never uses network except [web.Client.send]
+  claim before web.Client.send(_, _, call) { call.method == "GET" }
+
+  var call = web.Request { timeout: transfer_time(size else 0), truncate_body: true }
+  if size is some(bytes) {
+    call.max_body = bytes + 1
+  } else {
+    call.headers = [("accept", "application/json")]
+    call.decompress = true
+    call.allow_close_delimited = true  // JSON that was cut off doesn't parse.
+  }
+
+  @with_retries(path, call, () => @api.send(path, call))
+}
+
+pub fn Server.get_json<T: Json + Owned>(self, path: Url) -> T { @get(path, none).parse_json<T>() }
 
 // `items` has no default, so that some other JSON can't pass for an empty mailbox.
 data Page<T> { items: List<T>, next: Text? }
@@ -46,10 +151,10 @@ data Page<T> { items: List<T>, next: Text? }
 Page<T: Json> is Json
 
 // Reads every page of a list.
-pub fn list<T: Json + Owned>(api: web.Client, path: Url) -> List<T> {
+pub fn Server.list<T: Json + Owned>(self, path: Url) -> List<T> {
   var items = List<T>(), cursors = Set<Text>(), address = path
   loop {
-    Page { items: more, next } = when_allowed(() => api.get_json<Page<T>>(address))
+    Page { items: more, next } = @get_json<Page<T>>(address)
     items.append(more)
     cursor = next else return items
     if not cursors.add(cursor) { fail error.other("the pages of a list go round in a circle") }

@@ -1,18 +1,16 @@
 // mailmove: moves one mailbox from a server with folders to one with labels. See README.md.
 import cli
 import io
-import web
-import ./calls { CallFailure }
+import ./calls { CallFailure, LongWait, Server }
 import ./folder_map { FolderMap, Refusal }
 import ./new_server { NewServer }
 import ./old_server { OldServer }
 import ./passes { Comparison, Move, Oversized, Pass }
 import ./report
 
-// The first two only send a GET, so every write is one of NewServer's.
+// The first only sends a GET, so every write is one of NewServer's.
 claim never uses network except [
-  web.Client.get_json,
-  OldServer.download,
+  Server.get,
   NewServer.put_label,
   NewServer.delete_label,
   NewServer.upload,
@@ -157,6 +155,7 @@ fn main() -> u8 {
   run_or_preview(edit move, options) catch e {
     match e {
       CallFailure(failure) => io.report(3, "mailmove: {failure.message}")
+      LongWait(wait) => io.report(3, "mailmove: {wait}")
       Refusal(refusal) => {
         for problem in refusal.problems { Log.line("mailmove: {problem}") }
         2

@@ -600,7 +600,13 @@ test "a rate limit that never lifts stops the run" {
     Peers.limit = RateLimit { server, calls: 0, period, has_retry_after }
     began = Clock.monotonic()
     run = run_command("")
-    expect run.exit_code == 3 and run.stderr.ends_with("{server} server: the peer is busy: 429\n")
+    reason = if has_retry_after {
+      " asked for a wait of {period.seconds()} "
+    } else {
+      ": the peer is busy: 429\n"
+    }
+
+    expect run.exit_code == 3 and run.stderr.contains("{server} server{reason}")
     expect Clock.monotonic() - began < 17m
   })
 }
@@ -2186,12 +2192,33 @@ test "a wait of 15 minutes or more stops the run at once, and no more calls are 
     began = Clock.monotonic()
     since = checkpoint()
     run = run_command("")
-    expect since.outgoing_calls("GET /folders/Inbox/messages/").size == 8
+    expect since.outgoing_calls("GET /folders/Inbox/messages/").size <= 8
     expect since.outgoing_calls("GET /mailbox").size == 1
     expect since.outgoing_calls("GET /labels").size == 1
     expect run.exit_code == 3 and Clock.monotonic() - began < 1s
     expect run.stderr.contains("on the {prefix[..3]} server")
     expect run.stderr.contains("a wait of {wait} seconds")
+  })
+}
+
+test "one long wait stops the run, even though the other calls would work" {
+  with_servers(() => {
+    set_up_folders([("Inbox", 100)])
+    Peers.troubles = [
+      Trouble { prefix: each(any_fetch, any_upload), status: 503, spared: 20, times: 1, wait: 900 },
+    ]
+    expect run_command("").exit_code == 3 and Peers.troubles[0].seen <= 20 + 8
+  })
+}
+
+test "a 429 with no wait, or a 500 with a long one, only holds up its own message" {
+  with_servers(() => {
+    set_up_folders([("Archive", 1), ("Inbox", 1)])
+    (status, wait): (Int, Int?) = each((429, none), (500, 3600))
+    Peers.troubles = [Trouble { ..damaged_archive, status, wait }]
+    run = run_command("")
+    expect run.exit_code == 1 and run.stderr.contains("can't fetch message 1 of Archive")
+    expect held_under("Inbox") == 1
   })
 }
 

@@ -2,12 +2,12 @@
 import error
 import json { Json }
 import web
-import ./calls { CallFailure }
+import ./calls { CallFailure, Server }
 import ./dates
 import ./label_names { Name }
 import ./mail { Filing, Found }
 
-pub type NewServer { api: web.Client }
+pub type NewServer { api: Server }
 
 // The messages on the server at one time. The Maps are by message id.
 pub type Listing {
@@ -30,33 +30,32 @@ fn explain(action: LogLine, e: error.Error) -> CallFailure {
 }
 
 pub fn from_env() -> NewServer {
-  NewServer { api: calls.with_retries(web.from_env(url: "NEW_URL", bearer: "NEW_TOKEN")) }
-}
-
-fn NewServer.send(self, path: Url, call: web.Request) {
-  _ = calls.when_allowed(() => @api.request(path, call))
+  NewServer { api: Server("new", web.from_env(url: "NEW_URL", bearer: "NEW_TOKEN")) }
 }
 
 // Returns each label's name, by its id.
 pub fn NewServer.labels(self) -> Map<Text, Text> {
-  labels = calls.list<Label>(@api, "/labels") catch e { fail explain("list the labels", e) }
+  labels = @api.list<Label>("/labels") catch error.Error(e) { fail explain("list the labels", e) }
   Map.of(labels, label => (label.id, label.name))
 }
 
 pub fn NewServer.put_label(self, id: Str, name: Name) {
   call = web.Request { method: "PUT", body: :json(json.encode(LabelBody { name })) }
-  @send("/labels/{id}", call) catch e { fail explain("name a label {name}", e) }
+  @api.write("/labels/{id}", call) catch error.Error(e) { fail explain("name a label {name}", e) }
 }
 
 pub fn NewServer.delete_label(self, id: Str) {
-  @send("/labels/{id}", web.Request { method: "DELETE" }) catch e {
+  @api.write("/labels/{id}", web.Request { method: "DELETE" }) catch error.Error(e) {
     if e.code == "404" { return }
     fail explain("delete label {id}", e)
   }
 }
 
 pub fn NewServer.messages(self) -> Listing {
-  messages = calls.list<Message>(@api, "/messages") catch e { fail explain("list the messages", e) }
+  messages = @api.list<Message>("/messages") catch error.Error(e) {
+    fail explain("list the messages", e)
+  }
+
   var filings = Map<Text, Filing>(), etags = Map<Text, Text>(), written_dates = Map<Text, Text>()
   for Message { id, etag, labels, date, is_read } in take messages {
     filings[id] = Filing { labels, date: date.moment, is_read }
@@ -71,7 +70,7 @@ pub fn NewServer.messages(self) -> Listing {
 fn NewServer.fail_if_unusable(self, action: LogLine, failure: error.Error) {
   is_busy_or_full = failure.code == "429" or failure.code == "507"
   if is_busy_or_full { fail explain(action, failure) }
-  _ = calls.list<Label>(@api, "/labels") catch _ { fail explain(action, failure) }
+  _ = @api.list<Label>("/labels") catch error.Error(_) { fail explain(action, failure) }
 }
 
 pub type Upload = stored | refused(LogLine)
@@ -82,12 +81,11 @@ pub fn NewServer.upload(self, found: Found, contents: [u8]) -> Upload {
     method: "PUT",
     headers: [("if-none-match", "*")],
     body: :bytes("message/rfc822", contents),
-    timeout: calls.transfer_time(contents.size),
   }
 
   date = dates.format(found.date)
   path: Url = "/messages/{found.message_id}?label={found.label}&date={date}&read={found.is_read}"
-  @send(path, call) catch e {
+  @api.write(path, call) catch error.Error(e) {
     if e.code == "412" { return :stored }
     if e.code == "413" { return :refused("it's too large") }
     if e.code == "422" { return :refused("it doesn't accept the contents") }
@@ -104,7 +102,7 @@ pub fn NewServer.upload(self, found: Found, contents: [u8]) -> Upload {
 fn NewServer.change(self, listing: Listing, id: Str, method: Str, body: web.Body) -> LogLine? {
   headers: [(Str, Str)] = [("if-match", listing.etags[id])]
   call = web.Request { method, headers, body, effect: :repeatable }
-  @send("/messages/{id}", call) catch e {
+  @api.write("/messages/{id}", call) catch error.Error(e) {
     if e.code == "404" or e.code == "412" { return none }
     action: LogLine = "change message {id}"
     @fail_if_unusable(action, e)

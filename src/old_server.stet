@@ -2,10 +2,10 @@
 import error
 import json { Json }
 import web
-import ./calls { CallFailure }
+import ./calls { CallFailure, Server }
 import ./dates { Date }
 
-pub type OldServer { api: web.Client }
+pub type OldServer { api: Server }
 
 pub data Mailbox is Json { id: Text, state: Text }
 pub data Folder is Json { id: Text, path: List<Text> }
@@ -24,17 +24,17 @@ fn explain(action: LogLine, e: error.Error) -> CallFailure {
 }
 
 pub fn from_env() -> OldServer {
-  OldServer { api: calls.with_retries(web.from_env(url: "OLD_URL", bearer: "OLD_TOKEN")) }
+  OldServer { api: Server("old", web.from_env(url: "OLD_URL", bearer: "OLD_TOKEN")) }
 }
 
 pub fn OldServer.mailbox(self) -> Mailbox {
-  calls.when_allowed(() => @api.get_json<Mailbox>("/mailbox")) catch e {
-    fail explain("read the mailbox", e)
-  }
+  @api.get_json<Mailbox>("/mailbox") catch error.Error(e) { fail explain("read the mailbox", e) }
 }
 
 pub fn OldServer.folders(self) -> List<Folder> {
-  folders = calls.list<Folder>(@api, "/folders") catch e { fail explain("list the folders", e) }
+  folders = @api.list<Folder>("/folders") catch error.Error(e) {
+    fail explain("list the folders", e)
+  }
 
   // A closed account may look like this, and following it would delete all that was moved.
   if folders.is_empty() {
@@ -46,27 +46,23 @@ pub fn OldServer.folders(self) -> List<Folder> {
 }
 
 pub fn OldServer.entries(self, folder: Folder) -> List<Entry> {
-  calls.list<Entry>(@api, "/folders/{folder.id}/messages") catch e {
+  @api.list<Entry>("/folders/{folder.id}/messages") catch error.Error(e) {
     fail explain("list {folder.title()}", e)
   }
 }
 
 pub fn OldServer.download(self, folder: Folder, entry: Entry) -> List<u8> {
-  claim never uses network except [web.Client.request]
-  claim before web.Client.request(_, _, call) { call.method == "GET" }
-
   // What it returns is the version that was listed.
   claim if succeeds {
-    last web.Client.request returned response
+    last Server.get returned response
       and result == response.body
       and result.size == entry.size
       and (entry.etag is none or response.header("etag") == entry.etag)
   }
 
   action: LogLine = "fetch message {entry.id} of {folder.title()}"
-  call = web.Request { max_body: entry.size + 1, timeout: calls.transfer_time(entry.size) }
   path: Url = "/folders/{folder.id}/messages/{entry.id}"
-  response = calls.when_allowed(() => @api.request(path, call)) catch e { fail explain(action, e) }
+  response = @api.get(path, entry.size) catch error.Error(e) { fail explain(action, e) }
 
   // A body with no length of its own looks whole even when it was cut off.
   if response.body.size != entry.size {

@@ -2,9 +2,8 @@
 part pass_terms
 
 import tasks
-import web
 import ./audit
-import ./calls { CallFailure }
+import ./calls { CallFailure, Server }
 import ./dates
 import ./folder_map { FolderMap }
 import ./ids { Owner }
@@ -261,7 +260,7 @@ pub fn Move.run_pass(edit self) -> Pass {
 // the folder is left out.
 pub fn Move.preview(edit self) -> List<(Text, Text?)> {
   // Rule 8 of NOTES.md. This call only sends a GET.
-  claim never uses network except [web.Client.get_json]
+  claim never uses network except [Server.get]
   claim OldServer.entries never called and NewServer.messages never called
 
   owner = Owner(@source.mailbox().id)
@@ -347,7 +346,7 @@ fn Move.copy_folder(edit self, edit pass: Pass, folder: Folder, label: Text) {
       == (old pass.tallies).map(tally => tally.folder) + [folder]
   }
 
-  listed = @source.entries(folder) catch e {
+  listed = @source.entries(folder) catch CallFailure(e) {
     @fail_if_server_is_down(e)
     pass.unread.push(e.message)
     pass.tallies.push(FolderTally { folder, label, copies: none })
@@ -545,7 +544,7 @@ fn Move.copy_message(self, pass: Pass, folder: Folder, label: Text, entry: Entry
     if @is_over_limit(entry) { return :oversized(found) }
   }
 
-  contents = @source.download(folder, entry) catch e {
+  contents = @source.download(folder, entry) catch CallFailure(e) {
     @fail_if_server_is_down(e)
     return :unread(e.message)
   }
