@@ -2319,3 +2319,24 @@ test "a call that one task was told to wait with isn't made by another" {
     expect run.exit_code == 1 and run.stderr.count(" of Inbox") == 2
   })
 }
+
+// ## A slow line
+
+fn fill_with_size(folder_id: Str, count: Int, size: Int) {
+  for i in 0..count { Peers.source.add(folder_id, "{i} ".pad_end(size, 'x')) }
+}
+
+// Eight fetches that share 25,000 bytes a second take 128 s each.
+test "eight large messages are moved over a slow line within five minutes" {
+  set_time_limit(120s)
+  with_servers(() => {
+    set_up_folders([("Inbox", 0)])
+    fill_with_size("Inbox", 8, 400_000)
+    Peers.source.has_etags = each(true, false)
+    set_peer_behavior("old", Behavior { path: "/folders/Inbox/messages/", send_duration: 128s })
+    began = Clock.monotonic()
+    run = run_command("")
+    expect run.exit_code == 0 and held_under("Inbox") == 8
+    expect Clock.monotonic() - began < 5m
+  })
+}
