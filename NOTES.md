@@ -62,6 +62,9 @@ None.
   minutes the run stops with 3, and drops the calls that are under way.
 - A 429 with no Retry-After is tried again for 15 minutes, and then the call fails. That stops the
   run, unless it was fetching a message or listing one folder.
+- A try has 60 s, and one more for each 10,000 bytes of its message. A fetch or a list then goes on
+  while it keeps up 1,250 bytes a second, which is an eighth of the slowest line, and is never silent
+  for 60 s. An upload gets its time per byte once for each unfinished copy of its folder, up to eight.
 - If the old server lists no folders at all, the run fails and changes nothing.
 - Mail that reached the new server some other way isn't combined with moved mail. Nor is mail that
   was moved there from another old mailbox.

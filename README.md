@@ -40,6 +40,9 @@ It's safe to stop it and run it again. It keeps no files, so each run reads all 
 but only uploads what's missing. **Stop running it once staff have switched to the new server,**
 since it makes moved mail match the old one again.
 
+A steady line of 10,000 bytes a second in all is enough. Up to eight calls share it, and are taken
+to get about even shares.
+
 A call that gets a 429 or a 503 isn't repeated until its Retry-After is up. If that would keep it
 waiting for 15 minutes or more in all, the run stops, and names the server and the wait that it asked
 for. Wait that long before you run it again.

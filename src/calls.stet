@@ -4,6 +4,7 @@ import error
 import json { Json }
 import tasks
 import web
+import ./line
 
 // `message` says what went wrong, and on which server.
 pub data CallFailure { message: LogLine, is_missing: Bool = false }
@@ -41,9 +42,7 @@ fn WaitList.left(self, key: Text, now: MonotonicTime) -> Duration {
 // `name` is "old" or "new". `api` is private, so that no call can get past the waits.
 pub type Server { name: Text, api: web.Client }
 
-pub fn Server.new(take name: Text, take api: web.Client) -> Server {
-  Server { name, api: web.Client { ..api, timeout: 60s } }
-}
+pub fn Server.new(take name: Text, take api: web.Client) -> Server { Server { name, api } }
 
 fn wait_asked_by(sent: web.SendResult) -> Duration? {
   :response(response) = sent else return none
@@ -117,21 +116,20 @@ fn Server.with_retries(
   sent.require_success(call)
 }
 
-// The time limit for sending or fetching a message, which allows for a line as slow as 10 KB/s.
-fn transfer_time(bytes: Size) -> Duration { 60s + 1s * (bytes / 10_000) }
-
 pub fn Server.write(self, path: Url, request: web.Request) {
-  timeout = transfer_time(request.body.data().size)
-  call = web.Request { ..request, timeout, truncate_body: true }
-  _ = @with_retries(path, call, () => @api.send(path, call))
+  size = request.body.data().size
+  call = web.Request { ..request, timeout: line.time_for(size), truncate_body: true }
+  _ = @with_retries(path, call, () => {
+    @api.send(path, web.Request { ..call, timeout: line.time_to_send(size) })
+  })
 }
 
 // `size` is the size of the message at `path`, or none if it's JSON.
 pub fn Server.get(self, path: Url, size: Size?) -> web.Response {
-  claim never uses network except [web.Client.send]
-  claim before web.Client.send(_, _, call) { call.method == "GET" }
+  claim never uses network except [web.Client.open, web.Call.next, web.Http.close]
+  claim before web.Client.open(_, _, call, _) { call.method == "GET" }
 
-  var call = web.Request { timeout: transfer_time(size else 0), truncate_body: true }
+  var call = web.Request { timeout: line.time_for(size else 0), truncate_body: true }
   if size is some(bytes) {
     call.max_body = bytes + 1
   } else {
@@ -140,7 +138,19 @@ pub fn Server.get(self, path: Url, size: Size?) -> web.Response {
     call.allow_close_delimited = true  // JSON that was cut off doesn't parse.
   }
 
-  @with_retries(path, call, () => @api.send(path, call))
+  @with_retries(path, call, () => @receive(path, call, size else 0) catch failure { failure })
+}
+
+// Reads the body as it arrives, so as to tell a slow line from a stall.
+fn Server.receive(self, path: Url, call: web.Request, size: Size) -> web.SendResult {
+  var pace = line.Pace(size, Clock.monotonic())
+  var opened = @api.open(path, call), body = List<u8>(), piece = List<u8>()
+  while opened.next(edit piece, idle_timeout: pace.time_left(Clock.monotonic())) {
+    body.extend(piece)
+    pace.add(piece.size, Clock.monotonic())
+  }
+
+  :response(web.Response { ..opened.response, body })
 }
 
 pub fn Server.get_json<T: Json + Owned>(self, path: Url) -> T { @get(path, none).parse_json<T>() }

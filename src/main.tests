@@ -2341,20 +2341,21 @@ test "eight large messages are moved over a slow line within five minutes" {
   })
 }
 
-type MessageCount = Int where 1 <= it <= 9
+type AtOnce = Int where 1 <= it <= 8
 
 // Up to eight transfers share the line evenly. None may need a second try.
 test "10,000 bytes a second in all are enough for any messages, in either direction" (
   is_upload: Bool,
-  count: MessageCount,
+  at_once: AtOnce,
   size_at: Index,
 ) {
   set_time_limit(120s)
   with_servers(() => {
+    count = if at_once == 8 { 16 } else { at_once }  // Two full rounds.
     size = [100_000, 700_000, 9_999, 250_001][size_at]
     set_up_folders([("Inbox", 0)])
     fill_with_size("Inbox", count, size)
-    each_takes = 1s * size * min(count, 8) / 10_000
+    each_takes = 1s * size * at_once / 10_000
     if is_upload {
       set_peer_behavior("new", Behavior { path: "/messages/", delay: each_takes })
     } else {

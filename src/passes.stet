@@ -2,6 +2,7 @@
 part pass_terms
 
 import tasks
+import web
 import ./audit
 import ./calls { CallFailure, Server }
 import ./dates
@@ -9,13 +10,12 @@ import ./folder_map { FolderMap }
 import ./ids { Owner }
 import ./label_names
 import ./layout { Layout }
+import ./line { Copying, calls_at_once }
 import ./mail { Found }
 import ./new_server { Listing, NewServer }
 import ./old_server { Entry, Folder, OldServer }
 import ./plan { Wanted, Wipe }
 import ./report { FolderCount, Row, Work }
-
-const calls_at_once = 8
 
 // Only an ETag says that the bytes at an address are unchanged, since a message's id can be reused.
 // Even that is believed only with the same size and date, in case a server reuses its ETags too.
@@ -259,8 +259,8 @@ pub fn Move.run_pass(edit self) -> Pass {
 // Returns each folder's title, and the name that a first pass would give its label. That's none if
 // the folder is left out.
 pub fn Move.preview(edit self) -> List<(Text, Text?)> {
-  // Rule 8 of NOTES.md. This call only sends a GET.
-  claim never uses network except [Server.get]
+  // Rule 8 of NOTES.md. The first only sends a GET, and the second ends one.
+  claim never uses network except [Server.get, web.Http.close]
   claim OldServer.entries never called and NewServer.messages never called
 
   owner = Owner(@source.mailbox().id)
@@ -365,8 +365,11 @@ fn Move.copy_folder(edit self, edit pass: Pass, folder: Folder, label: Text) {
   }
 
   entries = listed.filter(entry => not @is_over_limit(entry))
+  Copying.start(entries.size)
   outcomes = tasks.map(entries, max_tasks: calls_at_once, entry => {
-    @copy_message(pass, folder, label, entry)
+    outcome = @copy_message(pass, folder, label, entry)
+    Copying.finish_one()
+    outcome
   })
 
   prove every Move.copy_message returned outcome { outcomes.has(outcome) }
