@@ -2246,6 +2246,16 @@ test "a 429 is waited out even if its error page is larger than the message" {
   })
 }
 
+test "a wait is seen even if its error page only claims to be gzipped" {
+  with_servers(() => {
+    headers: List<(Text, Text)> = [("retry-after", "900"), ("content-encoding", "gzip")]
+    response: scenarios.PeerResponse = :status(each(429, 503))
+    set_peer_behavior("old", Behavior { path: "/folders", response, headers, body: "Busy" })
+    run = run_command("")
+    expect run.exit_code == 3 and run.stderr.contains("a wait of 900 seconds")
+  })
+}
+
 // In the run after `move_and_then_change`, the first call with each prefix is the only one under
 // way.
 const call_kinds: List<Text> = [
