@@ -1,6 +1,7 @@
 // What the calls to both servers have in common.
 import backoff
 import error
+import gzip
 import json { Json }
 import tasks
 import web
@@ -21,6 +22,7 @@ LongWait is Shown {
 }
 
 const longest_wait = 15m
+const max_page_bytes = 16 << 20
 
 // When each call that was told to wait may be made again. Another task or a later pass may make the
 // same call, so they all share this.
@@ -133,8 +135,8 @@ pub fn Server.get(self, path: Url, size: Size?) -> web.Response {
   if size is some(bytes) {
     call.max_body = bytes + 1
   } else {
-    call.headers = [("accept", "application/json")]
-    call.decompress = true
+    call.max_body = max_page_bytes
+    call.headers = [("accept", "application/json"), ("accept-encoding", "gzip")]
     call.allow_close_delimited = true  // JSON that was cut off doesn't parse.
   }
 
@@ -153,7 +155,18 @@ fn Server.receive(self, path: Url, call: web.Request, size: Size) -> web.SendRes
   :response(web.Response { ..opened.response, body })
 }
 
-pub fn Server.get_json<T: Json + Owned>(self, path: Url) -> T { @get(path, none).parse_json<T>() }
+pub fn Server.get_json<T: Json + Owned>(self, path: Url) -> T {
+  var response = @get(path, none)
+
+  // The client could do this, but it would drop the Retry-After of an error page with bad gzip.
+  if response.body.starts_with([0x1f, 0x8b]) {
+    response.body = gzip.decompress(response.body, max_output: max_page_bytes) catch e {
+      fail error.other("its gzip can't be read: {e}")
+    }
+  }
+
+  response.parse_json<T>()
+}
 
 // `items` has no default, so that some other JSON can't pass for an empty mailbox.
 data Page<T> { items: List<T>, next: Text? }

@@ -1,5 +1,6 @@
 # Stand-ins for the two servers of API.md, on loopback. The scripts here import them, and
 # `python3 test/servers.py PROGRAM` runs the program against a small sample mailbox.
+import gzip
 import http.server
 import json
 import os
@@ -106,8 +107,12 @@ def serve(service):
                     status, reply, *etag = service.respond(route, query, self.headers, body)
             except KeyError:
                 status, reply, etag = 404, {}, []
+            has_more = isinstance(reply, dict) and "next" in reply
             reply = reply if isinstance(reply, bytes) else json.dumps(reply).encode()
             self.send_response(status)
+            if has_more and self.headers["Accept-Encoding"] == "gzip":
+                reply = gzip.compress(reply)
+                self.send_header("Content-Encoding", "gzip")
             self.send_header("Content-Length", str(len(reply)))
             if etag:
                 self.send_header("ETag", etag[0])
