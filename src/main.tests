@@ -2421,3 +2421,65 @@ test "a fetch that stalls gets no more time for having had others beside it" {
     expect Clock.monotonic() - began <= 100s * 5 + 8s
   })
 }
+
+// ## Subfolders
+
+// The folders' ids are f0, f1 and so on, and each has one message.
+fn set_up_tree(titles: [Text]) {
+  Peers.source = FakeOld {}
+  Peers.target.labels["system"] = "Inbox"
+  for i, title in titles {
+    Peers.source.put_folder("f{i}", title.split_text(" > ").map(level => copy level))
+    Peers.source.add("f{i}", "letter {i}")
+  }
+}
+
+// The name of each folder's label, in the order that the folders are listed.
+fn names_on_server() -> List<Text> {
+  Peers.source.folders.keys().map(folder_id => {
+    label = Peers.target.labels.keys().first_where(id => Peers.is_home_of(id, folder_id))
+    label.map(id => Peers.target.labels[id]) else "(left out)"
+  })
+}
+
+fn names_in_preview(stdout: Str) -> List<Text> {
+  rows = stdout.lines()
+  rows[1..].map(row => copy row[rows[0].find_or_end('L')..])
+}
+
+const clients_and_labels: List<(Text, Text)> = [
+  ("ACME > Bills", "ACME (2)/Bills"),
+  ("Acme", "Acme"),
+  ("Acme > Notes", "Acme/Notes"),
+  ("ACME", "ACME (2)"),
+  ("ACME > Notes", "ACME (2)/Notes"),
+  ("ACME > Tax > 2026", "ACME (2)/Tax/2026"),
+  ("INBOX", "INBOX (2)"),
+  ("INBOX > Receipts", "INBOX (2)/Receipts"),
+]
+
+test "a subfolder's label is below its own parent's, in a preview and a run" {
+  with_servers(() => {
+    set_up_tree(clients_and_labels.map(pair => pair.0))
+    var names = clients_and_labels.map(pair => pair.1), rules = List<MapRule>()
+    if each(false, true) {
+      rules = [rule(["ACME", "Notes"], :label("Memos")), rule(["INBOX"], :into("Inbox"))]
+      names = names[..4] + ["Memos", names[5], "Inbox", "Inbox/Receipts"]
+    }
+
+    expect names_in_preview(run_with_map(rules, "--preview").stdout) == names
+    expect run_with_map(rules).exit_code == 0 and names_on_server() == names
+  })
+}
+
+test "labels that an earlier version misnamed are renamed, and nothing is uploaded" {
+  with_servers(() => {
+    set_up_tree(["Acme", "ACME", "ACME > Bills", "Acme > Bills"])
+    expect run_command("").exit_code == 0
+    Peers.target.labels[Owner("ann").label_id("f2")] = "ACME/Bills"
+    Peers.target.labels[Owner("ann").label_id("f3")] = "Acme/Bills (2)"
+    since = checkpoint()
+    expect run_command("").exit_code == 0 and since.outgoing_calls("PUT /messages").is_empty()
+    expect names_on_server() == ["Acme", "ACME (2)", "ACME (2)/Bills", "Acme/Bills"]
+  })
+}
