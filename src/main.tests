@@ -842,6 +842,21 @@ fn is_named_after(name: Str, path: [Text]) -> Bool {
   name == plain or [2, 3, 4, 5, 6, 7, 8, 9].any(number => name == "{plain} ({number})")
 }
 
+// The name of each folder's label, in the order that the folders are listed.
+fn names_on_server() -> List<Text> {
+  Peers.source.folders.keys().map(folder_id => {
+    label = Peers.target.labels.keys().first_where(id => Peers.is_home_of(id, folder_id))
+    label.map(id => Peers.target.labels[id]) else "(left out)"
+  })
+}
+
+// The name that the label of the folder at `path` has to build on, and the levels that follow it.
+fn path_from_ancestor(path: [Text]) -> List<Text>? {
+  listed = Peers.source.folders.map((_, folder) => folder.path)
+  at = try map_model.ancestor_of(Peers.rules, listed, path)
+  [names_on_server()[at]] + copy path[listed[at].size..]
+}
+
 // Checks SPEC.md's promises against the two fakes, with none of the program's code.
 fn expect_in_step() {
   var source = Peers.kept()
@@ -859,7 +874,7 @@ fn expect_in_step() {
     var in_label = copy Peers.target.messages
     in_label.retain((_, message) => message.labels.has(label))
     if Peers.goal_of(folder.path) is :own(path) {
-      expect is_named_after(labels[label], path)
+      expect is_named_after(labels[label], path_from_ancestor(folder.path) else path)
     } else {
       in_label.retain((id, _) => Peers.is_moved(id))
     }
@@ -2434,14 +2449,6 @@ fn set_up_tree(titles: [Text]) {
   }
 }
 
-// The name of each folder's label, in the order that the folders are listed.
-fn names_on_server() -> List<Text> {
-  Peers.source.folders.keys().map(folder_id => {
-    label = Peers.target.labels.keys().first_where(id => Peers.is_home_of(id, folder_id))
-    label.map(id => Peers.target.labels[id]) else "(left out)"
-  })
-}
-
 fn names_in_preview(stdout: Str) -> List<Text> {
   rows = stdout.lines()
   rows[1..].map(row => copy row[rows[0].find_or_end('L')..])
@@ -2481,5 +2488,50 @@ test "labels that an earlier version misnamed are renamed, and nothing is upload
     since = checkpoint()
     expect run_command("").exit_code == 0 and since.outgoing_calls("PUT /messages").is_empty()
     expect names_on_server() == ["Acme", "ACME (2)", "ACME (2)/Bills", "Acme/Bills"]
+  })
+}
+
+// Most of these clash, with each other or with the new server's Inbox.
+const level_names: List<Text> = ["inbox", "INBOX", "inbox (2)", "Bills"]
+
+type DrawnPath = List<Index> where 1 <= it.size <= 3
+type DrawnTree = List<DrawnPath> where 1 <= it.size <= 6
+
+// A rule for the first `depth` levels of one of the tree's folders.
+data TreeRule { folder: Index, depth: Index, kind: Index }
+type TreeRules = List<TreeRule> where it.size <= 2
+
+fn TreeRule.in_tree(self, paths: [List<Text>]) -> MapRule {
+  actions: List<map_model.MapAction> = [
+    :label("Inbox"),
+    :label("inbox (2)/Bills"),
+    :into("Inbox"),
+    :skip,
+  ]
+  rule(paths[@folder % paths.size].first_items(@depth % 3 + 1), actions[@kind])
+}
+
+// The second tree renames, adds and deletes folders.
+test "in any tree, with any map, a label's name builds on its nearest listed ancestor's" (
+  first: DrawnTree,
+  second: DrawnTree,
+  drawn_rules: TreeRules,
+) {
+  set_time_limit(120s)
+  with_servers(() => {
+    for tree in [first, second] {
+      paths = tree.map(levels => levels.map(level => level_names[level]))
+      set_up_tree(paths.map(path => path.join(" > ")))
+      rules =
+        Map.of(drawn_rules.map(drawn => drawn.in_tree(paths)), one => (one.folder, one)).values()
+      preview = run_with_map(rules, "--preview")
+      expect preview.exit_code == if Peers.should_refuse() { 2 } else { 0 }
+      if preview.exit_code == 2 { continue }
+
+      expect run_with_map(rules, "--passes 1").exit_code <= 1
+      expect names_on_server() == names_in_preview(preview.stdout)
+      expect run_with_map(rules).exit_code == 0
+      expect_in_step()
+    }
   })
 }

@@ -34,3 +34,12 @@ pub fn goal_of(rules: [MapRule], labels: Map<Text, Text>, path: [Text]) -> Goal 
     :skip => :left_out
   }
 }
+
+// Returns the position among `listed` of the folder whose label this one's name builds on. That's
+// its nearest listed ancestor, unless a rule below that ancestor covers it.
+pub fn ancestor_of(rules: [MapRule], listed: [List<Text>], path: [Text]) -> Int? {
+  above = listed.filter(other => 0 < other.size < path.size and path[..other.size] == other)
+  nearest = try above.max_by(other => other.size)
+  if rules.any(rule => rule.covers(path) and rule.folder.size > nearest.size) { return none }
+  listed.find(nearest)
+}
