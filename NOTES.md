@@ -49,6 +49,11 @@ None.
   wasn't seen. So while staff are busy, a message that they've moved is under both labels.
 - The move isn't done if the new server no longer matches at the final count, even where the numbers
   agree: a label may be missing, or hold a different message, date or read mark.
+- Of folders whose names clash, the first that's listed gets the plain one. But if a name is cut
+  back to its ancestor's, the ancestor comes first.
+- Of two folders with one path, the first that's listed is the ancestor of those below. A folder with
+  an empty path is no folder's ancestor. Levels that aren't listed as folders get no number, so if ACME
+  isn't listed, ACME > Bills gets "ACME/Bills" even beside a label Acme.
 - A folder that's renamed keeps its label, which is renamed too. A deleted folder's label is deleted.
 - A message that can't be fetched, stored, changed or deleted doesn't stop the others, as long as
   the server still answers other calls. It's named at the end, and the move isn't done.

@@ -48,7 +48,9 @@ waiting for 15 minutes or more in all, the run stops, and names the server and t
 for. Wait that long before you run it again.
 
 In a label's name, what the new server forbids becomes `_`, and a long name is cut. If the name is
-taken, even by one of the server's own labels such as Inbox, it gets a number.
+taken, even by one of the server's own labels such as Inbox, it gets a number. A subfolder's name
+builds on the one that its nearest listed ancestor really got, as in "ACME (2)/Bills", unless a rule
+below that ancestor covers it. A label that has some other name is renamed.
 
 ## When most of the mail is gone
 An old mailbox that suddenly looks empty may be a closed account's. So a pass *holds back* if it

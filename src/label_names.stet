@@ -120,8 +120,34 @@ fn Registry.choose(edit self, label: Str, path: [Text]) -> Name {
   }
 }
 
+pub fn levels_of(name: Str) -> List<Text> { name.split('/').map(level => copy level) }
+
+// The `levels` that a label is named after. If it has a `parent`, they begin with that label's, and
+// the name that the parent gets takes their place.
+pub data NamePath { levels: List<Text>, parent: Text? = none }
+
+// Shallow names come first. Names that clash are equally deep, so those keep the order that they're
+// listed in. A name that's cut may be no deeper than its parent's, and then waits for it.
+fn naming_order(paths: Map<Text, NamePath>) -> List<Text> {
+  labels = paths.keys()
+  var turns = Map<Text, (Int, Int)>()
+  for at, label in labels {
+    turns[label] = (candidate(paths[label].levels, 1).count("/"), at)
+  }
+
+  labels.sorted_by(label => {
+    var turn = turns[label], above = paths[label].parent
+    while above is some(parent) {
+      turn = max(turn, turns[parent])
+      above = paths[parent].parent
+    }
+
+    (turn, paths[label].levels.size)
+  })
+}
+
 // Names each folder's label. `paths` and the result are by label id, as `existing` is.
-pub fn assign(paths: Map<Text, List<Text>>, existing: Map<Text, Text>) -> Map<Text, Name> {
+pub fn assign(paths: Map<Text, NamePath>, existing: Map<Text, Text>) -> Map<Text, Name> {
   claim every label: Text { result.has(label) == paths.has(label) }
 
   // No two folders get names that the new server would take for the same one.
@@ -139,9 +165,14 @@ pub fn assign(paths: Map<Text, List<Text>>, existing: Map<Text, Text>) -> Map<Te
   }
 
   var registry = Registry.new(existing), names = Map<Text, Name>()
-  for label, path in paths {
+  for label in naming_order(paths) {
     invariant every named, name in names { registry.reserves(named, name) }
     invariant every other, taken in existing { registry.reserves(other, taken) }
+
+    var path = paths[label].levels
+    if paths[label].parent is some(parent) {
+      path = levels_of(names[parent]) + path[paths[parent].levels.size..]
+    }
 
     name = registry.choose(label, path)
     registry.reserve(label, name)

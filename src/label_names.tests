@@ -2,9 +2,10 @@ import tasks
 
 // Names the folders f0, f1 and so on.
 fn names_for(paths: [List<Text>], existing: [(Text, Text)] = []) -> List<Text> {
-  var by_label = Map<Text, List<Text>>()
-  for i, path in paths { by_label["f{i}"] = path }
-  assign(by_label, Map.of_pairs(existing)).map((_, name) => "{name}")
+  var by_label = Map<Text, NamePath>()
+  for i, path in paths { by_label["f{i}"] = NamePath { levels: path } }
+  names = assign(by_label, Map.of_pairs(existing))
+  by_label.map((label, _) => "{names[label]}")
 }
 
 test "an ordinary path keeps its spelling" {
@@ -30,6 +31,30 @@ test "a long path is cut between characters, with room for its number" {
   expect names_for([[long, "a"], [long, "b"]]) == ["é".repeat(100), "{"é".repeat(98)} (2)"]
   expect names_for([["x{long}"]]) == ["x{"é".repeat(99)}"]
   expect names_for([["x".repeat(199), "y"]]) == ["x".repeat(199)]
+}
+
+test "a name that builds on a parent's is cut and numbered like any other" {
+  long = "x".repeat(194)
+  paths: Map<Text, NamePath> = Map.of_pairs([
+    ("a", NamePath { parent: "parent", levels: [long, "a*"] }),
+    ("b", NamePath { parent: "parent", levels: [long, "ab"] }),
+    ("parent", NamePath { levels: [long] }),
+  ])
+  names = assign(paths, Map.of_pairs([("system", long)]))
+  expect names["parent"] == "{long} (2)" and names["a"] == "{long} (2)/a"
+  expect names["b"] == "{long} ( (3)"
+}
+
+test "names that are cut to one are numbered as they're listed, but a parent goes first" {
+  long = "x".repeat(200)
+  paths: Map<Text, NamePath> = Map.of_pairs([
+    ("deep", NamePath { levels: [long, "a", "b"] }),
+    ("child", NamePath { levels: [long, "c", "d"], parent: "parent" }),
+    ("parent", NamePath { levels: [long, "c"] }),
+  ])
+  names = assign(paths, Map())
+  expect names["deep"] == long and names["parent"].ends_with("x (2)")
+  expect names["child"].ends_with("x (3)")
 }
 
 test "a name that another label has is left to it" {

@@ -1,23 +1,21 @@
 // Decides which label each folder goes to, by the map.
 import ./folder_map { FolderMap, Refusal }
 import ./ids { Owner }
-import ./label_names { Directory }
+import ./label_names { Directory, NamePath, levels_of }
 import ./old_server { Folder }
 
 // - `labels` has the label id of each folder that isn't left out.
-// - `paths` has the levels that each of the move's own labels is to be named after, by its id.
+// - `paths` has what each of the move's own labels is to be named after, by its id.
 // - `shared` has the other labels that folders go into.
 pub data Layout {
   labels: Map<Folder, Text> = Map(),
-  paths: Map<Text, List<Text>> = Map(),
+  paths: Map<Text, NamePath> = Map(),
   shared: Set<Text> = Set(),
 }
 
 // Where one folder goes. `own` has the levels that its label is named after, and `shared` a label's
 // id.
 type Place = own(List<Text>) | shared(Text) | left_out | nowhere(LogLine)
-
-fn levels_of(name: Str) -> List<Text> { name.split('/').map(level => copy level) }
 
 fn place_of(
   map: FolderMap,
@@ -51,6 +49,20 @@ fn place_of(
   }
 }
 
+// Returns the label of the nearest listed ancestor of the folder at `path`. That's none if a rule
+// gives the start of the name instead: one below that ancestor, or one that puts it into a shared
+// label. `listed` has a folder's id for each path.
+fn parent_of(map: FolderMap, owner: Owner, listed: Map<List<Text>, Text>, path: [Text]) -> Text? {
+  for depth in reverse 1..path.size {
+    if map.rules.has(path[..depth + 1]) { return none }
+    ancestor = listed.get(path[..depth]) else continue
+    if map.rules.get(path[..depth])?.action is some(:into(_)) { return none }
+    return owner.label_id(ancestor)
+  }
+
+  none
+}
+
 // `existing` has the name of every label on the new server, by its id.
 pub fn arrange(
   map: FolderMap,
@@ -75,6 +87,9 @@ pub fn arrange(
   }
 
   directory = Directory(existing)
+
+  // Of two folders with one path, the first is the ancestor.
+  listed = Map.of(folders.reversed(), folder => (folder.path, folder.id))
   var layout = Layout {}, sharers = Map<Text, Folder>(), problems = List<LogLine>()
   for at, folder in folders {
     invariant if problems.is_empty() { places_each(layout, map, folders[..at]) }
@@ -97,14 +112,17 @@ pub fn arrange(
     }
 
     match place_of(map, existing, directory, folder) {
-      :own(path) => {
+      :own(levels) => {
         label = owner.label_id(folder.id)
         prove every other, taken in layout.labels { other.id == folder.id or taken != label } by {
           ids.folders_never_share_a_label(owner, other.id, folder.id)
         }
 
         layout.labels[folder] = label
-        layout.paths[label] = path
+        layout.paths[label] = NamePath {
+          levels,
+          parent: parent_of(map, owner, listed, folder.path),
+        }
       }
       :shared(label) => if sharers.get(label) is some(first) {
         both: LogLine = "folders {first.title()} and {folder.title()}"

@@ -1137,7 +1137,7 @@ test "a label rule renames the labels at and below its folder, and uploads nothi
     expect run.exit_code == 0 and run.stderr == ""
     expect since.outgoing_calls("PUT /messages").is_empty()
     expect Peers.target.labels.values()
-      == ["Inbox", "Work/Customers/Acme", "INBOX (2)", "Work/Customers", "Work/Customers/50_ a_b"]
+      == ["Inbox", "INBOX (2)", "Work/Customers", "Work/Customers/Acme", "Work/Customers/50_ a_b"]
   })
 }
 
@@ -2476,6 +2476,24 @@ test "a subfolder's label is below its own parent's, in a preview and a run" {
 
     expect names_in_preview(run_with_map(rules, "--preview").stdout) == names
     expect run_with_map(rules).exit_code == 0 and names_on_server() == names
+  })
+}
+
+test "of two names that clash, the first listed is plain, wherever their ancestors are listed" {
+  with_servers(() => {
+    set_up_tree(["Work > Tax", "Tax", "Work", "ACME > Bills", "Acme > Bills", "ACME"])
+    expect run_with_map([rule(["Tax"], :label("Work/Tax"))]).exit_code == 0
+    expect names_on_server()
+      == ["Work/Tax", "Work/Tax (2)", "Work", "ACME/Bills", "Acme/Bills (2)", "ACME"]
+  })
+}
+
+test "the first of two folders with one path is the ancestor, and one with an empty path is none" {
+  with_servers(() => {
+    set_up_tree(["Work > Tax", "Work", "Work"])
+    Peers.source.put_folder("root", [])
+    expect run_command("").exit_code == 0
+    expect names_on_server() == ["Work/Tax", "Work", "Work (2)", "_"]
   })
 }
 

@@ -8,7 +8,7 @@ import ./calls { CallFailure, Server }
 import ./dates
 import ./folder_map { FolderMap }
 import ./ids { Owner }
-import ./label_names
+import ./label_names { NamePath }
 import ./layout { Layout }
 import ./line { Copying, calls_at_once }
 import ./mail { Found }
@@ -283,9 +283,9 @@ fn Move.lay_out(edit self, owner: Owner, folders: [Folder], labels: Map<Text, Te
   layout.arrange(@map, owner, folders, labels)
 }
 
-// `paths` has the levels of each label to name, and `labels` each existing label's name, both by
-// id.
-fn Move.name_labels(self, edit work: Work, paths: Map<Text, List<Text>>, labels: Map<Text, Text>) {
+// `paths` has what each label is to be named after, and `labels` each existing label's name, both
+// by id.
+fn Move.name_labels(self, edit work: Work, paths: Map<Text, NamePath>, labels: Map<Text, Text>) {
   claim before NewServer.put_label(_, id, _) { paths.has(id) }
 
   for label, name in label_names.assign(paths, labels) {
@@ -299,7 +299,7 @@ fn Move.delete_labels(
   self,
   edit work: Work,
   owner: Owner,
-  paths: Map<Text, List<Text>>,
+  paths: Map<Text, NamePath>,
   labels: Map<Text, Text>,
 ) {
   claim before NewServer.delete_label(_, id) { owner.owns(id) and not paths.has(id) }
