@@ -141,7 +141,7 @@ folder's "own label" is the one that the move created for it.
 - Whatever the map says, two folders never get the same label.
 - An own label's name differs in more than case from every other label's that was listed or named in
   that pass. Case goes by Unicode's default rules, so Turkish "IŞIK" and "Işık" count as different.
-  That the names are those that the map asks for is only tested.
+  That the names are those that the map asks for, and build on their ancestors', is only tested.
 - Only listed folders' own labels are created or renamed. A shared label is never renamed or deleted.
 
 **Deleting**
@@ -152,6 +152,10 @@ folder's "own label" is the one that the move created for it.
 - A message is deleted only if it's moved mail, and the pass found no copy of it.
 - A label is deleted only if this move created it, and its folder is gone, is left out or goes into a
   shared label.
+- Without `--allow-deletions`, a pass holds back exactly when its plan would delete at least 20
+  messages, and more than half of the moved mail in the new server's last listing. It then deletes no
+  message or label, and the run makes no further pass and doesn't choose 0 or 4. That its other work
+  goes ahead is only tested.
 
 **Changing messages**
 
@@ -199,8 +203,8 @@ since the listing.
   tested.
 
 ## What's only tested
-- Everything to do with HTTP: addresses, paging, parsing, writing dates, retries, rate limits and
-  conditional writes.
+- Everything to do with HTTP: addresses, paging, parsing, writing dates, retries, time limits and
+  conditional writes. That includes waiting out a Retry-After, and stopping for one that's too long.
 - That every planned change is sent, that a move finishes once the mailbox stands still, and that
   one that failed or was killed can be run again.
 - Reading the map's file, noting rules that cover nothing, and that a map is refused just when it
@@ -211,9 +215,11 @@ since the listing.
 - The numbers and the text that are printed, including a preview's and the list of copies left behind.
 
 Whole runs are tested against fake servers, with staff acting at random on either one, random maps,
-size limits, failed and late calls, rate limits, and two runs at once. The fakes check after every
-write that no live mail was deleted or lost its folder's label, and that nothing of anyone else's
-was harmed. A script kills and resumes the built program on 10,000 copies, and then brings in a map.
+folder trees, size limits, failed and late calls, rate limits, slow lines, and two runs at once. The
+fakes check after every write that no live mail was deleted or lost its folder's label, that the pass
+isn't deleting most of the moved mail, and that nothing of anyone else's was harmed. They check at
+every call that its Retry-After is up. slow/slow_line.py runs the built program over a slow line.
+A script kills and resumes it on 10,000 copies, and then brings in a map.
 Another moves 4,000 with a limit of 25 MB, and then lowers it. By hand, 100,000 copies in 600
 folders, one of them 50 MB, took one to three minutes against the stand-ins, and 120 MB of memory.
 Bringing in the map took four. A run with a limit that most of 140,000 copies were over took two and

@@ -23,6 +23,7 @@ claim never uses NewServer.refile except [Move.change_messages]
 claim never uses NewServer.put_label except [Move.run_pass]
 claim never uses NewServer.upload except [Move.copy_message]
 claim never uses NewServer.delete except [Move.run_pass]
+claim never uses NewServer.delete except [Move.change_messages]
 claim never uses NewServer.delete_label except [Move.run_pass]
 
 // Moves the mailbox at OLD_URL to NEW_URL, signing in with OLD_TOKEN and NEW_TOKEN.
@@ -42,6 +43,9 @@ type SizeLimit = Int where it >= 1
 // Returns the last pass.
 fn catch_up(edit move: Move, limit: PassLimit) -> Pass {
   claim if succeeds { last Move.run_pass returned pass and identical(pass, result) }
+  claim before Move.run_pass(_) {
+    every Move.run_pass returned pass { pass.held_back is none }
+  }
 
   var number = 1
   loop {
@@ -87,6 +91,7 @@ fn run(edit move: Move, limit: PassLimit) -> u8 {
     last Move.run_pass returned pass
       and pass.left_behind.is_empty() == (result == 0)
       and pass.is_quiet()
+      and pass.held_back is none
       and pass.problems().is_empty()
       and any Move.compare(_, compared) returned comparison {
         identical(compared, pass) and comparison.is_exact

@@ -108,6 +108,14 @@ pub fn Move.run_pass(edit self) -> Pass {
     is_ours(id) and not is_own_label_of_listed_folder(old @map, id)
   }
 
+  // Rule 11: messages are deleted in one go, and labels only if that wasn't held back.
+  claim Move.change_messages.calls.size <= 1
+  claim if succeeds {
+    last Move.change_messages returned (_, wipe) and result.held_back == wipe
+  }
+
+  claim before NewServer.delete_label(_, _) { last Move.change_messages returned (_, none) }
+
   // Rule 5: it never renames a label that isn't a folder's.
   claim before NewServer.put_label(_, id, _) { is_own_label_of_listed_folder(old @map, id) }
 
@@ -577,6 +585,22 @@ fn Move.change_messages(
       and wanted.is_complete
       and not wanted.messages.has(id)
       and listing.filings.has(id)
+  }
+
+  // Rule 11. All that it deletes is in one plan, which spares most of the moved mail.
+  claim plan.changes.calls.size <= 1
+  claim before NewServer.delete(_, _, id) {
+    any plan.changes returned planned {
+      planned.get(id) is some(:delete)
+        and (@allows_deletions or not plan.deletes_most(planned, owner, listing.filings))
+    }
+  }
+
+  claim if succeeds {
+    any plan.changes returned planned {
+      (result.1 is not none)
+        == (not @allows_deletions and plan.deletes_most(planned, owner, listing.filings))
+    }
   }
 
   // It reads no more mail, so what rule 4 needs still holds at each deletion.

@@ -114,6 +114,16 @@ pub fn wipe_in(changes: Map<Text, Change>, owner: Owner, held: Map<Text, Filing>
   if deletions >= 20 and deletions > moved - deletions { Wipe { deletions, moved } } else { none }
 }
 
+// At least 20 messages go, and they're more than half of this mailbox's moved mail.
+pub spec fn deletes_most(
+  changes: Map<Text, Change>,
+  owner: Owner,
+  held: Map<Text, Filing>,
+) -> Bool {
+  deleted = changes.count((_, change) => change is :delete)
+  not (deleted < 20 or 2 * deleted <= held.count((id, _) => owner.owns(id)))
+}
+
 // The labels that the move may put on this message and take off it: those that it created, and on
 // mail that it brought, the shared ones too.
 pub spec fn is_managed(owner: Owner, wanted: Wanted, id: Text, label: Text) -> Bool {
