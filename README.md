@@ -203,8 +203,9 @@ since the listing.
   tested.
 
 ## What's only tested
-- Everything to do with HTTP: addresses, paging, parsing, writing dates, retries, time limits and
-  conditional writes. That includes waiting out a Retry-After, and stopping for one that's too long.
+- Everything to do with HTTP: addresses, paging, reading bodies, parsing, writing dates, retries, time
+  limits and conditional writes. That includes waiting out a Retry-After, and stopping for one that's
+  too long.
 - That every planned change is sent, that a move finishes once the mailbox stands still, and that
   one that failed or was killed can be run again.
 - Reading the map's file, noting rules that cover nothing, and that a map is refused just when it

@@ -2104,8 +2104,7 @@ type AroundTwenty = Int where 18 <= it <= 23
 type UpToTwentyTwo = Int where 0 <= it <= 22
 
 // Of the moved mail, `lost` messages are gone from the old server, `starred` more are gone but have
-// someone's own label, and `kept` are still there. `arrived` are new, and `others` aren't the
-// move's.
+// someone's own label, and `kept` are still there. `arrived` are new, and `others` not moved.
 data Loss {
   kind: LossKind,
   lost: AroundTwenty,
@@ -2161,8 +2160,7 @@ type FailedTries = Int where 1 <= it <= 4
 type Spared = Int where 0 <= it <= 59
 
 // The server is asked whether it's still up after each damaged message, so 60 times in a pass. If
-// those messages had more or fewer than five tries each, one would get through, or Inbox's
-// wouldn't.
+// those messages had more or fewer than five tries each, the wrong ones would be moved.
 test "however others have fared, each call gets its five tries" (
   is_old: Bool,
   kind: Index,
@@ -2271,8 +2269,7 @@ test "a wait is seen even if its error page only claims to be gzipped" {
   })
 }
 
-// In the run after `move_and_then_change`, the first call with each prefix is the only one under
-// way.
+// In the run after `move_and_then_change`, only one call with each prefix is made at a time.
 const call_kinds: List<Text> = [
   "old GET /mailbox",
   "old GET /folders",
