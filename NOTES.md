@@ -1,10 +1,5 @@
 # Notes
 
-## Open questions
-- Should a 503 that has a Retry-After use up one of a call's five tries? It's taken to, as any 503
-  does, so a message that always gets a short one doesn't stop the others. The cost is that an outage
-  which keeps asking for short waits stops the run after five of them, and not after 15 minutes.
-
 ## Rules that must always hold
 1. Two messages become one only if their contents match exactly, whatever their identifiers say.
    Messages that do match are stored once.

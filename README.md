@@ -114,6 +114,16 @@ move, or if every folder is left out.
 `--preview`, with or without a map, prints each folder and the label that a first pass would give it.
 It gives the same notes and refusals as a run, reads no mail and changes nothing.
 
+## Known limits
+- Folders are copied one after another, so one stalled fetch holds up the later folders until it's
+  given up. For a message of 25 MB, that's about 43 minutes a try.
+- A repeated option replaces the first, so of two `--map` files only the second is used.
+- If the new server puts a label of its own on all mail, such as "All Mail", mail that staff delete
+  on the old server is kept on the new one.
+- Two names that only the new server takes for one, as it may with Turkish "IŞIK" and "Işık", stop the
+  run until a `label` rule renames one of the folders.
+- A few odd ids, such as `..;x`, can't be used in an address, so that folder or message can't be read.
+
 ## What's proved
 The proofs start from the options, the map and the servers' answers, once those have been read and
 handed to the move. They stop at the calls that it makes and the exit code that it chooses. They say
