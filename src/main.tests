@@ -299,6 +299,19 @@ test "true copies are stored once, and it ends with a count for every folder" {
   })
 }
 
+test "true copies in one folder make one message, with the earliest date and any read mark" {
+  with_servers(() => {
+    set_up_folders([("Inbox", 0)])
+    Peers.source.add("Inbox", "memo", day(march_2))
+    Peers.source.add("Inbox", "memo", day(march_1))
+    Peers.source.add("Inbox", "memo", day(march_2 + 1), is_read: true)
+    run = run_command("")
+    expect run.exit_code == 0 and run.stdout.contains("Done")
+    expect run.stdout.contains("\nInbox   Inbox       3         1         1\n")
+    expect Peers.target.summary() == ["memo: day {march_1}, read, Inbox"]
+  })
+}
+
 test "a bad setting or a refused token is reported" {
   with_servers(() => {
     (prefix, server) = each(("OLD", "old"), ("NEW", "new"))
@@ -1121,6 +1134,22 @@ test "a map that's missing, or has an illegal name, is refused before any settin
       exit_code: 2,
       stderr: "mailmove: firm.json: rule 1: \"100% done\" isn't a legal name for a label\n",
     }
+  })
+}
+
+test "the options and the map are looked at before the settings" {
+  run_without_settings(() => {
+    faulty = `[{"folder": [], "skip": true}, {"folder": ["Junk"], "skip": true}, `
+      + `{"folder": ["Clients"], "label": "Clients//Old"}]`
+    (arguments, map, fault): (Str, Str, Str) = each(
+      ("--passes 0", "", "--passes"),
+      ("--map absent.json", "", "absent.json"),
+      ("--map firm.json --preview", "[]", "OLD_URL"),
+      ("--map firm.json", faulty, "Clients//Old"),
+    )
+    write_file("firm.json", "{map}\n")
+    run = run_command(arguments)
+    expect run.exit_code == 2 and run.stdout == "" and run.stderr.contains(fault)
   })
 }
 
@@ -2085,6 +2114,33 @@ test "--allow-deletions deletes nothing while a folder can't be read" {
   })
 }
 
+test "a run that holds back names the copies over the size limit first, as does the next" {
+  with_servers(() => {
+    set_up_folders([("Inbox", 30)])
+    expect run_command("").exit_code == 0
+    for i in 0..25 { Peers.source.apply(:delete("Inbox", "Inbox {i}")) }
+    Peers.source.add("Inbox", "L".repeat(5000))
+    notice = "mailmove: over the size limit: message 1 of Inbox, dated {day(1)}, 5000 bytes\n"
+
+    first = run_with_limit(1000)
+    expect first.exit_code == 1 and first.stdout == """
+      Pass 1: 0 copied, 0 updated, 0 deleted, 0 labels changed.
+
+      Folder  Label  Copies  Distinct  In label
+      Inbox   Inbox       6         5        30
+
+
+      """
+    expect first.stderr.starts_with("{notice}mailmove: not finished: 25 of the 30 moved messages")
+
+    Peers.allows_deletions = true
+    second = run_with_limit(1000, "--allow-deletions")
+    expect second.exit_code == 4 and second.stderr == notice
+    expect second.stdout.starts_with("Pass 1: 0 copied, 0 updated, 25 deleted")
+    expect second.stdout.contains("\nInbox   Inbox       6         5         5\n")
+  })
+}
+
 test "--allow-deletions takes no value, and goes with the other options" {
   run_without_settings(() => {
     (options, skip, fault) = each(
@@ -2244,6 +2300,19 @@ test "a 503 that asks for ten minutes is waited out" {
     run = run_command("")
     expect since.outgoing_calls("GET /folders/Inbox/messages/").size == 8 + 200
     expect run.exit_code == 0 and run.stdout.contains("Done")
+  })
+}
+
+// The fake checks that each try comes two seconds or more after the last.
+test "a 503 uses up a try, even with a Retry-After" {
+  with_servers(() => {
+    Peers.troubles = [Trouble { prefix: "old GET /mailbox", status: 503, wait: 2 }]
+    expect run_command("") == scenarios.CommandResult {
+      exit_code: 3,
+      stderr: "mailmove: can't read the mailbox on the old server: the peer responded with 503\n",
+    }
+
+    expect Peers.troubles[0].seen == 5 and Peers.target.writes == 0
   })
 }
 
@@ -2503,6 +2572,26 @@ test "labels that an earlier version misnamed are renamed, and nothing is upload
     since = checkpoint()
     expect run_command("").exit_code == 0 and since.outgoing_calls("PUT /messages").is_empty()
     expect names_on_server() == ["Acme", "ACME (2)", "ACME (2)/Bills", "Acme/Bills"]
+  })
+}
+
+test "once a clashing folder is deleted, a label and those below it drop their number" {
+  with_servers(() => {
+    set_up_tree(["Acme", "ACME", "ACME > Bills"])
+    expect run_command("").exit_code == 0
+    expect names_on_server() == ["Acme", "ACME (2)", "ACME (2)/Bills"]
+    Peers.source.apply(:delete_folder("f0"))
+    since = checkpoint()
+    run = run_command("")
+    expect run.exit_code == 0 and run.stdout.contains("Done") and run.stdout.starts_with("""
+      Pass 1: 0 copied, 0 updated, 1 deleted, 1 label changed.
+      Pass 2: 0 copied, 0 updated, 0 deleted, 2 labels changed.
+      Pass 3: 0 copied, 0 updated, 0 deleted, 0 labels changed.
+
+
+      """)
+    expect since.outgoing_calls("PUT /messages").is_empty()
+    expect names_on_server() == ["ACME", "ACME/Bills"]
   })
 }
 
