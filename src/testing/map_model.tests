@@ -1,4 +1,4 @@
-// What a map asks for, in the ticket's words and with none of the program's code.
+// What a map asks for, by README.md's rules and with none of the program's code.
 import json
 
 pub type MapAction = label(Text) | into(Text) | skip

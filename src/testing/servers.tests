@@ -1,0 +1,250 @@
+// Both fake servers together. They check the rules that must always hold, at every call.
+import codec
+import server/scenarios { FakeResponse, PeerRequest, Peers }
+import ./fake_new { Edit, FakeNew, NewMessage }
+import ./fake_old { Action, FakeOld }
+import ./map_model { Goal, MapRule }
+
+// A server answers only this many `calls` in each `period`, and the others get a 429.
+pub data RateLimit {
+  server: Text,
+  calls: Int,
+  period: Duration,
+  has_retry_after: Bool,
+  period_end: Moment = Moment.epoch(),
+  used: Int = 0,
+}
+
+fn RateLimit.refusal(edit self, server: Str) -> FakeResponse? {
+  if server != @server { return none }
+  now = Clock.now()
+  if now >= @period_end {
+    @period_end = now + @period
+    @used = 0
+  }
+
+  @used += 1
+  if @used <= @calls { return none }
+  var refusal = FakeResponse { status: 429 }
+  if @has_retry_after {
+    refusal.headers.push(("retry-after", "{(@period_end - now).micros().ceil_div(1_000_000)}"))
+  }
+
+  refusal
+}
+
+// The calls that begin with `prefix`, as in "old GET /mailbox", get this status. That starts after
+// `spared` of them, and ends once it has happened so many `times`. The answer has an error page of
+// `page_size` bytes, and `wait` as its Retry-After. If it `counts_down`, that has the seconds that
+// are left, and the trouble ends with them.
+pub data Trouble {
+  prefix: Text,
+  status: Int,
+  spared: Int = 0,
+  times: Int? = none,
+  page_size: Size = 0,
+  wait: Int? = none,
+  counts_down: Bool = false,
+  seen: Int = 0,
+  began: Moment? = none,
+}
+
+fn Trouble.response(edit self, call: Str) -> FakeResponse? {
+  if not call.starts_with(@prefix) { return none }
+  @seen += 1
+  if @seen <= @spared or (@times is some(times) and @seen > @spared + times) { return none }
+  var response = FakeResponse { status: @status, body: "x".repeat(@page_size) }
+  wait = @wait else return response
+
+  began = @began else Clock.now()
+  @began = began
+  left = if @counts_down { wait - (Clock.now() - began).seconds() } else { wait }
+  if @counts_down and left <= 0 { return none }
+  response.headers.push(("retry-after", "{left}"))
+  response
+}
+
+// Staff take each action in `script` just before the old server answers its call of that number.
+// The answer to `slow_call` takes 30 s to arrive, and every call from `down_from` on gets a 503.
+// So does every call to the new server, once it has had `new_down_from` writes.
+// Each of `edits` comes just before the new server answers the call with that method and number.
+// Every write of the message that has `troubled`'s contents gets its status, or no answer for 0.
+// `made_for` says which old mailbox each label and message was created for, by its id.
+// `rules` is the map that the program is being run with, and `max_size` its size limit.
+// `deleted` counts the messages that have been deleted since a pass last listed the folders.
+// `waits` has the time when each call that was told to wait may come back.
+pub shared data Servers {
+  source: FakeOld,
+  target: FakeNew = FakeNew {},
+  script: List<(Int, Action)> = [],
+  old_calls: Int = 0,
+  slow_call: Int? = none,
+  down_from: Int? = none,
+  new_down_from: Int? = none,
+  limit: RateLimit? = none,
+  troubles: List<Trouble> = [],
+  edits: List<(Text, Int, Edit)> = [],
+  troubled: (Text, Int)? = none,
+  new_calls: Map<Text, Int> = Map(),
+  made_for: Map<Text, Text> = Map(),
+  rules: List<MapRule> = [],
+  max_size: Int? = none,
+  allows_deletions: Bool = false,
+  deleted: Int = 0,
+  waits: Map<Text, Moment> = Map(),
+}
+
+// How the id of a folder's label ends, which ids.tests keeps from changing.
+fn is_label_of(label: Str, folder_id: Str) -> Bool { label.ends_with("-{codec.hex(folder_id)}") }
+
+pub fn Servers.goal_of(self, path: [Text]) -> Goal {
+  var labels = @target.labels
+  labels.retain((id, _) => not @made_for.has(id))
+  map_model.goal_of(@rules, labels, path)
+}
+
+pub fn Servers.is_shared(self, label: Text) -> Bool {
+  @source.folders.any((_, folder) => @goal_of(folder.path) == :shared(label))
+}
+
+// Whether this is the label that a folder's mail belongs under.
+pub fn Servers.is_home_of(self, label: Text, folder_id: Str) -> Bool {
+  match @goal_of(@source.folders[folder_id].path) {
+    :own(_) => is_label_of(label, folder_id)
+    :shared(id) => label == id
+    :left_out | :stuck => false
+  }
+}
+
+// The old server without the folders that the map leaves out.
+pub fn Servers.kept(self) -> FakeOld {
+  var kept = @source
+  kept.folders.retain((_, folder) => @goal_of(folder.path) is not :left_out)
+  kept
+}
+
+pub fn Servers.is_moved(self, id: Str) -> Bool { @made_for.get(id) == @source.mailbox_id }
+
+pub fn Servers.is_left_behind(self, contents: [u8]) -> Bool {
+  @max_size is some(most)
+    and contents.size > most
+    and not @target.messages.any((id, message) => @is_moved(id) and message.contents == contents)
+}
+
+pub fn Servers.should_refuse(self) -> Bool {
+  goals = @source.folders.map((_, folder) => @goal_of(folder.path))
+  goals.has(:stuck)
+    or goals.all(goal => goal is :left_out)
+    or goals.any(goal => goal is :shared(_) and goals.count(other => other == goal) > 1)
+}
+
+// Checks rules 4, 5 and 7 of NOTES.md on every write, since the end state can't show mail that was
+// deleted and copied again.
+fn Servers.expect_no_harm_since(self, before: FakeNew) {
+  for id, name in before.labels {
+    if not @is_moved(id) {
+      expect @target.labels.get(id) == name
+    } else if not @target.labels.has(id) {
+      expect not @source.folders.any((folder_id, _) => @is_home_of(id, folder_id))
+    }
+  }
+
+  for id, was in before.messages {
+    own_labels =
+      was.labels.filter(label => not @is_moved(label) and not (@is_moved(id) and @is_shared(label)))
+    if @target.messages.get(id) is some(now) {
+      expect own_labels.all(label => now.labels.has(label))
+      expect @is_moved(id) or (now.date == was.date and now.is_read == was.is_read)
+      if @is_moved(id) { @expect_live_copies_kept(was, now) }
+    } else {
+      expect @is_moved(id) and own_labels.is_empty()
+      expect @kept().copies_of(was.contents).is_empty()
+    }
+  }
+}
+
+// A message loses nothing that it has from a copy that's still in its folder.
+fn Servers.expect_live_copies_kept(self, was: NewMessage, now: NewMessage) {
+  for folder_id, folder in @source.folders {
+    label = was.labels.first_where(label => @is_home_of(label, folder_id)) else continue
+    for filed in folder.messages {
+      if filed.contents != was.contents { continue }
+      expect now.labels.has(label)
+      if was.is_read and filed.is_read { expect now.is_read }
+      if was.moment() <= filed.date { expect now.moment() <= filed.date }
+    }
+  }
+}
+
+// Checks rule 11 of NOTES.md on every deletion.
+fn Servers.count_deletion(edit self) {
+  @deleted += 1
+  kept = @target.messages.count((id, _) => @is_moved(id))
+  expect @allows_deletions or @deleted < 20 or @deleted <= kept
+}
+
+fn Servers.respond_as_new(edit self, request: PeerRequest) -> FakeResponse {
+  if @new_down_from is some(write) and write <= @target.writes {
+    return FakeResponse { status: 503 }
+  }
+
+  method = request.route[0]
+  for (cue, call, action) in @edits {
+    if cue == method and call == (@new_calls.get(method) else 0) { @target.apply(action) }
+  }
+
+  @new_calls.increment(method)
+  if method == "GET" { return @target.respond(request) }
+  if request.route is ["PUT", "messages", _] and @max_size is some(most) {
+    expect (request.binary_body?.size else request.body.size) <= most
+  }
+
+  if @troubled is some((contents, status)) and request.route is [_, "messages", id] {
+    written = @target.messages.get(id)?.contents else copy request.body.bytes
+    if written == contents.bytes { return FakeResponse { status } }
+  }
+
+  before = @target
+  response = @target.respond(request)
+  if request.route is ["PUT", _, id] and not before.labels.has(id) and not before.messages.has(id) {
+    @made_for[id] = @source.mailbox_id
+  }
+
+  @expect_no_harm_since(before)
+  if @target.messages.size < before.messages.size { @count_deletion() }
+  response
+}
+
+fn Servers.respond_to(edit self, call: Str, request: PeerRequest) -> FakeResponse {
+  if edit @limit is some(limit) and limit.refusal(request.peer) is some(refusal) { return refusal }
+  for edit trouble in @troubles {
+    if trouble.response(call) is some(response) { return response }
+  }
+
+  if request.peer == "new" { return @respond_as_new(request) }
+  if @down_from is some(number) and number <= @old_calls { return FakeResponse { status: 503 } }
+  for (number, action) in @script {
+    if number == @old_calls { @source.apply(action) }
+  }
+
+  if request.route == ["GET", "folders"] { @deleted = 0 }
+  delay_ms = if @slow_call == @old_calls { 30_000 } else { 0 }
+  @old_calls += 1
+  FakeResponse { ..@source.respond(request), delay_ms }
+}
+
+pub Servers is Peers {
+  // Checks rule 12 of NOTES.md on every call.
+  fn respond(edit self, request: PeerRequest) -> FakeResponse {
+    call = "{request.peer} {request.route[0]} /{request.route[1..].join("/")}"
+    now = Clock.now()
+    if @waits.get(call) is some(allowed) { expect now >= allowed }
+
+    response = @respond_to(call, request)
+    if response.headers is [("retry-after", text)] and response.status is 429 | 503 {
+      @waits[call] = now + 1s * (text.to_int() else panic("it's in seconds"))
+    }
+
+    response
+  }
+}
