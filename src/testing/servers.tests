@@ -74,7 +74,7 @@ fn Trouble.response(edit self, call: Str) -> FakeResponse? {
 // `deleted` counts the messages that have been deleted since a pass last listed the folders.
 // `waits` has the time when each call that was told to wait may come back.
 pub shared data Servers {
-  source: FakeOld,
+  source: FakeOld = FakeOld {},
   target: FakeNew = FakeNew {},
   script: List<(Int, Action)> = [],
   old_calls: Int = 0,
