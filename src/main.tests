@@ -5,6 +5,7 @@ import server/scenarios {
   set_peer_behavior, write_file,
 }
 import ./ids { Owner }
+import ./testing/command { mailmove }
 import ./testing/fake_new { Edit, FakeNew, NewMessage }
 import ./testing/fake_old { Action, FakeOld, day }
 import ./testing/map_model { MapRule }
@@ -43,7 +44,7 @@ fn with_servers(story: fn()) {
 
 test "true copies are stored once, and it ends with a count for every folder" {
   with_servers(() => {
-    run = run_command("")
+    run = mailmove()
     expect run.exit_code == 0
     expect run.stdout == """
       Pass 1: 3 copied, 1 updated, 0 deleted, 3 labels changed.
@@ -72,7 +73,7 @@ test "true copies in one folder make one message, with the earliest date and any
     Peers.source.add("Inbox", "memo", day(march_2))
     Peers.source.add("Inbox", "memo", day(march_1))
     Peers.source.add("Inbox", "memo", day(march_2 + 1), is_read: true)
-    run = run_command("")
+    run = mailmove()
     expect run.exit_code == 0 and run.stdout.contains("Done")
     expect run.stdout.contains("\nInbox   Inbox       3         1         1\n")
     expect Peers.target.summary() == ["memo: day {march_1}, read, Inbox"]
@@ -92,27 +93,27 @@ test "a list of folders that can't be right stops the run" {
   with_servers(() => {
     body = each(`{"items":[]}`, `{}`, `<html>`, `{"items":[{"id":"in","path":[]}],"next":"at 2"}`)
     set_peer_behavior("old", Behavior { path: "/folders", body })
-    expect run_command("").exit_code == 3
+    expect mailmove().exit_code == 3
   })
 }
 
 test "a second run changes nothing" {
   with_servers(() => {
-    expect run_command("").exit_code == 0
+    expect mailmove().exit_code == 0
     writes = Peers.target.writes
-    expect run_command("--passes 1").exit_code == 0 and Peers.target.writes == writes
+    expect mailmove(passes: 1).exit_code == 0 and Peers.target.writes == writes
   })
 }
 
 test "later moves, deletions, read marks and changes to folders are picked up" {
   with_servers(() => {
-    expect run_command("").exit_code == 0
+    expect mailmove().exit_code == 0
     Peers.source.apply(:move("in", no, "empty"))
     Peers.source.apply(:mark("empty", no, true))
     Peers.source.apply(:delete("in", yes))
     Peers.source.apply(:put_folder("empty", ["Done"]))
     Peers.source.apply(:delete_folder("acme"))
-    expect run_command("").exit_code == 0
+    expect mailmove().exit_code == 0
     expect Peers.target.summary() == ["{no}: day 5, read, Done", "invoice: day 3, unread, Inbox"]
     expect Peers.target.labels.values().sorted() == ["Done", "Inbox"]
   })
@@ -121,10 +122,10 @@ test "later moves, deletions, read marks and changes to folders are picked up" {
 test "a message that moves at any point in a pass is never deleted" {
   with_servers(() => {
     Peers.source.add("acme", "contract")
-    expect run_command("").exit_code == 0
+    expect mailmove().exit_code == 0
     Peers.script = [(Peers.old_calls + each(0..15), :move("acme", "contract", "in"))]
     since = checkpoint()
-    expect run_command("").exit_code == 0
+    expect mailmove().exit_code == 0
     expect Peers.target.summary().has("contract: day 1, unread, Inbox")
     expect since.outgoing_calls("DELETE").is_empty()
   })
@@ -132,10 +133,10 @@ test "a message that moves at any point in a pass is never deleted" {
 
 test "a folder that slips between two pages keeps its label" {
   with_servers(() => {
-    expect run_command("").exit_code == 0
+    expect mailmove().exit_code == 0
     Peers.script = [(Peers.old_calls + 2, :delete_folder("in"))]
     since = checkpoint()
-    expect run_command("").exit_code == 0
+    expect mailmove().exit_code == 0
     expect since.outgoing_calls("DELETE /labels").size == 1
     expect_in_step()
   })
@@ -148,7 +149,7 @@ test "a copy that slips between two pages keeps its label, read mark and date" {
     Peers.source.apply(:mark("in", no, true))
     Peers.source.add("acme", no, day(8))
     Peers.script = [(15 + 4, :delete("in", yes))]
-    expect run_command("--passes 2").exit_code == 1
+    expect mailmove(passes: 2).exit_code == 1
     expect Peers.target.summary()[0] == "{no}: day 5, read, Clients/Acme + Inbox"
   })
 }
@@ -159,7 +160,7 @@ test "odd dates and folder ids are carried over" {
     Peers.source.put_folder("a/b?c=%2F#é", ["Odd"])
     Peers.source.add("a/b?c=%2F#é", "memo", date + 1us)
     Peers.source.add("a/b?c=%2F#é", "memo", date)
-    expect run_command("").exit_code == 0
+    expect mailmove().exit_code == 0
     expect_in_step()
   })
 }
@@ -168,7 +169,7 @@ test "the last second of the year 9999 in New York is carried over" {
   with_servers(() => {
     Peers.source.zone = -5 * 60
     Peers.source.add("empty", "memo", day(2_932_897) + 5h - 1s)
-    expect run_command("").exit_code == 0
+    expect mailmove().exit_code == 0
     memo = Peers.target.messages.values().last() else panic("it was copied")
     expect memo.date == "9999-12-31T23:59:59.000-05:00"
   })
@@ -193,7 +194,7 @@ test "a date near either end of the calendar is carried over from any time zone"
 
     Peers.source.zone = zone
     for folder in ["acme", "empty"] { Peers.source.add(folder, "memo", local - 1m * zone) }
-    expect run_command("--passes 2").exit_code == 0
+    expect mailmove(passes: 2).exit_code == 0
     expect_in_step()
   })
 }
@@ -201,7 +202,7 @@ test "a date near either end of the calendar is carried over from any time zone"
 test "a mailbox that never stands still is copied and counted, but isn't called done" {
   with_servers(() => {
     Peers.script = List.filled_by(100, call => (call, Action.mark("in", yes, true)))
-    run = run_command("--passes 3")
+    run = mailmove(passes: 3)
     expect run.exit_code == 1 and run.stderr.contains("no pass was quiet")
     expect run.stdout.count("The old server changed meanwhile.") == 3
     expect run.stdout.contains("Clients/Acme") and not run.stdout.contains("Done")
@@ -211,11 +212,11 @@ test "a mailbox that never stands still is copied and counted, but isn't called 
 
 test "while the mailbox keeps changing, a moved copy is under both labels" {
   with_servers(() => {
-    expect run_command("").exit_code == 0
+    expect mailmove().exit_code == 0
     Peers.script = [(Peers.old_calls + 1, :move("in", no, "empty"))]
-    expect run_command("--passes 1").exit_code == 1
+    expect mailmove(passes: 1).exit_code == 1
     expect Peers.target.summary()[0] == "{no}: day 5, unread, 100_ done + Inbox"
-    expect run_command("").exit_code == 0
+    expect mailmove().exit_code == 0
     expect_in_step()
   })
 }
@@ -223,7 +224,7 @@ test "while the mailbox keeps changing, a moved copy is under both labels" {
 test "a message that the new server refuses is named, and the rest are moved" {
   with_servers(() => {
     Peers.source.add("empty", each("huge", "virus"))
-    run = run_command("")
+    run = mailmove()
     expect run.exit_code == 1 and run.stderr.contains(`won't take message 1 of "100% done"`)
     expect run.stdout.contains("100% done       100_ done          1         1         0")
     expect Peers.target.messages.size == 3 and not run.stdout.contains("Pass 3")
@@ -234,7 +235,7 @@ test "a message that always gets a 500 from the new server doesn't hold up later
   with_servers(() => {
     Peers.source.add("empty", "memo")
     Peers.troubled = (yes, 500)
-    run = run_command("")
+    run = mailmove()
     expect Peers.target.summary().has("memo: day 1, unread, 100_ done")
     expect run.exit_code == 1 and run.stderr.contains("message 2 of Inbox")
   })
@@ -242,7 +243,7 @@ test "a message that always gets a 500 from the new server doesn't hold up later
 
 test "a message that can't be fetched, or is cut short, isn't taken for deleted or changed" {
   with_servers(() => {
-    expect run_command("").exit_code == 0
+    expect mailmove().exit_code == 0
     before = Peers.target.summary()
     Peers.source.has_etags = each(true, false)
     path = "/folders/in/messages/2"
@@ -255,7 +256,7 @@ test "a message that can't be fetched, or is cut short, isn't taken for deleted 
         Behavior { path, body: "{yes} and more" },
       ),
     )
-    run = run_command("")
+    run = mailmove()
     expect run.exit_code == 1 and run.stderr.contains("can't fetch message 2 of Inbox")
     expect Peers.target.summary() == before
   })
@@ -263,10 +264,10 @@ test "a message that can't be fetched, or is cut short, isn't taken for deleted 
 
 test "a folder that can't be listed isn't taken for empty" {
   with_servers(() => {
-    expect run_command("").exit_code == 0
+    expect mailmove().exit_code == 0
     status = each(404, 500)
     set_peer_behavior("old", Behavior { path: "/folders/in/messages", response: :status(status) })
-    run = run_command("")
+    run = mailmove()
     expect run.exit_code == 1 and run.stderr.contains("can't list Inbox")
     expect Peers.target.messages.size == 3 and Peers.target.labels.size == 3
   })
@@ -275,7 +276,7 @@ test "a folder that can't be listed isn't taken for empty" {
 test "a folder that may not be opened doesn't keep the later ones from being moved" {
   with_servers(() => {
     set_peer_behavior("old", Behavior { path: "/folders/in/messages", response: :status(403) })
-    run = run_command("")
+    run = mailmove()
     expect Peers.target.summary() == ["invoice: day 2, read, Clients/Acme"]
     expect run.exit_code == 1 and run.stderr.contains("can't list Inbox")
   })
@@ -296,7 +297,7 @@ test "however one folder's list fails, the others are moved and every folder is 
         Behavior { path, body: `{"items":[{"id":"1","size":1,"date":"soon","read":true}]}` },
       ),
     )
-    run = run_command("")
+    run = mailmove()
     expect run.exit_code == 1 and run.stdout.count("?         ?") == 1
     expect ["Inbox", "Clients > Acme", "100% done"].all(title => run.stdout.contains("\n{title} "))
 
@@ -307,9 +308,9 @@ test "however one folder's list fails, the others are moved and every folder is 
 
 test "a folder that can't be listed still has its row" {
   with_servers(() => {
-    expect run_command("").exit_code == 0
+    expect mailmove().exit_code == 0
     set_peer_behavior("old", Behavior { path: "/folders/empty/messages", response: :status(404) })
-    run = run_command("")
+    run = mailmove()
     expect run.exit_code == 1
     expect run.stdout == """
       Pass 1: 0 copied, 0 updated, 0 deleted, 0 labels changed.
@@ -326,22 +327,22 @@ test "a folder that can't be listed still has its row" {
 
 test "a message keeps the label, read mark and date of a copy that can't be read" {
   with_servers(() => {
-    expect run_command("").exit_code == 0
+    expect mailmove().exit_code == 0
     before = Peers.target.summary()
     path: Text = each("/folders/acme/messages", "/folders/acme/messages/1")
     set_peer_behavior("old", Behavior { path, response: :status(404) })
-    expect run_command("").exit_code == 1
+    expect mailmove().exit_code == 1
     expect Peers.target.summary() == before
   })
 }
 
 test "moves and read marks in other folders are picked up while one can't be read" {
   with_servers(() => {
-    expect run_command("").exit_code == 0
+    expect mailmove().exit_code == 0
     Peers.source.apply(:move("in", "invoice", "empty"))
     Peers.source.apply(:mark("in", yes, false))
     set_peer_behavior("old", Behavior { path: "/folders/acme/messages", response: :status(404) })
-    expect run_command("").exit_code == 1
+    expect mailmove().exit_code == 1
     expect Peers.target.summary()[1..]
       == ["{yes}: day 4, unread, Inbox", "invoice: day 2, read, 100_ done + Clients/Acme"]
   })
@@ -351,7 +352,7 @@ test "a server that's down stops the run" {
   with_servers(() => {
     server = each("old", "new")
     set_peer(server, :down)
-    run = run_command("")
+    run = mailmove()
     expect run.exit_code == 3 and run.stderr.contains("on the {server} server")
   })
 }
@@ -360,7 +361,7 @@ test "an old server that goes down at any point stops the run within a minute" {
   with_servers(() => {
     Peers.down_from = each(0..13)
     began = Clock.monotonic()
-    run = run_command("")
+    run = mailmove()
     expect run.exit_code == 3 and run.stderr.contains("on the old server")
     expect Clock.monotonic() - began < 1m
   })
@@ -369,7 +370,7 @@ test "an old server that goes down at any point stops the run within a minute" {
 test "a move finishes from an old server that takes ten calls a minute" {
   with_servers(() => {
     Peers.limit = RateLimit { server: "old", calls: 10, period: 1m, has_retry_after: false }
-    expect run_command("").exit_code == 0
+    expect mailmove().exit_code == 0
     expect_in_step()
   })
 }
@@ -379,7 +380,7 @@ test "a rate limit that never lifts stops the run" {
     (server, period, has_retry_after) = (each("old", "new"), each(1s, 24h), each(false, true))
     Peers.limit = RateLimit { server, calls: 0, period, has_retry_after }
     began = Clock.monotonic()
-    run = run_command("")
+    run = mailmove()
     reason = if has_retry_after {
       " asked for a wait of {period.seconds()} "
     } else {
@@ -396,7 +397,7 @@ test "it waits as long as Retry-After asks" {
   with_servers(() => {
     Peers.limit = RateLimit { server: "old", calls: 20, period: 10m, has_retry_after: true }
     since = checkpoint()
-    expect run_command("").exit_code == 0
+    expect mailmove().exit_code == 0
     expect since.outgoing_calls("GET /mailbox").size == 5  // The last of its four is sent twice.
   })
 }
@@ -405,7 +406,7 @@ test "a copy is fetched once in a run if it has an ETag, and otherwise in every 
   with_servers(() => {
     Peers.source.has_etags = each(true, false)
     since = checkpoint()
-    expect run_command("").exit_code == 0
+    expect mailmove().exit_code == 0
     fetches = since.outgoing_calls("GET /folders/in/messages/").size
     expect fetches == if Peers.source.has_etags { 3 } else { 6 }
   })
@@ -416,7 +417,7 @@ test "an id that's used again, with the same size and date, isn't taken for the 
     Peers.source.has_etags = each(true, false)
     call = each(0..16)
     Peers.script = [(call, :delete("in", "invoice")), (call, :deliver("in", "receipt", day(3)))]
-    expect run_command("").exit_code == 0
+    expect mailmove().exit_code == 0
     expect Peers.target.summary()[2..]
       == ["invoice: day 2, read, Clients/Acme", "receipt: day 3, unread, Inbox"]
   })
@@ -427,7 +428,7 @@ test "two folders' messages with the same id and ETag aren't taken for one" {
     Peers.source.add("empty", "receipt", day(3))
     firsts = ["in", "empty"].map(id => Peers.source.folders[id].messages[0])
     expect firsts[0].id == firsts[1].id and firsts[0].version == firsts[1].version
-    expect run_command("").exit_code == 0
+    expect mailmove().exit_code == 0
     expect_in_step()
   })
 }
@@ -443,7 +444,7 @@ test "a message that's swapped for another and back isn't remembered as the othe
       (back, :delete("in", "receipt")),
       (back, :deliver("in", "invoice", day(3))),
     ]
-    expect run_command("").exit_code == 0
+    expect mailmove().exit_code == 0
     expect_in_step()
   })
 }
@@ -456,7 +457,7 @@ test "mail in a folder that's deleted and made again isn't taken for what was th
       (7, :put_folder("in", ["Inbox"])),
       (8, :deliver("in", yes, day(0))),
     ]
-    expect run_command("").exit_code == 0
+    expect mailmove().exit_code == 0
     expect_in_step()
   })
 }
@@ -467,7 +468,7 @@ test "a copy with another size or date is fetched again, even if it has the same
     Peers.source.history = Map()  // So the ETags start again.
     (contents, date) = each(("memo", day(3)), ("receipt", day(8)), ("memo", day(8)))
     Peers.script = [(13, :delete("in", "invoice")), (13, :deliver("in", contents, date))]
-    expect run_command("").exit_code == 0
+    expect mailmove().exit_code == 0
     expect Peers.source.copies_of(contents)[0].version == 1
     expect_in_step()
   })
@@ -478,7 +479,7 @@ test "a message that's deleted and later restored, with its old ETag, is copied 
   with_servers(() => {
     Peers.script = [(13, :delete("in", no)), (each(20..24), :deliver("in", no, day(5)))]
     since = checkpoint()
-    expect run_command("").exit_code == 0
+    expect mailmove().exit_code == 0
     expect since.outgoing_calls("DELETE /messages").size == 1
     expect_in_step()
   })
@@ -497,7 +498,7 @@ test "mail and labels that were already on the new server are left alone" {
       version: 0,
     }
 
-    expect run_command("").exit_code == 0
+    expect mailmove().exit_code == 0
     expect Peers.target.summary()[2..]
       == ["invoice: day 2, read, Clients/Acme + Inbox (2)", "welcome: day 9, unread, INBOX"]
   })
@@ -507,39 +508,39 @@ test "a folder isn't renamed to another label's name, when only a no-break space
   with_servers(() => {
     Peers.target.labels["system"] = "Other"
     Peers.source.put_folder("empty", ["Tax\u{a0}"])
-    expect run_command("").exit_code == 0
+    expect mailmove().exit_code == 0
     Peers.target.labels["system"] = "Tax"
     Peers.source.put_folder("empty", ["Tax"])
-    expect run_command("").exit_code == 0
+    expect mailmove().exit_code == 0
     expect Peers.target.labels.values().sorted() == ["Clients/Acme", "Inbox", "Tax", "Tax (2)"]
   })
 }
 
 test "moving a second mailbox to the same place takes nothing from the first" {
   with_servers(() => {
-    expect run_command("").exit_code == 0
+    expect mailmove().exit_code == 0
     before = Peers.target.summary()
     Peers.source = FakeOld { mailbox_id: "bo" }
     Peers.source.put_folder("in", ["Inbox"])
     Peers.source.add("in", "memo")
-    expect run_command("").exit_code == 0
+    expect mailmove().exit_code == 0
     expect Peers.target.summary() == before + ["memo: day 1, unread, Inbox (2)"]
   })
 }
 
 test "other mail under a folder's label loses that label and nothing else" {
   with_servers(() => {
-    expect run_command("").exit_code == 0
+    expect mailmove().exit_code == 0
     Peers.target.apply(:write("welcome", "Inbox", written_dates[0]))
     Peers.target.apply(:star("welcome"))
-    expect run_command("").exit_code == 0
+    expect mailmove().exit_code == 0
     expect Peers.target.summary().last() == "welcome: day 9, unread, Starred"
   })
 }
 
 test "other mail keeps its time zone and nanoseconds when it loses a folder's label" {
   with_servers(() => {
-    expect run_command("").exit_code == 0
+    expect mailmove().exit_code == 0
     date = "2026-11-05T09:30:00.123456789+01:00"
     Peers.target.messages["n1"] = NewMessage {
       contents: copy "welcome".bytes,
@@ -549,7 +550,7 @@ test "other mail keeps its time zone and nanoseconds when it loses a folder's la
       version: 0,
     }
 
-    expect run_command("").exit_code == 0
+    expect mailmove().exit_code == 0
     expect Peers.target.messages["n1"].date == date
   })
 }
@@ -559,7 +560,7 @@ test "other mail keeps its time zone and nanoseconds when it loses a folder's la
 test "a message that's starred just before it's refiled keeps its star, and is refiled later" {
   with_servers(() => {
     Peers.edits = [("PATCH", 0, :star("invoice"))]
-    run = run_command("")
+    run = mailmove()
     expect run.exit_code == 0 and run.stdout.contains("Pass 2: 0 copied, 1 updated")
     expect Peers.target.summary().last() == "invoice: day 2, read, Clients/Acme + Inbox + Starred"
   })
@@ -567,10 +568,10 @@ test "a message that's starred just before it's refiled keeps its star, and is r
 
 test "a message that's starred just before it's deleted is kept" {
   with_servers(() => {
-    expect run_command("").exit_code == 0
+    expect mailmove().exit_code == 0
     Peers.source.apply(:delete("in", yes))
     Peers.edits = [("DELETE", 0, :star(yes))]
-    expect run_command("").exit_code == 0
+    expect mailmove().exit_code == 0
     expect Peers.target.summary().has("{yes}: day 4, read, Starred")
   })
 }
@@ -578,7 +579,7 @@ test "a message that's starred just before it's deleted is kept" {
 test "a message that's deleted just before it's refiled is copied again" {
   with_servers(() => {
     Peers.edits = [("PATCH", 0, :delete("invoice"))]
-    run = run_command("")
+    run = mailmove()
     expect run.exit_code == 0 and run.stdout.contains("Pass 2: 1 copied")
     expect_in_step()
   })
@@ -586,11 +587,11 @@ test "a message that's deleted just before it's refiled is copied again" {
 
 test "a message or a label that someone else deletes first is no failure" {
   with_servers(() => {
-    expect run_command("").exit_code == 0
+    expect mailmove().exit_code == 0
     Peers.source.apply(:delete("in", yes))
     Peers.source.apply(:delete_folder("empty"))
     Peers.edits = [("DELETE", 0, :delete(yes)), ("DELETE", 1, :delete_label("100_ done"))]
-    expect run_command("").exit_code == 0
+    expect mailmove().exit_code == 0
     expect_in_step()
   })
 }
@@ -598,16 +599,16 @@ test "a message or a label that someone else deletes first is no failure" {
 // A run that has nothing to do makes 6 calls to the new server, and then 4 for the final count.
 test "it isn't done if the new server changes after the quiet pass, even if the counts agree" {
   with_servers(() => {
-    expect run_command("").exit_code == 0
+    expect mailmove().exit_code == 0
     cases: List<List<Edit>> = [
       [:delete(yes)],
       [:delete(yes), :write("welcome", "Inbox", written_dates[0])],
       [:delete_label("100_ done")],
     ]
     Peers.edits = cases[each(0..3)].map(action => ("GET", Peers.new_calls["GET"] + 6, action))
-    run = run_command("")
+    run = mailmove()
     expect run.exit_code == 1 and run.stderr.contains("some labels don't match their folders")
-    expect run_command("").exit_code == 0
+    expect mailmove().exit_code == 0
   })
 }
 
@@ -644,16 +645,16 @@ test "whatever staff do meanwhile, it ends with each label matching its folder" 
   set_time_limit(120s)
   with_servers(() => {
     Peers.source.has_etags = has_etags
-    if is_second_run { expect run_command("").exit_code == 0 }  // That leaves mail to be lost.
+    if is_second_run { expect mailmove().exit_code == 0 }  // That leaves mail to be lost.
     Peers.script = steps.map(step => (Peers.old_calls + step.call, step.action()))
-    expect run_command("--passes 30").exit_code == 0
+    expect mailmove(passes: 30).exit_code == 0
     expect_in_step()
   })
 }
 
 // Leaves every kind of change for the next run to make.
 fn move_and_then_change() {
-  expect run_command("").exit_code == 0
+  expect mailmove().exit_code == 0
   Peers.source.apply(:move("in", no, "empty"))
   Peers.source.apply(:delete("in", yes))
   Peers.source.apply(:deliver("in", "memo", day(7)))
@@ -668,7 +669,7 @@ test "however the writes of one message fail, it's named, and all other changes 
     move_and_then_change()
     contents: Text = each("memo", no, yes)
     Peers.troubled = (contents, each(0, 400, 403, 409, 500, 503))
-    run = run_command("")
+    run = mailmove()
     expect run.exit_code == 1 and run.stdout.contains("In label")
     expect run.stderr.count("mailmove: ") == 2
       and run.stderr.contains("some mail couldn't be moved")
@@ -678,7 +679,7 @@ test "however the writes of one message fail, it's named, and all other changes 
 
     others = Peers.target.summary().filter(line => not line.starts_with(contents))
     Peers.troubled = none
-    expect run_command("").exit_code == 0
+    expect mailmove().exit_code == 0
     expect_in_step()
     expect others == Peers.target.summary().filter(line => not line.starts_with(contents))
   })
@@ -689,7 +690,7 @@ test "a new server that goes down after any write stops the run within a minute"
     move_and_then_change()
     Peers.new_down_from = Peers.target.writes + each(0..7)
     began = Clock.monotonic()
-    run = run_command("")
+    run = mailmove()
     expect run.exit_code == 3 and run.stderr.contains("on the new server")
     expect Clock.monotonic() - began < 1m
   })
@@ -700,7 +701,7 @@ test "a new server that's full, or never allows a write, stops the run" {
     move_and_then_change()
     status = each(429, 507)
     Peers.troubled = (each("memo", no, yes), status)
-    run = run_command("")
+    run = mailmove()
     expect run.exit_code == 3 and run.stderr.ends_with(": {status}\n")
   })
 }
@@ -719,7 +720,7 @@ test "whatever a server's rate limit, one run makes every kind of change" (
     move_and_then_change()
     server: Text = if is_old { "old" } else { "new" }
     Peers.limit = RateLimit { server, calls, period: 1s * seconds, has_retry_after }
-    expect run_command("").exit_code == 0
+    expect mailmove().exit_code == 0
     expect_in_step()
   })
 }
@@ -759,9 +760,9 @@ test "whatever others do on the new server, nothing of theirs is harmed" (steps:
       (step.method.name.upper_ascii(), call, step.action())
     })
 
-    expect run_command("").exit_code <= 1
+    expect mailmove().exit_code <= 1
     Peers.edits = []
-    expect run_command("").exit_code == 0
+    expect mailmove().exit_code == 0
     expect_in_step()
   })
 }
@@ -770,8 +771,8 @@ test "whatever fails, it's done only if it's right, and running it again finishe
   set_time_limit(120s)
   with_servers(() => {
     if each(false, true) { move_and_then_change() }
-    if simulate(() => run_command("")).exit_code == 0 { expect_in_step() }
-    expect run_command("").exit_code == 0
+    if simulate(() => mailmove()).exit_code == 0 { expect_in_step() }
+    expect mailmove().exit_code == 0
     expect_in_step()
   })
 }
@@ -781,10 +782,10 @@ test "two runs at once, against servers that often fail, do no harm" {
   with_servers(() => {
     move_and_then_change()
     for server in ["old", "new"] { set_peer(server, :flaky(15)) }
-    _ = simulate(only: [], () => tasks.map_index(2, _ => run_command("")))
+    _ = simulate(only: [], () => tasks.map_index(2, _ => mailmove()))
 
     for server in ["old", "new"] { set_peer(server, :ok) }
-    expect run_command("").exit_code == 0
+    expect mailmove().exit_code == 0
     expect_in_step()
   })
 }
@@ -793,7 +794,7 @@ test "two runs at once, against servers that often fail, do no harm" {
 // late one, the run never hears of the memo, and can't account for it in the final count.
 test "a slow run doesn't delete new mail that another run has just copied" {
   with_servers(() => {
-    expect run_command("").exit_code == 0
+    expect mailmove().exit_code == 0
     call = each(0..13)
     Peers.slow_call = Peers.old_calls + call
     exit_codes = tasks.map([true, false], is_slow => {
@@ -803,7 +804,7 @@ test "a slow run doesn't delete new mail that another run has just copied" {
         Peers.source.apply(:deliver("in", "memo", day(7)))
       }
 
-      run_command("").exit_code
+      mailmove().exit_code
     })
 
     expect exit_codes == [if call == 12 { 1 } else { 0 }, 0]
@@ -817,16 +818,6 @@ fn rule(folder: [Text], take action: map_model.MapAction) -> MapRule {
   MapRule { folder: copy folder, action }
 }
 
-fn write_map(rules: [MapRule]) {
-  Peers.rules = copy rules
-  write_file("firm.json", "[{rules.map(entry => entry.written()).join(", ")}]")
-}
-
-fn run_with_map(rules: [MapRule], options: Str = "") -> scenarios.CommandResult {
-  write_map(rules)
-  run_command("--map firm.json {options}")
-}
-
 fn run_without_settings(story: fn()) { scenarios.run(main, autostart: false, story) }
 
 test "a map that's missing, or has an illegal name, is refused before any setting" {
@@ -836,7 +827,7 @@ test "a map that's missing, or has an illegal name, is refused before any settin
       stderr: "mailmove: \"firm.json\": no such file or folder\n",
     }
 
-    expect run_with_map([rule(["Done"], :label("100% done"))]) == scenarios.CommandResult {
+    expect mailmove(map: [rule(["Done"], :label("100% done"))]) == scenarios.CommandResult {
       exit_code: 2,
       stderr: "mailmove: firm.json: rule 1: \"100% done\" isn't a legal name for a label\n",
     }
@@ -863,9 +854,9 @@ test "a label rule renames the labels at and below its folder, and uploads nothi
   with_servers(() => {
     Peers.source.put_folder("clients", ["Clients"])
     Peers.source.put_folder("odd", ["Clients", "50% a/b"])
-    expect run_command("").exit_code == 0
+    expect mailmove().exit_code == 0
     since = checkpoint()
-    run = run_with_map([
+    run = mailmove(map: [
       rule(["Clients"], :label("Work/Customers")),
       rule(["100% done"], :label("INBOX")),
     ])
@@ -879,7 +870,7 @@ test "a label rule renames the labels at and below its folder, and uploads nothi
 test "a rule that covers no folder is noted once, in whichever pass first finds it so" {
   with_servers(() => {
     Peers.script = [(13, :delete_folder("acme"))]
-    run = run_with_map([rule(["inbox"], :label("Mail")), rule(["Clients"], :label("Customers"))])
+    run = mailmove(map: [rule(["inbox"], :label("Mail")), rule(["Clients"], :label("Customers"))])
     expect run.exit_code == 0 and run.stdout.contains("Pass 3")
     expect run.stderr == """
       mailmove: rule 1 covers no folder: inbox
@@ -901,9 +892,13 @@ test "a rule with two actions, or with an earlier rule's folder, is refused" {
     both = run_command("--map firm.json")
     expect both.exit_code == 2 and both.stdout == "" and both.stderr.contains("firm.json: rule 2: ")
 
-    again = run_with_map(
-      [rule(["Clients"], :label("Customers")), rule(["Junk"], :skip), rule(["Clients"], :skip)],
-      each("", "--preview"),
+    again = mailmove(
+      map: [
+        rule(["Clients"], :label("Customers")),
+        rule(["Junk"], :skip),
+        rule(["Clients"], :skip),
+      ],
+      preview: each(false, true),
     )
     expect again == scenarios.CommandResult {
       exit_code: 2,
@@ -916,7 +911,7 @@ test "a folder that's left out is never opened, and gives no date or read mark" 
   with_servers(() => {
     Peers.source.put_folder("keep", ["Clients", "Acme", "Keep"])
     since = checkpoint()
-    run = run_with_map([
+    run = mailmove(map: [
       rule(["Clients", "Acme", "Keep"], :label("Kept")),
       rule(["Clients"], :skip),
     ])
@@ -939,7 +934,7 @@ test "a folder that's left out is never opened, and gives no date or read mark" 
 test "a newly skipped folder's label and mail go, but only after a still pass that read the rest" {
   with_servers(() => {
     Peers.source.add("acme", "contract")
-    expect run_command("").exit_code == 0
+    expect mailmove().exit_code == 0
     before = Peers.target
 
     rules = [rule(["Clients"], :skip)]
@@ -949,10 +944,10 @@ test "a newly skipped folder's label and mail go, but only after a still pass th
       set_peer_behavior("old", Behavior { path: "/folders/empty/messages", response: :status(404) })
     }
 
-    expect run_with_map(rules, "--passes 1").exit_code == 1 and Peers.target == before
+    expect mailmove(map: rules, passes: 1).exit_code == 1 and Peers.target == before
 
     set_peer_behavior("old", Behavior {})
-    expect run_with_map(rules).exit_code == 0
+    expect mailmove(map: rules).exit_code == 0
     expect Peers.target.summary()[2..] == ["invoice: day 3, unread, Inbox"]
     expect_in_step()
   })
@@ -960,9 +955,9 @@ test "a newly skipped folder's label and mail go, but only after a still pass th
 
 test "a map that leaves out every folder is refused" {
   with_servers(() => {
-    expect run_command("").exit_code == 0
+    expect mailmove().exit_code == 0
     writes = Peers.target.writes
-    run = run_with_map([
+    run = mailmove(map: [
       rule(["Inbox"], :skip),
       rule(["Clients"], :skip),
       rule(["100% done"], :skip),
@@ -979,7 +974,7 @@ test "a map that leaves out every folder is refused" {
 
 test "two rules may name one label, as far as the file goes" {
   run_without_settings(() => {
-    run = run_with_map([
+    run = mailmove(map: [
       rule(["Sent"], :into("Sent")),
       rule(["SENT"], :into("Sent")),
       rule(["Trash", "Keep"], :label("Old/Kept")),
@@ -1048,7 +1043,7 @@ test "the firm's map files mail under the new server's Inbox and Sent" {
   with_servers(() => {
     set_up_firm()
     since = checkpoint()
-    run = run_with_map(firm_map)
+    run = mailmove(map: firm_map)
     expect run.exit_code == 0 and run.stdout.starts_with("Pass 1: 4 copied")
     expect run.stdout.ends_with(firm_table)
     expect run.stderr.count("mailmove: rule 3 covers no folder: Sent\n") == 1
@@ -1061,9 +1056,9 @@ test "the firm's map files mail under the new server's Inbox and Sent" {
 test "mail that's moved to a skipped folder leaves the shared label, which doesn't save it" {
   with_servers(() => {
     set_up_firm()
-    expect run_with_map(firm_map).exit_code == 0
+    expect mailmove(map: firm_map).exit_code == 0
     for contents in ["A", "B"] { Peers.source.apply(:move("in", contents, "junk")) }
-    run = run_with_map(firm_map)
+    run = mailmove(map: firm_map)
     expect run.exit_code == 0
     expect run.stdout.contains("INBOX             Inbox                0         0         0")
     expect Peers.target.summary() == ["A: day 1, unread, Customers/Acme"] + firm_summary[2..]
@@ -1073,10 +1068,10 @@ test "mail that's moved to a skipped folder leaves the shared label, which doesn
 test "a map that comes after a run without one uploads nothing, and removes the old labels" {
   with_servers(() => {
     set_up_firm()
-    expect run_command("").stdout.starts_with("Pass 1: 5 copied")
+    expect mailmove().stdout.starts_with("Pass 1: 5 copied")
     expect Set.of(Peers.target.labels.values()).has_all(Set.of(["INBOX (2)", "Sent Items", "Junk"]))
     since = checkpoint()
-    run = run_with_map(firm_map)
+    run = mailmove(map: firm_map)
     expect run.exit_code == 0 and run.stdout.ends_with(firm_table)
     expect since.outgoing_calls("PUT /messages").is_empty()
     expect Peers.target.summary() == firm_summary
@@ -1090,7 +1085,7 @@ test "two folders that would go into one label are refused, until one gets a lab
     set_up_firm()
     Peers.source.put_folder("sent", ["Sent"])
     before = Peers.target
-    expect run_with_map(firm_map, each("", "--preview")) == scenarios.CommandResult {
+    expect mailmove(map: firm_map, preview: each(false, true)) == scenarios.CommandResult {
       exit_code: 2,
       stderr: "mailmove: folders \"Sent Items\" and Sent would both go into the label Sent\n",
     }
@@ -1099,7 +1094,7 @@ test "two folders that would go into one label are refused, until one gets a lab
 
     var rules = firm_map
     rules[2] = rule(["Sent"], :label("Sent"))
-    run = run_with_map(rules)
+    run = mailmove(map: rules)
     expect run.exit_code == 0 and run.stdout.contains("\nSent Items        Sent   ")
     expect run.stdout.contains("\nSent              Sent (2)   ")
     expect_in_step()
@@ -1110,7 +1105,7 @@ test "two folders with one path can't go into one label either" {
   with_servers(() => {
     set_up_firm()
     Peers.source.put_folder("twin", ["INBOX"])
-    run = run_with_map(firm_map)
+    run = mailmove(map: firm_map)
     expect run.exit_code == 2 and run.stderr.contains("folders INBOX and INBOX would both go")
   })
 }
@@ -1120,7 +1115,7 @@ test "a missing label is refused for each folder that needs it, and for no idle 
     set_up_firm()
     Peers.source.apply(:delete_folder("clients"))
     before = Peers.target
-    run = run_with_map([
+    run = mailmove(map: [
       rule(["Sent Items"], :into("Sent\u{a0}")),
       rule(["Clients"], :into("Work")),
       rule(["Drafts"], :into("Drafts")),
@@ -1134,10 +1129,10 @@ test "a missing label is refused for each folder that needs it, and for no idle 
 
 test "a label that this mailbox's move or another's created can't be shared" {
   with_servers(() => {
-    expect run_command("").exit_code == 0
+    expect mailmove().exit_code == 0
     Peers.source.mailbox_id = each("ann", "bo")
     before = Peers.target
-    expect run_with_map([rule(["Inbox"], :into("INBOX"))]) == scenarios.CommandResult {
+    expect mailmove(map: [rule(["Inbox"], :into("INBOX"))]) == scenarios.CommandResult {
       exit_code: 2,
       stderr: "mailmove: folder Inbox needs the label Inbox, which a move created\n",
     }
@@ -1151,7 +1146,7 @@ test "a clash that appears during a run stops it before the next pass writes" {
   with_servers(() => {
     set_up_firm()
     Peers.script = [(16, :put_folder("sent", ["Sent"])), (16, :deliver("in", "E", day(1)))]
-    run = run_with_map(firm_map)
+    run = mailmove(map: firm_map)
     expect run.exit_code == 2 and run.stderr.contains("would both go into the label Sent")
     expect run.stdout == "Pass 1: 4 copied, 1 updated, 0 deleted, 3 labels changed.\n"
     expect Peers.target.summary() == firm_summary
@@ -1161,14 +1156,14 @@ test "a clash that appears during a run stops it before the next pass writes" {
 test "a newly shared folder keeps its own label until a still pass has read every folder" {
   with_servers(() => {
     set_up_firm()
-    expect run_command("").exit_code == 0
+    expect mailmove().exit_code == 0
     if each(true, false) {
       Peers.script = [(Peers.old_calls + 1, :mark("in", "A", false))]
     } else {
       set_peer_behavior("old", Behavior { path: "/folders/clients/", response: :status(404) })
     }
 
-    expect run_with_map(firm_map, "--passes 1").exit_code == 1
+    expect mailmove(map: firm_map, passes: 1).exit_code == 1
     expect Peers.target.summary().has("D: day 1, unread, Sent + Sent Items")
     expect Peers.target.summary().has("J: day 1, unread, Junk")
   })
@@ -1177,9 +1172,9 @@ test "a newly shared folder keeps its own label until a still pass has read ever
 test "once no folder goes into a label, it stays on the mail, and saves it" {
   with_servers(() => {
     set_up_firm()
-    expect run_with_map(firm_map).exit_code == 0
+    expect mailmove(map: firm_map).exit_code == 0
     Peers.source.apply(:delete("in", "B"))
-    expect run_with_map(firm_map[1..]).exit_code == 0
+    expect mailmove(map: firm_map[1..]).exit_code == 0
     expect Peers.target.summary()[..2]
       == ["A: day 1, unread, Customers/Acme + INBOX (2) + Inbox", firm_summary[1]]
   })
@@ -1188,11 +1183,11 @@ test "once no folder goes into a label, it stays on the mail, and saves it" {
 test "two mailboxes can go into one label, and each counts and changes only its own mail" {
   with_servers(() => {
     set_up_firm()
-    expect run_with_map(firm_map).exit_code == 0
+    expect mailmove(map: firm_map).exit_code == 0
     Peers.source = FakeOld { mailbox_id: "bo" }
     Peers.source.put_folder("in", ["INBOX"])
     Peers.source.add("in", "O")
-    run = run_with_map(firm_map)
+    run = mailmove(map: firm_map)
     expect run.exit_code == 0 and run.stdout.contains("INBOX   Inbox       1         1         1")
     expect Peers.target.summary() == firm_summary + ["O: day 1, unread, Inbox"]
   })
@@ -1204,10 +1199,10 @@ test "it isn't done if a shared label loses moved mail, or goes, after the quiet
     set_up_firm()
     Peers.source.apply(:delete("sent items", "D"))
     Peers.source.add("receipts", "E")
-    expect run_with_map(firm_map).exit_code == 0
+    expect mailmove(map: firm_map).exit_code == 0
     action = each(Edit.delete("B"), Edit.delete_label("Sent"))
     Peers.edits = [("GET", Peers.new_calls["GET"] + 9, action)]
-    run = run_with_map(firm_map)
+    run = mailmove(map: firm_map)
     expect run.exit_code == 1 and run.stderr.contains("some labels don't match their folders")
   })
 }
@@ -1218,7 +1213,7 @@ test "a preview shows each folder's label and the notes, and only lists folders 
   with_servers(() => {
     set_up_firm()
     since = checkpoint()
-    expect run_with_map(firm_map, "--preview") == scenarios.CommandResult {
+    expect mailmove(map: firm_map, preview: true) == scenarios.CommandResult {
       exit_code: 0,
       stdout: """
         Folder            Label
@@ -1242,11 +1237,11 @@ test "a preview shows each folder's label and the notes, and only lists folders 
 // A second pass would drop the number.
 test "a preview needs no map, and shows the names of a first pass" {
   with_servers(() => {
-    expect run_command("").exit_code == 0
+    expect mailmove().exit_code == 0
     Peers.source.apply(:put_folder("empty", ["Inbox"]))
     Peers.source.apply(:delete_folder("in"))
     before = Peers.target
-    run = run_command("--preview")
+    run = mailmove(preview: true)
     expect run.exit_code == 0 and Peers.target == before
     expect run.stdout == """
       Folder          Label
@@ -1260,7 +1255,7 @@ test "a preview needs no map, and shows the names of a first pass" {
 test "a preview fails if a server is down" {
   with_servers(() => {
     set_peer(each("old", "new"), :down)
-    run = run_command("--preview")
+    run = mailmove(preview: true)
     expect run.exit_code == 3 and run.stdout == ""
   })
 }
@@ -1305,11 +1300,11 @@ test "from any map to any other, a run is refused or ends in step, and a preview
     set_up_firm()
     for rules in [rules_of(first), rules_of(second)] {
       before = Peers.target
-      preview = run_with_map(rules, "--preview")
+      preview = mailmove(map: rules, preview: true)
       expect Peers.target == before
 
       since = checkpoint()
-      run = run_with_map(rules)
+      run = mailmove(map: rules)
       if Peers.should_refuse() {
         expect run.exit_code == 2 and run == preview and Peers.target == before
         continue
@@ -1351,8 +1346,8 @@ fn set_up_firm_after(earlier: EarlierRun) {
   set_up_firm()
   match earlier {
     :no_run => {}
-    :with_map => expect run_with_map(firm_map).exit_code == 0
-    :without_map => expect run_command("").exit_code == 0
+    :with_map => expect mailmove(map: firm_map).exit_code == 0
+    :without_map => expect mailmove().exit_code == 0
   }
 }
 
@@ -1364,7 +1359,7 @@ test "whatever staff do meanwhile, a run with a map ends in step" (
   with_servers(() => {
     set_up_firm_after(earlier)
     Peers.script = steps.map(step => (Peers.old_calls + step.call, step.action_in_firm()))
-    expect run_with_map(firm_map, "--passes 30").exit_code == 0
+    expect mailmove(map: firm_map, passes: 30).exit_code == 0
     expect_in_step()
   })
 }
@@ -1373,9 +1368,8 @@ test "whatever fails while a map is brought in, running it again finishes the mo
   set_time_limit(120s)
   with_servers(() => {
     set_up_firm_after(:without_map)
-    write_map(firm_map)
-    if simulate(() => run_command("--map firm.json")).exit_code == 0 { expect_in_step() }
-    expect run_with_map(firm_map).exit_code == 0 and Peers.target.summary() == firm_summary
+    if simulate(() => mailmove(map: firm_map)).exit_code == 0 { expect_in_step() }
+    expect mailmove(map: firm_map).exit_code == 0 and Peers.target.summary() == firm_summary
     expect_in_step()
   })
 }
@@ -1384,12 +1378,11 @@ test "two runs that bring in a map at once, against servers that often fail, do 
   set_time_limit(120s)
   with_servers(() => {
     set_up_firm_after(:without_map)
-    write_map(firm_map)
     for server in ["old", "new"] { set_peer(server, :flaky(15)) }
-    _ = simulate(only: [], () => tasks.map_index(2, _ => run_command("--map firm.json")))
+    _ = simulate(only: [], () => tasks.map_index(2, _ => mailmove(map: firm_map)))
 
     for server in ["old", "new"] { set_peer(server, :ok) }
-    expect run_with_map(firm_map).exit_code == 0 and Peers.target.summary() == firm_summary
+    expect mailmove(map: firm_map).exit_code == 0 and Peers.target.summary() == firm_summary
     expect_in_step()
   })
 }
@@ -1406,7 +1399,7 @@ test "a size limit has to be a whole number of at least 1, whatever the settings
 
 test "a size limit is accepted alone, and with a map and a preview" {
   run_without_settings(() => {
-    write_map([rule(["Junk"], :skip)])
+    write_file("firm.json", `[{"folder": ["Junk"], "skip": true}]`)
     run = run_command(each("--max-size 1", "--max-size 26214400 --map firm.json --preview"))
     expect run.exit_code == 2 and run.stdout == "" and run.stderr.contains("OLD_URL")
   })
@@ -1445,7 +1438,7 @@ test "copies over the size limit are left behind and named, and one of just that
   with_servers(() => {
     set_up_sizes()
     since = checkpoint()
-    expect run_command("--max-size 1000") == scenarios.CommandResult {
+    expect mailmove(max_size: 1000) == scenarios.CommandResult {
       exit_code: 4,
       stdout: """
         Pass 1: 2 copied, 0 updated, 0 deleted, 3 labels changed.
@@ -1470,11 +1463,11 @@ test "copies over the size limit are left behind and named, and one of just that
 test "copies that are left behind hold up no move or deletion" {
   with_servers(() => {
     set_up_sizes()
-    expect run_command("--max-size 1000").exit_code == 4
+    expect mailmove(max_size: 1000).exit_code == 4
     Peers.source.apply(:delete("clients", mail_c))
     Peers.source.apply(:move("in", mail_a, "clients"))
     since = checkpoint()
-    run = run_command("--max-size 1000")
+    run = mailmove(max_size: 1000)
     expect run.exit_code == 4
       and notices_in(run.stderr) == size_notices
       and run.stdout.ends_with("""
@@ -1493,8 +1486,8 @@ test "copies that are left behind hold up no move or deletion" {
 test "a higher limit moves what was left behind" {
   with_servers(() => {
     set_up_sizes()
-    expect run_command("--max-size 1000").exit_code == 4
-    run = run_command("--max-size 5000")
+    expect mailmove(max_size: 1000).exit_code == 4
+    run = mailmove(max_size: 5000)
     expect run.exit_code == 0 and run.stderr == "copied 1 from Inbox\ncopied 1 from Scans\n"
     expect run.stdout.ends_with("""
       Inbox    Inbox         2         2         2
@@ -1513,7 +1506,7 @@ const inbox_only: List<MapRule> = [rule(["Clients"], :skip), rule(["Scans"], :sk
 test "copies in folders that the map leaves out aren't named" {
   with_servers(() => {
     set_up_sizes()
-    run = run_with_map(inbox_only, "--max-size 1000")
+    run = mailmove(map: inbox_only, max_size: 1000)
     expect run.exit_code == 4 and notices_in(run.stderr) == size_notices[..1]
     expect run.stdout.ends_with("\nFinished, apart from 1 copy over the size limit.\n")
   })
@@ -1523,7 +1516,7 @@ test "if something else is wrong too, it exits with 1 and still names what was l
   with_servers(() => {
     set_up_sizes()
     Peers.troubled = (mail_a, 422)
-    run = run_with_map(inbox_only, "--max-size 1000")
+    run = mailmove(map: inbox_only, max_size: 1000)
     expect run.exit_code == 1 and notices_in(run.stderr) == size_notices[..1]
     expect run.stderr.contains("won't take message 1 of Inbox")
     expect not run.stdout.contains("Done") and not run.stdout.contains("Finished")
@@ -1533,32 +1526,32 @@ test "if something else is wrong too, it exits with 1 and still names what was l
 test "a size limit makes no difference to a preview" {
   with_servers(() => {
     set_up_sizes()
-    expect run_command("--preview --max-size 1") == run_command("--preview")
+    expect mailmove(max_size: 1, preview: true) == mailmove(preview: true)
   })
 }
 
 test "mail that was moved before the limit was given stays, and isn't called left behind" {
   with_servers(() => {
     set_up_sizes()
-    expect run_command("").exit_code == 0
+    expect mailmove().exit_code == 0
     before = Peers.target
-    expect run_command("--max-size {each(1, 1000)}") == run_command("") and Peers.target == before
+    expect mailmove(max_size: each(1, 1000)) == mailmove() and Peers.target == before
   })
 }
 
 test "such mail is still refiled and deleted, beside mail that's left behind" {
   with_servers(() => {
     set_up_sizes()
-    expect run_command("--max-size 1001").exit_code == 4
+    expect mailmove(max_size: 1001).exit_code == 4
     Peers.source.apply(:move("in", mail_b, "scans"))
     Peers.source.apply(:mark("scans", mail_b, true))
-    run = run_command("--max-size 1000")
+    run = mailmove(max_size: 1000)
     expect run.exit_code == 4 and notices_in(run.stderr) == size_notices[2..]
     expect run.stdout.contains("Scans    Scans         2         1         1")
     expect lettered_summary()[1] == "B: day 2, read, Clients + Scans"
 
     for folder in ["clients", "scans"] { Peers.source.apply(:delete(folder, mail_b)) }
-    expect run_command("--max-size 1000").exit_code == 4
+    expect mailmove(max_size: 1000).exit_code == 4
     expect lettered_summary() == ["A: day 1, unread, Inbox", "C: day 1, unread, Clients"]
   })
 }
@@ -1568,9 +1561,9 @@ test "a copy over the limit isn't fetched while all moved mail is accounted for"
     set_up_sizes()
     Peers.target.apply(:write("N", "Other", written_dates[0]))
     since = checkpoint()
-    expect run_command("--max-size 1000").exit_code == 4
+    expect mailmove(max_size: 1000).exit_code == 4
     Peers.source.apply(:move("in", mail_a, "clients"))
-    expect run_command("--max-size 1000").exit_code == 4
+    expect mailmove(max_size: 1000).exit_code == 4
     expect lettered_summary()[0] == "A: day 1, unread, Clients"
     for path in ["in/messages/2", "clients/messages/1", "scans/messages/1"] {
       expect since.outgoing_calls("GET /folders/{path}").is_empty()
@@ -1581,13 +1574,13 @@ test "a copy over the limit isn't fetched while all moved mail is accounted for"
 test "moved mail loses nothing while a copy over the limit, which may be its own, can't be fetched" {
   with_servers(() => {
     set_up_sizes()
-    expect run_command("").exit_code == 0
+    expect mailmove().exit_code == 0
     before = Peers.target
     at = each(0..3)
     path: Text =
       ["/folders/in/messages/2", "/folders/clients/messages/1", "/folders/scans/messages/1"][at]
     set_peer_behavior("old", Behavior { path, response: :status(each(404, 500)) })
-    run = run_command("--max-size 1000")
+    run = mailmove(max_size: 1000)
     expect run.exit_code == 1 and run.stderr.count("can't fetch message") == 1
     expect notices_in(run.stderr) == [size_notices[at]] and Peers.target == before
   })
@@ -1597,12 +1590,12 @@ test "moved mail loses nothing while a copy over the limit, which may be its own
 test "a copy over the limit is fetched once in a run if it has an ETag" {
   with_servers(() => {
     set_up_sizes()
-    expect run_command("--max-size 1000").exit_code == 4
+    expect mailmove(max_size: 1000).exit_code == 4
     Peers.target.apply(:star(mail_c))
     Peers.source.apply(:delete("clients", mail_c))
     Peers.source.has_etags = each(true, false)
     since = checkpoint()
-    run = run_command("--max-size 1000")
+    run = mailmove(max_size: 1000)
     expect run.exit_code == 4 and notices_in(run.stderr) == size_notices
     fetches = since.outgoing_calls("GET /folders/scans/messages/").size
     expect fetches == if Peers.source.has_etags { 1 } else { 2 }
@@ -1615,7 +1608,7 @@ test "a copy that's listed twice, as when pages shift, is named once" {
     entry = `{"id":"1","size":5000,"date":"1970-01-05T00:00:00Z","read":false}`
     body = "\{\"items\":[{entry},{entry}]}"
     set_peer_behavior("old", Behavior { path: "/folders/scans/messages", body })
-    expect notices_in(run_command("--max-size 1000").stderr) == size_notices
+    expect notices_in(mailmove(max_size: 1000).stderr) == size_notices
   })
 }
 
@@ -1624,14 +1617,9 @@ test "the list is of what the last pass found" {
   with_servers(() => {
     set_up_sizes()
     Peers.script = [(9, :delete("in", mail_b)), (9, :delete("clients", mail_b))]
-    run = run_command("--max-size 1000 --passes {each(2, 10)}")
+    run = mailmove(max_size: 1000, passes: each(2, 10))
     expect run.exit_code == 4 and notices_in(run.stderr) == size_notices[2..]
   })
-}
-
-fn run_with_limit(max_size: Int, options: Str = "") -> scenarios.CommandResult {
-  Peers.max_size = max_size
-  run_command("--max-size {max_size} {options}")
 }
 
 // These are on either side of the invoice's size and the letters'.
@@ -1646,16 +1634,16 @@ test "whatever staff do, and whatever an earlier limit was, just what's left beh
   set_time_limit(120s)
   with_servers(() => {
     Peers.source.has_etags = has_etags
-    if earlier is some(first) { expect_finished(run_with_limit(size_limits[first])) }
+    if earlier is some(first) { expect_finished(mailmove(max_size: size_limits[first])) }
     Peers.script = steps.map(step => (Peers.old_calls + step.call, step.action()))
-    expect_finished(run_with_limit(size_limits[limit], "--passes 30"))
+    expect_finished(mailmove(max_size: size_limits[limit], passes: 30))
   })
 }
 
 // B is on the new server and has to be refiled, C has to be deleted, and D isn't there.
 fn move_sizes_and_then_change() {
   set_up_sizes()
-  expect run_with_limit(1001).exit_code == 4
+  expect mailmove(max_size: 1001).exit_code == 4
   Peers.source.apply(:move("in", mail_b, "scans"))
   Peers.source.apply(:delete("clients", mail_c))
 }
@@ -1664,9 +1652,9 @@ test "whatever fails under a size limit, running it again finishes the move" {
   set_time_limit(120s)
   with_servers(() => {
     move_sizes_and_then_change()
-    run = simulate(() => run_with_limit(1000))
+    run = simulate(() => mailmove(max_size: 1000))
     if run.exit_code is 0 | 4 { expect_finished(run) }
-    expect_finished(run_with_limit(1000))
+    expect_finished(mailmove(max_size: 1000))
     expect lettered_summary() == ["A: day 1, unread, Inbox", "B: day 2, unread, Clients + Scans"]
   })
 }
@@ -1674,12 +1662,12 @@ test "whatever fails under a size limit, running it again finishes the move" {
 test "a slow run doesn't delete large mail that a run with no limit has just copied" {
   with_servers(() => {
     set_up_sizes()
-    expect run_command("--max-size 1000").exit_code == 4
+    expect mailmove(max_size: 1000).exit_code == 4
     Peers.slow_call = Peers.old_calls + each(0..9)
     since = checkpoint()
     _ = tasks.map([true, false], is_slow => {
       if not is_slow { _ = tasks.sleep(10s) }
-      run_command(if is_slow { "--max-size 1000" } else { "" })
+      if is_slow { mailmove(max_size: 1000) } else { mailmove() }
     })
 
     expect since.outgoing_calls("DELETE").is_empty()
@@ -1712,10 +1700,10 @@ test "an old mailbox that has been emptied doesn't wipe the moved mail" {
   set_time_limit(120s)
   with_servers(() => {
     set_up_folders([("Inbox", 200), ("Clients", 50)])
-    expect run_command("").exit_code == 0
+    expect mailmove().exit_code == 0
     before = Peers.target
     for name in ["Inbox", "Clients"] { Peers.source.folders[name].messages = [] }
-    run = run_command("")
+    run = mailmove()
     expect Peers.target.messages.size == 250
     expect run.exit_code == 1 and not run.stdout.contains("Done") and Peers.target == before
   })
@@ -1725,9 +1713,9 @@ test "a run holds back from a wipe, but does its other work, until it's allowed 
   set_time_limit(120s)
   with_servers(() => {
     set_up_folders([("Inbox", 200), ("Clients", 50)])
-    expect run_command("").exit_code == 0
+    expect mailmove().exit_code == 0
     set_up_folders([("Welcome", 1)])
-    first = run_command("")
+    first = mailmove()
     expect first.exit_code == 1 and first.stdout == """
       Pass 1: 1 copied, 0 updated, 0 deleted, 1 label changed.
 
@@ -1740,12 +1728,11 @@ test "a run holds back from a wipe, but does its other work, until it's allowed 
       + "pass deleted nothing. If they should go, run it with --allow-deletions\n"
     expect first.stderr == "copied 1 from Welcome\n{notice}"
 
-    second = run_command("")
+    second = mailmove()
     expect second.exit_code == 1 and second.stderr == notice
     expect held_under("Inbox") == 200 and held_under("Clients") == 50
 
-    Peers.allows_deletions = true
-    third = run_command("--allow-deletions")
+    third = mailmove(allow_deletions: true)
     expect third.exit_code == 0 and third.stdout.contains("Done")
     expect third.stdout.starts_with("Pass 1: 0 copied, 0 updated, 250 deleted, 2 labels changed.")
     expect Peers.target.labels.values() == ["Welcome"] and Peers.target.messages.size == 1
@@ -1757,50 +1744,50 @@ test "half of the moved mail, or 19 messages, are still deleted, and one more is
     (moved, gone, deleted, exit_code) =
       each((40, 20, 20, 0), (40, 21, 0, 1), (19, 19, 19, 0), (20, 20, 0, 1))
     set_up_folders([("Inbox", moved)])
-    expect run_command("").exit_code == 0
+    expect mailmove().exit_code == 0
     for i in 0..gone { Peers.source.apply(:delete("Inbox", "Inbox {i}")) }
-    expect run_command("").exit_code == exit_code and held_under("Inbox") == moved - deleted
+    expect mailmove().exit_code == exit_code and held_under("Inbox") == moved - deleted
   })
 }
 
 test "mail that's all moved to another folder isn't a wipe" {
   with_servers(() => {
     set_up_folders([("Inbox", 40), ("Archive", 0)])
-    expect run_command("").exit_code == 0
+    expect mailmove().exit_code == 0
     for i in 0..40 { Peers.source.apply(:move("Inbox", "Inbox {i}", "Archive")) }
-    expect run_command("").exit_code == 0 and held_under("Archive") == 40
+    expect mailmove().exit_code == 0 and held_under("Archive") == 40
   })
 }
 
 test "a skip rule that would delete most of the moved mail is held back too" {
   with_servers(() => {
     set_up_folders([("Junk", 30), ("Inbox", 10)])
-    expect run_command("").exit_code == 0
+    expect mailmove().exit_code == 0
     before = Peers.target
-    expect run_with_map([rule(["Junk"], :skip)]).exit_code == 1 and Peers.target == before
+    expect mailmove(map: [rule(["Junk"], :skip)]).exit_code == 1 and Peers.target == before
   })
 }
 
 test "--allow-deletions deletes nothing while a folder can't be read" {
   with_servers(() => {
     set_up_folders([("Inbox", 30), ("Clients", 1)])
-    expect run_command("").exit_code == 0
+    expect mailmove().exit_code == 0
     before = Peers.target
     Peers.source.folders["Inbox"].messages = []
     set_peer_behavior("old", Behavior { path: "/folders/Clients/", response: :status(404) })
-    expect run_command("--allow-deletions").exit_code == 1 and Peers.target == before
+    expect mailmove(allow_deletions: true).exit_code == 1 and Peers.target == before
   })
 }
 
 test "a run that holds back names the copies over the size limit first, as does the next" {
   with_servers(() => {
     set_up_folders([("Inbox", 30)])
-    expect run_command("").exit_code == 0
+    expect mailmove().exit_code == 0
     for i in 0..25 { Peers.source.apply(:delete("Inbox", "Inbox {i}")) }
     Peers.source.add("Inbox", "L".repeat(5000))
     notice = "mailmove: over the size limit: message 1 of Inbox, dated {day(1)}, 5000 bytes\n"
 
-    first = run_with_limit(1000)
+    first = mailmove(max_size: 1000)
     expect first.exit_code == 1 and first.stdout == """
       Pass 1: 0 copied, 0 updated, 0 deleted, 0 labels changed.
 
@@ -1811,8 +1798,7 @@ test "a run that holds back names the copies over the size limit first, as does 
       """
     expect first.stderr.starts_with("{notice}mailmove: not finished: 25 of the 30 moved messages")
 
-    Peers.allows_deletions = true
-    second = run_with_limit(1000, "--allow-deletions")
+    second = mailmove(max_size: 1000, allow_deletions: true)
     expect second.exit_code == 4 and second.stderr == notice
     expect second.stdout.starts_with("Pass 1: 0 copied, 0 updated, 25 deleted")
     expect second.stdout.contains("\nInbox   Inbox       6         5         5\n")
@@ -1852,7 +1838,7 @@ test "however moved mail goes, it's deleted unless it's 20 or more and over half
   set_time_limit(120s)
   with_servers(() => {
     set_up_folders([("Inbox", loss.kept), ("Old", loss.lost + loss.starred)])
-    expect run_command("").exit_code == 0
+    expect mailmove().exit_code == 0
     for i in 0..loss.starred { Peers.target.apply(:star("Old {i}")) }
     for _ in 0..loss.others { Peers.target.apply(:write("N", "Other", written_dates[0])) }
     fill("Inbox", loss.arrived, "new")
@@ -1860,7 +1846,7 @@ test "however moved mail goes, it's deleted unless it's 20 or more and over half
     if loss.kind is :folder_deleted { Peers.source.apply(:delete_folder("Old")) }
 
     since = checkpoint()
-    run = run_with_map(if loss.kind is :skipped { [rule(["Old"], :skip)] } else { [] })
+    run = mailmove(map: if loss.kind is :skipped { [rule(["Old"], :skip)] } else { [] })
     rest = loss.starred + loss.kept + loss.arrived
     if loss.lost < 20 or loss.lost <= rest {
       expect run.exit_code == 0
@@ -1884,7 +1870,7 @@ test "one 503 is tried again, even beside 200 messages that can't be fetched" {
     set_up_folders([("Archive", 200), ("Inbox", 10)])
     blip = Trouble { prefix: "old GET /mailbox", status: 503, spared: 99, times: 1 }
     Peers.troubles = [damaged_archive, blip]
-    run = run_command("")
+    run = mailmove()
     expect run.exit_code == 1 and held_under("Inbox") == 10
     expect run.stderr.count("can't fetch message") == 200
   })
@@ -1915,7 +1901,7 @@ test "however others have fared, each call gets its five tries" (
       Trouble { prefix: damaged, status: 500, times: 5 * 60 },
       Trouble { prefix: check, status, spared: 59 - spared, times },
     ]
-    run = run_command("--passes 1")
+    run = mailmove(passes: 1)
     expect run.exit_code == 1 and run.stderr.count(" of Archive") == 60
     expect held_under("Archive") == 0 and held_under("Inbox") == 2
   })
@@ -1938,7 +1924,7 @@ test "a wait of 15 minutes or more stops the run at once, and no more calls are 
     Peers.troubles = [Trouble { prefix, status, wait }]
     began = Clock.monotonic()
     since = checkpoint()
-    run = run_command("")
+    run = mailmove()
     expect since.outgoing_calls("GET /folders/Inbox/messages/").size <= 8
     expect since.outgoing_calls("GET /mailbox").size == 1
     expect since.outgoing_calls("GET /labels").size == 1
@@ -1954,7 +1940,7 @@ test "one long wait stops the run, even though the other calls would work" {
     Peers.troubles = [
       Trouble { prefix: each(any_fetch, any_upload), status: 503, spared: 20, times: 1, wait: 900 },
     ]
-    expect run_command("").exit_code == 3 and Peers.troubles[0].seen <= 20 + 8
+    expect mailmove().exit_code == 3 and Peers.troubles[0].seen <= 20 + 8
   })
 }
 
@@ -1963,7 +1949,7 @@ test "a 429 with no wait, or a 500 with a long one, only holds up its own messag
     set_up_folders([("Archive", 1), ("Inbox", 1)])
     (status, wait): (Int, Int?) = each((429, none), (500, 3600))
     Peers.troubles = [Trouble { ..damaged_archive, status, wait }]
-    run = run_command("")
+    run = mailmove()
     expect run.exit_code == 1 and run.stderr.contains("can't fetch message 1 of Archive")
     expect held_under("Inbox") == 1
   })
@@ -1975,7 +1961,7 @@ test "a 503 that asks for ten minutes is waited out" {
     set_up_folders([("Inbox", 200)])
     Peers.troubles = [Trouble { prefix: any_fetch, status: 503, wait: 600, counts_down: true }]
     since = checkpoint()
-    run = run_command("")
+    run = mailmove()
     expect since.outgoing_calls("GET /folders/Inbox/messages/").size == 8 + 200
     expect run.exit_code == 0 and run.stdout.contains("Done")
   })
@@ -1985,7 +1971,7 @@ test "a 503 that asks for ten minutes is waited out" {
 test "a 503 uses up a try, even with a Retry-After" {
   with_servers(() => {
     Peers.troubles = [Trouble { prefix: "old GET /mailbox", status: 503, wait: 2 }]
-    expect run_command("") == scenarios.CommandResult {
+    expect mailmove() == scenarios.CommandResult {
       exit_code: 3,
       stderr: "mailmove: can't read the mailbox on the old server: the peer responded with 503\n",
     }
@@ -2002,7 +1988,7 @@ test "a 429 is waited out even if its error page is larger than the message" {
       Trouble { prefix: any_fetch, status: 429, times: 1, page_size: 8000, wait: 20 },
     ]
     began = Clock.monotonic()
-    expect run_command("").exit_code == 0 and Clock.monotonic() - began >= 20s
+    expect mailmove().exit_code == 0 and Clock.monotonic() - began >= 20s
   })
 }
 
@@ -2011,7 +1997,7 @@ test "a wait is seen even if its error page only claims to be gzipped" {
     headers: List<(Text, Text)> = [("retry-after", "900"), ("content-encoding", "gzip")]
     response: scenarios.PeerResponse = :status(each(429, 503))
     set_peer_behavior("old", Behavior { path: "/folders", response, headers, body: "Busy" })
-    run = run_command("")
+    run = mailmove()
     expect run.exit_code == 3 and run.stderr.contains("a wait of 900 seconds")
   })
 }
@@ -2051,7 +2037,7 @@ test "any call waits as it's told, unless that comes to 15 minutes in all" (refu
   with_servers(() => {
     move_and_then_change()
     Peers.troubles = [refusals.trouble()]
-    run = run_command("")
+    run = mailmove()
     if refusals.seconds() * refusals.times < 900 {
       expect run.exit_code == 0
       expect_in_step()
@@ -2067,7 +2053,7 @@ test "a call that has used up its tries isn't repeated too soon by the next pass
     move_and_then_change()
     prefix = call_kinds[each(2, 3, 7, 8, 9)]
     Peers.troubles = [Trouble { prefix, status: 503, times: 5, wait: 100 }]
-    run = run_command("")
+    run = mailmove()
     expect run.exit_code == 0 and Peers.troubles[0].seen > 5
     expect_in_step()
   })
@@ -2084,7 +2070,7 @@ test "a call that one task was told to wait with isn't made by another" {
       Trouble { prefix: damaged, status: 500 },
       Trouble { prefix: copy check, status: each(429, 503), spared: 1, times: 1, wait: 60 },
     ]
-    run = run_command("--passes 1")
+    run = mailmove(passes: 1)
     expect run.exit_code == 1 and run.stderr.count(" of Inbox") == 2
   })
 }
@@ -2104,7 +2090,7 @@ test "eight large messages are moved over a slow line within five minutes" {
     Peers.source.has_etags = each(true, false)
     set_peer_behavior("old", Behavior { path: "/folders/Inbox/messages/", send_duration: 128s })
     began = Clock.monotonic()
-    run = run_command("")
+    run = mailmove()
     expect run.exit_code == 0 and held_under("Inbox") == 8
     expect Clock.monotonic() - began < 5m
   })
@@ -2135,7 +2121,7 @@ test "10,000 bytes a second in all are enough for any messages, in either direct
     }
 
     since = checkpoint()
-    expect run_command("").exit_code == 0 and held_under("Inbox") == count
+    expect mailmove().exit_code == 0 and held_under("Inbox") == count
     expect since.outgoing_calls("GET /folders/Inbox/messages/").size == count
     expect since.outgoing_calls("PUT /messages/").size == count
   })
@@ -2147,7 +2133,7 @@ test "10,000 bytes a second are enough for a long page of a list" {
     (server, path): (Str, Text) = each(("old", "/folders/Inbox/messages"), ("new", "/messages"))
     body = `{"items":[]}`.pad_start(1_000_000)
     set_peer_behavior(server, Behavior { path, body, send_duration: 100s })
-    expect run_command("").exit_code == 0
+    expect mailmove().exit_code == 0
   })
 }
 
@@ -2165,7 +2151,7 @@ test "a lone transfer that stalls or only trickles is given up after its own tim
     )
     set_peer_behavior(server, behavior)
     began = Clock.monotonic()
-    expect run_command("--passes 1").exit_code == 1 and held_under("Inbox") == 0
+    expect mailmove(passes: 1).exit_code == 1 and held_under("Inbox") == 0
     expect limit * 5 <= Clock.monotonic() - began <= limit * 5 + 8s
   })
 }
@@ -2176,7 +2162,7 @@ test "a fetch that stalls gets no more time for having had others beside it" {
     fill_with_size("Inbox", 8, 400_000)
     set_peer_behavior("old", Behavior { path: "/folders/Inbox/messages/1", response: :stall })
     began = Clock.monotonic()
-    expect run_command("--passes 1").exit_code == 1 and held_under("Inbox") == 7
+    expect mailmove(passes: 1).exit_code == 1 and held_under("Inbox") == 7
     expect Clock.monotonic() - began <= 100s * 5 + 8s
   })
 }
@@ -2218,15 +2204,15 @@ test "a subfolder's label is below its own parent's, in a preview and a run" {
       names = names[..4] + ["Memos", names[5], "Inbox", "Inbox/Receipts"]
     }
 
-    expect names_in_preview(run_with_map(rules, "--preview").stdout) == names
-    expect run_with_map(rules).exit_code == 0 and names_on_server() == names
+    expect names_in_preview(mailmove(map: rules, preview: true).stdout) == names
+    expect mailmove(map: rules).exit_code == 0 and names_on_server() == names
   })
 }
 
 test "of two names that clash, the first listed is plain, wherever their ancestors are listed" {
   with_servers(() => {
     set_up_tree(["Work > Tax", "Tax", "Work", "ACME > Bills", "Acme > Bills", "ACME"])
-    expect run_with_map([rule(["Tax"], :label("Work/Tax"))]).exit_code == 0
+    expect mailmove(map: [rule(["Tax"], :label("Work/Tax"))]).exit_code == 0
     expect names_on_server()
       == ["Work/Tax", "Work/Tax (2)", "Work", "ACME/Bills", "Acme/Bills (2)", "ACME"]
   })
@@ -2236,7 +2222,7 @@ test "the first of two folders with one path is the ancestor, and one with an em
   with_servers(() => {
     set_up_tree(["Work > Tax", "Work", "Work"])
     Peers.source.put_folder("root", [])
-    expect run_command("").exit_code == 0
+    expect mailmove().exit_code == 0
     expect names_on_server() == ["Work/Tax", "Work", "Work (2)", "_"]
   })
 }
@@ -2244,11 +2230,11 @@ test "the first of two folders with one path is the ancestor, and one with an em
 test "labels that an earlier version misnamed are renamed, and nothing is uploaded" {
   with_servers(() => {
     set_up_tree(["Acme", "ACME", "ACME > Bills", "Acme > Bills"])
-    expect run_command("").exit_code == 0
+    expect mailmove().exit_code == 0
     Peers.target.labels[Owner("ann").label_id("f2")] = "ACME/Bills"
     Peers.target.labels[Owner("ann").label_id("f3")] = "Acme/Bills (2)"
     since = checkpoint()
-    expect run_command("").exit_code == 0 and since.outgoing_calls("PUT /messages").is_empty()
+    expect mailmove().exit_code == 0 and since.outgoing_calls("PUT /messages").is_empty()
     expect names_on_server() == ["Acme", "ACME (2)", "ACME (2)/Bills", "Acme/Bills"]
   })
 }
@@ -2256,11 +2242,11 @@ test "labels that an earlier version misnamed are renamed, and nothing is upload
 test "once a clashing folder is deleted, a label and those below it drop their number" {
   with_servers(() => {
     set_up_tree(["Acme", "ACME", "ACME > Bills"])
-    expect run_command("").exit_code == 0
+    expect mailmove().exit_code == 0
     expect names_on_server() == ["Acme", "ACME (2)", "ACME (2)/Bills"]
     Peers.source.apply(:delete_folder("f0"))
     since = checkpoint()
-    run = run_command("")
+    run = mailmove()
     expect run.exit_code == 0 and run.stdout.contains("Done") and run.stdout.starts_with("""
       Pass 1: 0 copied, 0 updated, 1 deleted, 1 label changed.
       Pass 2: 0 copied, 0 updated, 0 deleted, 2 labels changed.
@@ -2306,13 +2292,13 @@ test "in any tree, with any map, a label's name builds on its nearest listed anc
       set_up_tree(paths.map(path => path.join(" > ")))
       rules =
         Map.of(drawn_rules.map(drawn => drawn.in_tree(paths)), one => (one.folder, one)).values()
-      preview = run_with_map(rules, "--preview")
+      preview = mailmove(map: rules, preview: true)
       expect preview.exit_code == if Peers.should_refuse() { 2 } else { 0 }
       if preview.exit_code == 2 { continue }
 
-      expect run_with_map(rules, "--passes 1").exit_code <= 1
+      expect mailmove(map: rules, passes: 1).exit_code <= 1
       expect names_on_server() == names_in_preview(preview.stdout)
-      expect run_with_map(rules).exit_code == 0
+      expect mailmove(map: rules).exit_code == 0
       expect_in_step()
     }
   })
