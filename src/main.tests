@@ -10,7 +10,8 @@ import ./testing/fake_new { Edit, FakeNew, NewMessage }
 import ./testing/fake_old { Action, FakeOld, day }
 import ./testing/map_model { MapRule }
 import ./testing/model { expect_finished, expect_in_step, names_on_server, notices_in }
-import ./testing/servers { RateLimit, Servers, Trouble }
+import ./testing/servers { Servers }
+import ./testing/troubles { RetryAfter, Trouble, failing_writes, rate_limit }
 
 const yes = "Message-ID: <1@x>\r\n\r\nyes"
 const no = "Message-ID: <1@x>\r\n\r\nno!"
@@ -234,7 +235,7 @@ test "a message that the new server refuses is named, and the rest are moved" {
 test "a message that always gets a 500 from the new server doesn't hold up later folders" {
   with_servers(() => {
     Peers.source.add("empty", "memo")
-    Peers.troubled = (yes, 500)
+    Peers.troubles = failing_writes(yes, 500)
     run = mailmove()
     expect Peers.target.summary().has("memo: day 1, unread, 100_ done")
     expect run.exit_code == 1 and run.stderr.contains("message 2 of Inbox")
@@ -359,7 +360,7 @@ test "a server that's down stops the run" {
 
 test "an old server that goes down at any point stops the run within a minute" {
   with_servers(() => {
-    Peers.down_from = each(0..13)
+    Peers.troubles = [Trouble { prefix: "old", status: 503, spared: each(0..13) }]
     began = Clock.monotonic()
     run = mailmove()
     expect run.exit_code == 3 and run.stderr.contains("on the old server")
@@ -369,7 +370,7 @@ test "an old server that goes down at any point stops the run within a minute" {
 
 test "a move finishes from an old server that takes ten calls a minute" {
   with_servers(() => {
-    Peers.limit = RateLimit { server: "old", calls: 10, period: 1m, has_retry_after: false }
+    Peers.troubles = [rate_limit("old", calls: 10, period: 1m, has_retry_after: false)]
     expect mailmove().exit_code == 0
     expect_in_step()
   })
@@ -378,7 +379,7 @@ test "a move finishes from an old server that takes ten calls a minute" {
 test "a rate limit that never lifts stops the run" {
   with_servers(() => {
     (server, period, has_retry_after) = (each("old", "new"), each(1s, 24h), each(false, true))
-    Peers.limit = RateLimit { server, calls: 0, period, has_retry_after }
+    Peers.troubles = [rate_limit(server, 0, period, has_retry_after)]
     began = Clock.monotonic()
     run = mailmove()
     reason = if has_retry_after {
@@ -395,7 +396,7 @@ test "a rate limit that never lifts stops the run" {
 // The run has 21 calls to make.
 test "it waits as long as Retry-After asks" {
   with_servers(() => {
-    Peers.limit = RateLimit { server: "old", calls: 20, period: 10m, has_retry_after: true }
+    Peers.troubles = [rate_limit("old", calls: 20, period: 10m, has_retry_after: true)]
     since = checkpoint()
     expect mailmove().exit_code == 0
     expect since.outgoing_calls("GET /mailbox").size == 5  // The last of its four is sent twice.
@@ -668,7 +669,7 @@ test "however the writes of one message fail, it's named, and all other changes 
   with_servers(() => {
     move_and_then_change()
     contents: Text = each("memo", no, yes)
-    Peers.troubled = (contents, each(0, 400, 403, 409, 500, 503))
+    Peers.troubles = failing_writes(contents, each(0, 400, 403, 409, 500, 503))
     run = mailmove()
     expect run.exit_code == 1 and run.stdout.contains("In label")
     expect run.stderr.count("mailmove: ") == 2
@@ -678,17 +679,22 @@ test "however the writes of one message fail, it's named, and all other changes 
     )
 
     others = Peers.target.summary().filter(line => not line.starts_with(contents))
-    Peers.troubled = none
+    Peers.troubles = []
     expect mailmove().exit_code == 0
     expect_in_step()
     expect others == Peers.target.summary().filter(line => not line.starts_with(contents))
   })
 }
 
-test "a new server that goes down after any write stops the run within a minute" {
+// All that the run after `move_and_then_change` makes, up to the end of its final count.
+const new_calls_to_catch_up = 20
+
+test "a new server that goes down at any point stops the run within a minute" {
   with_servers(() => {
     move_and_then_change()
-    Peers.new_down_from = Peers.target.writes + each(0..7)
+    Peers.troubles = [
+      Trouble { prefix: "new", status: 503, spared: each(0..new_calls_to_catch_up) },
+    ]
     began = Clock.monotonic()
     run = mailmove()
     expect run.exit_code == 3 and run.stderr.contains("on the new server")
@@ -700,7 +706,7 @@ test "a new server that's full, or never allows a write, stops the run" {
   with_servers(() => {
     move_and_then_change()
     status = each(429, 507)
-    Peers.troubled = (each("memo", no, yes), status)
+    Peers.troubles = failing_writes(each("memo", no, yes), status)
     run = mailmove()
     expect run.exit_code == 3 and run.stderr.ends_with(": {status}\n")
   })
@@ -719,7 +725,7 @@ test "whatever a server's rate limit, one run makes every kind of change" (
   with_servers(() => {
     move_and_then_change()
     server: Text = if is_old { "old" } else { "new" }
-    Peers.limit = RateLimit { server, calls, period: 1s * seconds, has_retry_after }
+    Peers.troubles = [rate_limit(server, calls, 1s * seconds, has_retry_after)]
     expect mailmove().exit_code == 0
     expect_in_step()
   })
@@ -1515,7 +1521,7 @@ test "copies in folders that the map leaves out aren't named" {
 test "if something else is wrong too, it exits with 1 and still names what was left behind" {
   with_servers(() => {
     set_up_sizes()
-    Peers.troubled = (mail_a, 422)
+    Peers.troubles = failing_writes(mail_a, 422)
     run = mailmove(map: inbox_only, max_size: 1000)
     expect run.exit_code == 1 and notices_in(run.stderr) == size_notices[..1]
     expect run.stderr.contains("won't take message 1 of Inbox")
@@ -1868,7 +1874,7 @@ test "one 503 is tried again, even beside 200 messages that can't be fetched" {
   set_time_limit(120s)
   with_servers(() => {
     set_up_folders([("Archive", 200), ("Inbox", 10)])
-    blip = Trouble { prefix: "old GET /mailbox", status: 503, spared: 99, times: 1 }
+    blip = Trouble { prefix: "old GET /mailbox", status: 503, spared: 99, lasts: :times(1) }
     Peers.troubles = [damaged_archive, blip]
     run = mailmove()
     expect run.exit_code == 1 and held_under("Inbox") == 10
@@ -1898,8 +1904,8 @@ test "however others have fared, each call gets its five tries" (
 
     status = [500, 502, 503, 504][kind]
     Peers.troubles = [
-      Trouble { prefix: damaged, status: 500, times: 5 * 60 },
-      Trouble { prefix: check, status, spared: 59 - spared, times },
+      Trouble { prefix: damaged, status: 500, lasts: :times(5 * 60) },
+      Trouble { prefix: check, status, spared: 59 - spared, lasts: :times(times) },
     ]
     run = mailmove(passes: 1)
     expect run.exit_code == 1 and run.stderr.count(" of Archive") == 60
@@ -1921,7 +1927,7 @@ test "a wait of 15 minutes or more stops the run at once, and no more calls are 
       (any_upload, 503, 3600),
       (any_upload, 429, 100_000),
     )
-    Peers.troubles = [Trouble { prefix, status, wait }]
+    Peers.troubles = [Trouble { prefix, status, retry_after: :seconds(wait) }]
     began = Clock.monotonic()
     since = checkpoint()
     run = mailmove()
@@ -1938,7 +1944,13 @@ test "one long wait stops the run, even though the other calls would work" {
   with_servers(() => {
     set_up_folders([("Inbox", 100)])
     Peers.troubles = [
-      Trouble { prefix: each(any_fetch, any_upload), status: 503, spared: 20, times: 1, wait: 900 },
+      Trouble {
+        prefix: each(any_fetch, any_upload),
+        status: 503,
+        spared: 20,
+        lasts: :times(1),
+        retry_after: :seconds(900),
+      },
     ]
     expect mailmove().exit_code == 3 and Peers.troubles[0].seen <= 20 + 8
   })
@@ -1947,8 +1959,8 @@ test "one long wait stops the run, even though the other calls would work" {
 test "a 429 with no wait, or a 500 with a long one, only holds up its own message" {
   with_servers(() => {
     set_up_folders([("Archive", 1), ("Inbox", 1)])
-    (status, wait): (Int, Int?) = each((429, none), (500, 3600))
-    Peers.troubles = [Trouble { ..damaged_archive, status, wait }]
+    (status, retry_after): (Int, RetryAfter) = each((429, :absent), (500, :seconds(3600)))
+    Peers.troubles = [Trouble { ..damaged_archive, status, retry_after }]
     run = mailmove()
     expect run.exit_code == 1 and run.stderr.contains("can't fetch message 1 of Archive")
     expect held_under("Inbox") == 1
@@ -1959,7 +1971,9 @@ test "a 503 that asks for ten minutes is waited out" {
   set_time_limit(120s)
   with_servers(() => {
     set_up_folders([("Inbox", 200)])
-    Peers.troubles = [Trouble { prefix: any_fetch, status: 503, wait: 600, counts_down: true }]
+    Peers.troubles = [
+      Trouble { prefix: any_fetch, status: 503, lasts: :period(10m), retry_after: :rest_of_period },
+    ]
     since = checkpoint()
     run = mailmove()
     expect since.outgoing_calls("GET /folders/Inbox/messages/").size == 8 + 200
@@ -1970,7 +1984,7 @@ test "a 503 that asks for ten minutes is waited out" {
 // The fake checks that each try comes two seconds or more after the last.
 test "a 503 uses up a try, even with a Retry-After" {
   with_servers(() => {
-    Peers.troubles = [Trouble { prefix: "old GET /mailbox", status: 503, wait: 2 }]
+    Peers.troubles = [Trouble { prefix: "old GET /mailbox", status: 503, retry_after: :seconds(2) }]
     expect mailmove() == scenarios.CommandResult {
       exit_code: 3,
       stderr: "mailmove: can't read the mailbox on the old server: the peer responded with 503\n",
@@ -1985,7 +1999,13 @@ test "a 429 is waited out even if its error page is larger than the message" {
     set_up_folders([("Inbox", 0)])
     Peers.source.add("Inbox", "m".repeat(2000))
     Peers.troubles = [
-      Trouble { prefix: any_fetch, status: 429, times: 1, page_size: 8000, wait: 20 },
+      Trouble {
+        prefix: any_fetch,
+        status: 429,
+        lasts: :times(1),
+        retry_after: :seconds(20),
+        page_size: 8000,
+      },
     ]
     began = Clock.monotonic()
     expect mailmove().exit_code == 0 and Clock.monotonic() - began >= 20s
@@ -2026,9 +2046,9 @@ fn Refusals.trouble(self) -> Trouble {
   Trouble {
     prefix: call_kinds[@kind],
     status: if @is_429 { 429 } else { 503 },
-    times: @times,
+    lasts: :times(@times),
     page_size: if @has_page { 8000 } else { 0 },
-    wait: @seconds(),
+    retry_after: :seconds(@seconds()),
   }
 }
 
@@ -2052,7 +2072,7 @@ test "a call that has used up its tries isn't repeated too soon by the next pass
   with_servers(() => {
     move_and_then_change()
     prefix = call_kinds[each(2, 3, 7, 8, 9)]
-    Peers.troubles = [Trouble { prefix, status: 503, times: 5, wait: 100 }]
+    Peers.troubles = [Trouble { prefix, status: 503, lasts: :times(5), retry_after: :seconds(100) }]
     run = mailmove()
     expect run.exit_code == 0 and Peers.troubles[0].seen > 5
     expect_in_step()
@@ -2066,9 +2086,15 @@ test "a call that one task was told to wait with isn't made by another" {
     set_up_folders([("Inbox", 2)])
     (damaged, check) = each((any_fetch, "old GET /mailbox"), (any_upload, "new GET /labels"))
     Peers.troubles = [
-      Trouble { prefix: damaged, status: 403, times: 1 },
+      Trouble { prefix: damaged, status: 403, lasts: :times(1) },
       Trouble { prefix: damaged, status: 500 },
-      Trouble { prefix: copy check, status: each(429, 503), spared: 1, times: 1, wait: 60 },
+      Trouble {
+        prefix: copy check,
+        status: each(429, 503),
+        spared: 1,
+        lasts: :times(1),
+        retry_after: :seconds(60),
+      },
     ]
     run = mailmove(passes: 1)
     expect run.exit_code == 1 and run.stderr.count(" of Inbox") == 2

@@ -4,71 +4,11 @@ import server/scenarios { FakeResponse, PeerRequest, Peers }
 import ./fake_new { Edit, FakeNew, NewMessage }
 import ./fake_old { Action, FakeOld }
 import ./map_model { Goal, MapRule }
-
-// A server answers only this many `calls` in each `period`, and the others get a 429.
-pub data RateLimit {
-  server: Text,
-  calls: Int,
-  period: Duration,
-  has_retry_after: Bool,
-  period_end: Moment = Moment.epoch(),
-  used: Int = 0,
-}
-
-fn RateLimit.refusal(edit self, server: Str) -> FakeResponse? {
-  if server != @server { return none }
-  now = Clock.now()
-  if now >= @period_end {
-    @period_end = now + @period
-    @used = 0
-  }
-
-  @used += 1
-  if @used <= @calls { return none }
-  var refusal = FakeResponse { status: 429 }
-  if @has_retry_after {
-    refusal.headers.push(("retry-after", "{(@period_end - now).micros().ceil_div(1_000_000)}"))
-  }
-
-  refusal
-}
-
-// The calls that begin with `prefix`, as in "old GET /mailbox", get this status. That starts after
-// `spared` of them, and ends once it has happened so many `times`. The answer has an error page of
-// `page_size` bytes, and `wait` as its Retry-After. If it `counts_down`, that has the seconds that
-// are left, and the trouble ends with them.
-pub data Trouble {
-  prefix: Text,
-  status: Int,
-  spared: Int = 0,
-  times: Int? = none,
-  page_size: Size = 0,
-  wait: Int? = none,
-  counts_down: Bool = false,
-  seen: Int = 0,
-  began: Moment? = none,
-}
-
-fn Trouble.response(edit self, call: Str) -> FakeResponse? {
-  if not call.starts_with(@prefix) { return none }
-  @seen += 1
-  if @seen <= @spared or (@times is some(times) and @seen > @spared + times) { return none }
-  var response = FakeResponse { status: @status, body: "x".repeat(@page_size) }
-  wait = @wait else return response
-
-  began = @began else Clock.now()
-  @began = began
-  left = if @counts_down { wait - (Clock.now() - began).seconds() } else { wait }
-  if @counts_down and left <= 0 { return none }
-  response.headers.push(("retry-after", "{left}"))
-  response
-}
+import ./troubles { Trouble }
 
 // Staff take each action in `script` just before the old server answers its call of that number.
-// The answer to `slow_call` takes 30 s to arrive, and every call from `down_from` on gets a 503.
-// So does every call to the new server, once it has had `new_down_from` writes.
+// The answer to `slow_call` takes 30 s to arrive.
 // Each of `edits` comes just before the new server answers the call with that method and number.
-// Every write of the message that has `troubled`'s contents gets its status, or no answer for 0.
 // `made_for` says which old mailbox each label and message was created for, by its id.
 // `rules` is the map that the program is being run with, and `max_size` its size limit.
 // `deleted` counts the messages that have been deleted since a pass last listed the folders.
@@ -79,12 +19,8 @@ pub shared data Servers {
   script: List<(Int, Action)> = [],
   old_calls: Int = 0,
   slow_call: Int? = none,
-  down_from: Int? = none,
-  new_down_from: Int? = none,
-  limit: RateLimit? = none,
   troubles: List<Trouble> = [],
   edits: List<(Text, Int, Edit)> = [],
-  troubled: (Text, Int)? = none,
   new_calls: Map<Text, Int> = Map(),
   made_for: Map<Text, Text> = Map(),
   rules: List<MapRule> = [],
@@ -184,10 +120,6 @@ fn Servers.count_deletion(edit self) {
 }
 
 fn Servers.respond_as_new(edit self, request: PeerRequest) -> FakeResponse {
-  if @new_down_from is some(write) and write <= @target.writes {
-    return FakeResponse { status: 503 }
-  }
-
   method = request.route[0]
   for (cue, call, action) in @edits {
     if cue == method and call == (@new_calls.get(method) else 0) { @target.apply(action) }
@@ -195,14 +127,6 @@ fn Servers.respond_as_new(edit self, request: PeerRequest) -> FakeResponse {
 
   @new_calls.increment(method)
   if method == "GET" { return @target.respond(request) }
-  if request.route is ["PUT", "messages", _] and @max_size is some(most) {
-    expect (request.binary_body?.size else request.body.size) <= most
-  }
-
-  if @troubled is some((contents, status)) and request.route is [_, "messages", id] {
-    written = @target.messages.get(id)?.contents else copy request.body.bytes
-    if written == contents.bytes { return FakeResponse { status } }
-  }
 
   before = @target
   response = @target.respond(request)
@@ -216,13 +140,11 @@ fn Servers.respond_as_new(edit self, request: PeerRequest) -> FakeResponse {
 }
 
 fn Servers.respond_to(edit self, call: Str, request: PeerRequest) -> FakeResponse {
-  if edit @limit is some(limit) and limit.refusal(request.peer) is some(refusal) { return refusal }
   for edit trouble in @troubles {
-    if trouble.response(call) is some(response) { return response }
+    if trouble.response(call, Clock.now()) is some(response) { return response }
   }
 
   if request.peer == "new" { return @respond_as_new(request) }
-  if @down_from is some(number) and number <= @old_calls { return FakeResponse { status: 503 } }
   for (number, action) in @script {
     if number == @old_calls { @source.apply(action) }
   }
@@ -234,11 +156,14 @@ fn Servers.respond_to(edit self, call: Str, request: PeerRequest) -> FakeRespons
 }
 
 pub Servers is Peers {
-  // Checks rule 12 of NOTES.md on every call.
+  // Checks rules 9 and 12 of NOTES.md on every call.
   fn respond(edit self, request: PeerRequest) -> FakeResponse {
     call = "{request.peer} {request.route[0]} /{request.route[1..].join("/")}"
     now = Clock.now()
     if @waits.get(call) is some(allowed) { expect now >= allowed }
+    if request.route is ["PUT", "messages", _] and @max_size is some(most) {
+      expect (request.binary_body?.size else request.body.size) <= most
+    }
 
     response = @respond_to(call, request)
     if response.headers is [("retry-after", text)] and response.status is 429 | 503 {
