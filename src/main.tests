@@ -6,6 +6,9 @@ import server/scenarios {
 }
 import ./ids { Owner }
 import ./testing/command { mailmove }
+import ./testing/cues {
+  at_call, in_pass, once_state_is_noted, start_of_final_count, start_of_second_pass,
+}
 import ./testing/fake_new { Edit, FakeNew, NewMessage }
 import ./testing/fake_old { Action, FakeOld, day }
 import ./testing/map_model { MapRule }
@@ -124,7 +127,8 @@ test "a message that moves at any point in a pass is never deleted" {
   with_servers(() => {
     Peers.source.add("acme", "contract")
     expect mailmove().exit_code == 0
-    Peers.script = [(Peers.old_calls + each(0..15), :move("acme", "contract", "in"))]
+    cue = at_call("old", skip: each(0..Peers.calls_in_first_pass()))
+    Peers.script = [(cue, :move("acme", "contract", "in"))]
     since = checkpoint()
     expect mailmove().exit_code == 0
     expect Peers.target.summary().has("contract: day 1, unread, Inbox")
@@ -135,7 +139,7 @@ test "a message that moves at any point in a pass is never deleted" {
 test "a folder that slips between two pages keeps its label" {
   with_servers(() => {
     expect mailmove().exit_code == 0
-    Peers.script = [(Peers.old_calls + 2, :delete_folder("in"))]
+    Peers.script = [(at_call("old GET /folders?after"), :delete_folder("in"))]
     since = checkpoint()
     expect mailmove().exit_code == 0
     expect since.outgoing_calls("DELETE /labels").size == 1
@@ -143,13 +147,12 @@ test "a folder that slips between two pages keeps its label" {
   })
 }
 
-// The first pass makes 15 calls. The next one's fifth is for the Inbox's second page, by then
-// empty.
+// The deletion leaves the Inbox's second page empty.
 test "a copy that slips between two pages keeps its label, read mark and date" {
   with_servers(() => {
     Peers.source.apply(:mark("in", no, true))
     Peers.source.add("acme", no, day(8))
-    Peers.script = [(15 + 4, :delete("in", yes))]
+    Peers.script = [(in_pass(2, "old GET /folders/in/messages?after"), :delete("in", yes))]
     expect mailmove(passes: 2).exit_code == 1
     expect Peers.target.summary()[0] == "{no}: day 5, read, Clients/Acme + Inbox"
   })
@@ -202,7 +205,7 @@ test "a date near either end of the calendar is carried over from any time zone"
 
 test "a mailbox that never stands still is copied and counted, but isn't called done" {
   with_servers(() => {
-    Peers.script = List.filled_by(100, call => (call, Action.mark("in", yes, true)))
+    Peers.script = List.filled_by(100, skip => (at_call("old", skip), Action.mark("in", yes, true)))
     run = mailmove(passes: 3)
     expect run.exit_code == 1 and run.stderr.contains("no pass was quiet")
     expect run.stdout.count("The old server changed meanwhile.") == 3
@@ -214,7 +217,7 @@ test "a mailbox that never stands still is copied and counted, but isn't called 
 test "while the mailbox keeps changing, a moved copy is under both labels" {
   with_servers(() => {
     expect mailmove().exit_code == 0
-    Peers.script = [(Peers.old_calls + 1, :move("in", no, "empty"))]
+    Peers.script = [(once_state_is_noted, :move("in", no, "empty"))]
     expect mailmove(passes: 1).exit_code == 1
     expect Peers.target.summary()[0] == "{no}: day 5, unread, 100_ done + Inbox"
     expect mailmove().exit_code == 0
@@ -360,7 +363,8 @@ test "a server that's down stops the run" {
 
 test "an old server that goes down at any point stops the run within a minute" {
   with_servers(() => {
-    Peers.troubles = [Trouble { prefix: "old", status: 503, spared: each(0..13) }]
+    spared = each(0..Peers.calls_in_first_pass())
+    Peers.troubles = [Trouble { prefix: "old", status: 503, spared }]
     began = Clock.monotonic()
     run = mailmove()
     expect run.exit_code == 3 and run.stderr.contains("on the old server")
@@ -393,10 +397,9 @@ test "a rate limit that never lifts stops the run" {
   })
 }
 
-// The run has 21 calls to make.
 test "it waits as long as Retry-After asks" {
   with_servers(() => {
-    Peers.troubles = [rate_limit("old", calls: 20, period: 10m, has_retry_after: true)]
+    Peers.troubles = [rate_limit("old GET /mailbox", calls: 3, period: 10m, has_retry_after: true)]
     since = checkpoint()
     expect mailmove().exit_code == 0
     expect since.outgoing_calls("GET /mailbox").size == 5  // The last of its four is sent twice.
@@ -413,11 +416,19 @@ test "a copy is fetched once in a run if it has an ETag, and otherwise in every 
   })
 }
 
+// A pass reads the state and two pages of folders before it lists the Inbox.
+const calls_before_first_list = 3
+
 test "an id that's used again, with the same size and date, isn't taken for the same message" {
   with_servers(() => {
     Peers.source.has_etags = each(true, false)
-    call = each(0..16)
-    Peers.script = [(call, :delete("in", "invoice")), (call, :deliver("in", "receipt", day(3)))]
+    cue = if each(true, false) {
+      in_pass(1, skip: each(0..Peers.calls_in_first_pass()))
+    } else {
+      in_pass(2, skip: each(0..calls_before_first_list))
+    }
+
+    Peers.script = [(cue, :delete("in", "invoice")), (cue, :deliver("in", "receipt", day(3)))]
     expect mailmove().exit_code == 0
     expect Peers.target.summary()[2..]
       == ["invoice: day 2, read, Clients/Acme", "receipt: day 3, unread, Inbox"]
@@ -437,11 +448,11 @@ test "two folders' messages with the same id and ETag aren't taken for one" {
 // If the swap comes between the list and the fetch, the receipt arrives under the invoice's ETag.
 test "a message that's swapped for another and back isn't remembered as the other" {
   with_servers(() => {
-    call = each(0..12)
-    back = call + each(1, 4)
+    call = each(0..Peers.calls_in_first_pass())
+    (swap, back) = (at_call("old", skip: call), at_call("old", skip: call + each(1, 4)))
     Peers.script = [
-      (call, :delete("in", "invoice")),
-      (call, :deliver("in", "receipt", day(3))),
+      (swap, :delete("in", "invoice")),
+      (swap, :deliver("in", "receipt", day(3))),
       (back, :delete("in", "receipt")),
       (back, :deliver("in", "invoice", day(3))),
     ]
@@ -453,32 +464,39 @@ test "a message that's swapped for another and back isn't remembered as the othe
 // The letter gets the address and the ETag that the invoice was fetched under.
 test "mail in a folder that's deleted and made again isn't taken for what was there before" {
   with_servers(() => {
+    last_fetch = at_call("old GET /folders/in/messages/3")
     Peers.script = [
-      (7, :delete_folder("in")),
-      (7, :put_folder("in", ["Inbox"])),
-      (8, :deliver("in", yes, day(0))),
+      (last_fetch, :delete_folder("in")),
+      (last_fetch, :put_folder("in", ["Inbox"])),
+      (at_call("old GET /folders/acme"), :deliver("in", yes, day(0))),
     ]
     expect mailmove().exit_code == 0
     expect_in_step()
   })
 }
 
-// The first pass makes 13 calls.
 test "a copy with another size or date is fetched again, even if it has the same ETag" {
   with_servers(() => {
     Peers.source.history = Map()  // So the ETags start again.
     (contents, date) = each(("memo", day(3)), ("receipt", day(8)), ("memo", day(8)))
-    Peers.script = [(13, :delete("in", "invoice")), (13, :deliver("in", contents, date))]
+    Peers.script = [
+      (start_of_second_pass, :delete("in", "invoice")),
+      (start_of_second_pass, :deliver("in", contents, date)),
+    ]
     expect mailmove().exit_code == 0
     expect Peers.source.copies_of(contents)[0].version == 1
     expect_in_step()
   })
 }
 
-// The first pass makes 13 calls. The second makes 7, and finds the letter gone.
+// The second pass finds the letter gone, and it's back before the third has listed the Inbox.
 test "a message that's deleted and later restored, with its old ETag, is copied again" {
   with_servers(() => {
-    Peers.script = [(13, :delete("in", no)), (each(20..24), :deliver("in", no, day(5)))]
+    restored = in_pass(3, skip: each(0..=calls_before_first_list))
+    Peers.script = [
+      (start_of_second_pass, :delete("in", no)),
+      (restored, :deliver("in", no, day(5))),
+    ]
     since = checkpoint()
     expect mailmove().exit_code == 0
     expect since.outgoing_calls("DELETE /messages").size == 1
@@ -560,7 +578,7 @@ test "other mail keeps its time zone and nanoseconds when it loses a folder's la
 
 test "a message that's starred just before it's refiled keeps its star, and is refiled later" {
   with_servers(() => {
-    Peers.edits = [("PATCH", 0, :star("invoice"))]
+    Peers.edits = [(at_call("new PATCH"), :star("invoice"))]
     run = mailmove()
     expect run.exit_code == 0 and run.stdout.contains("Pass 2: 0 copied, 1 updated")
     expect Peers.target.summary().last() == "invoice: day 2, read, Clients/Acme + Inbox + Starred"
@@ -571,7 +589,7 @@ test "a message that's starred just before it's deleted is kept" {
   with_servers(() => {
     expect mailmove().exit_code == 0
     Peers.source.apply(:delete("in", yes))
-    Peers.edits = [("DELETE", 0, :star(yes))]
+    Peers.edits = [(at_call("new DELETE /messages"), :star(yes))]
     expect mailmove().exit_code == 0
     expect Peers.target.summary().has("{yes}: day 4, read, Starred")
   })
@@ -579,7 +597,7 @@ test "a message that's starred just before it's deleted is kept" {
 
 test "a message that's deleted just before it's refiled is copied again" {
   with_servers(() => {
-    Peers.edits = [("PATCH", 0, :delete("invoice"))]
+    Peers.edits = [(at_call("new PATCH"), :delete("invoice"))]
     run = mailmove()
     expect run.exit_code == 0 and run.stdout.contains("Pass 2: 1 copied")
     expect_in_step()
@@ -591,13 +609,15 @@ test "a message or a label that someone else deletes first is no failure" {
     expect mailmove().exit_code == 0
     Peers.source.apply(:delete("in", yes))
     Peers.source.apply(:delete_folder("empty"))
-    Peers.edits = [("DELETE", 0, :delete(yes)), ("DELETE", 1, :delete_label("100_ done"))]
+    Peers.edits = [
+      (at_call("new DELETE /messages"), :delete(yes)),
+      (at_call("new DELETE /labels"), :delete_label("100_ done")),
+    ]
     expect mailmove().exit_code == 0
     expect_in_step()
   })
 }
 
-// A run that has nothing to do makes 6 calls to the new server, and then 4 for the final count.
 test "it isn't done if the new server changes after the quiet pass, even if the counts agree" {
   with_servers(() => {
     expect mailmove().exit_code == 0
@@ -606,7 +626,7 @@ test "it isn't done if the new server changes after the quiet pass, even if the 
       [:delete(yes), :write("welcome", "Inbox", written_dates[0])],
       [:delete_label("100_ done")],
     ]
-    Peers.edits = cases[each(0..3)].map(action => ("GET", Peers.new_calls["GET"] + 6, action))
+    Peers.edits = cases[each(0..3)].map(action => (start_of_final_count, action))
     run = mailmove()
     expect run.exit_code == 1 and run.stderr.contains("some labels don't match their folders")
     expect mailmove().exit_code == 0
@@ -647,7 +667,7 @@ test "whatever staff do meanwhile, it ends with each label matching its folder" 
   with_servers(() => {
     Peers.source.has_etags = has_etags
     if is_second_run { expect mailmove().exit_code == 0 }  // That leaves mail to be lost.
-    Peers.script = steps.map(step => (Peers.old_calls + step.call, step.action()))
+    Peers.script = steps.map(step => (at_call("old", step.call), step.action()))
     expect mailmove(passes: 30).exit_code == 0
     expect_in_step()
   })
@@ -760,10 +780,9 @@ test "whatever others do on the new server, nothing of theirs is harmed" (steps:
   set_time_limit(120s)
   with_servers(() => {
     move_and_then_change()
-    Peers.new_calls = Map()
     Peers.edits = steps.map(step => {
       call = if step.method is :get { 3 * step.call } else { step.call }
-      (step.method.name.upper_ascii(), call, step.action())
+      (at_call("new {step.method.name.upper_ascii()}", skip: call), step.action())
     })
 
     expect mailmove().exit_code <= 1
@@ -796,13 +815,14 @@ test "two runs at once, against servers that often fail, do no harm" {
   })
 }
 
-// The last of a pass's 13 calls tells the slow run that the old server stood still. If that's the
+// The last of a pass's calls tells the slow run that the old server stood still. If that's the
 // late one, the run never hears of the memo, and can't account for it in the final count.
 test "a slow run doesn't delete new mail that another run has just copied" {
   with_servers(() => {
     expect mailmove().exit_code == 0
-    call = each(0..13)
-    Peers.slow_call = Peers.old_calls + call
+    last_call = Peers.calls_in_first_pass() - 1
+    call = each(0..=last_call)
+    Peers.slow_call = at_call("old", skip: call)
     exit_codes = tasks.map([true, false], is_slow => {
       if not is_slow {
         _ = tasks.sleep(10s)
@@ -813,7 +833,7 @@ test "a slow run doesn't delete new mail that another run has just copied" {
       mailmove().exit_code
     })
 
-    expect exit_codes == [if call == 12 { 1 } else { 0 }, 0]
+    expect exit_codes == [if call == last_call { 1 } else { 0 }, 0]
     expect_in_step()
   })
 }
@@ -875,7 +895,7 @@ test "a label rule renames the labels at and below its folder, and uploads nothi
 
 test "a rule that covers no folder is noted once, in whichever pass first finds it so" {
   with_servers(() => {
-    Peers.script = [(13, :delete_folder("acme"))]
+    Peers.script = [(start_of_second_pass, :delete_folder("acme"))]
     run = mailmove(map: [rule(["inbox"], :label("Mail")), rule(["Clients"], :label("Customers"))])
     expect run.exit_code == 0 and run.stdout.contains("Pass 3")
     expect run.stderr == """
@@ -945,7 +965,7 @@ test "a newly skipped folder's label and mail go, but only after a still pass th
 
     rules = [rule(["Clients"], :skip)]
     if each(true, false) {
-      Peers.script = [(Peers.old_calls + 1, :mark("in", yes, true))]
+      Peers.script = [(once_state_is_noted, :mark("in", yes, true))]
     } else {
       set_peer_behavior("old", Behavior { path: "/folders/empty/messages", response: :status(404) })
     }
@@ -1147,11 +1167,11 @@ test "a label that this mailbox's move or another's created can't be shared" {
   })
 }
 
-// The first pass makes 16 calls.
 test "a clash that appears during a run stops it before the next pass writes" {
   with_servers(() => {
     set_up_firm()
-    Peers.script = [(16, :put_folder("sent", ["Sent"])), (16, :deliver("in", "E", day(1)))]
+    cue = in_pass(2, "old GET /folders")
+    Peers.script = [(cue, :put_folder("sent", ["Sent"])), (cue, :deliver("in", "E", day(1)))]
     run = mailmove(map: firm_map)
     expect run.exit_code == 2 and run.stderr.contains("would both go into the label Sent")
     expect run.stdout == "Pass 1: 4 copied, 1 updated, 0 deleted, 3 labels changed.\n"
@@ -1164,7 +1184,7 @@ test "a newly shared folder keeps its own label until a still pass has read ever
     set_up_firm()
     expect mailmove().exit_code == 0
     if each(true, false) {
-      Peers.script = [(Peers.old_calls + 1, :mark("in", "A", false))]
+      Peers.script = [(once_state_is_noted, :mark("in", "A", false))]
     } else {
       set_peer_behavior("old", Behavior { path: "/folders/clients/", response: :status(404) })
     }
@@ -1199,7 +1219,6 @@ test "two mailboxes can go into one label, and each counts and changes only its 
   })
 }
 
-// A run that has nothing to do makes 9 calls to the new server before the final count.
 test "it isn't done if a shared label loses moved mail, or goes, after the quiet pass" {
   with_servers(() => {
     set_up_firm()
@@ -1207,7 +1226,7 @@ test "it isn't done if a shared label loses moved mail, or goes, after the quiet
     Peers.source.add("receipts", "E")
     expect mailmove(map: firm_map).exit_code == 0
     action = each(Edit.delete("B"), Edit.delete_label("Sent"))
-    Peers.edits = [("GET", Peers.new_calls["GET"] + 9, action)]
+    Peers.edits = [(start_of_final_count, action)]
     run = mailmove(map: firm_map)
     expect run.exit_code == 1 and run.stderr.contains("some labels don't match their folders")
   })
@@ -1364,7 +1383,7 @@ test "whatever staff do meanwhile, a run with a map ends in step" (
   set_time_limit(120s)
   with_servers(() => {
     set_up_firm_after(earlier)
-    Peers.script = steps.map(step => (Peers.old_calls + step.call, step.action_in_firm()))
+    Peers.script = steps.map(step => (at_call("old", step.call), step.action_in_firm()))
     expect mailmove(map: firm_map, passes: 30).exit_code == 0
     expect_in_step()
   })
@@ -1618,11 +1637,13 @@ test "a copy that's listed twice, as when pages shift, is named once" {
   })
 }
 
-// The first pass makes 9 calls.
 test "the list is of what the last pass found" {
   with_servers(() => {
     set_up_sizes()
-    Peers.script = [(9, :delete("in", mail_b)), (9, :delete("clients", mail_b))]
+    Peers.script = [
+      (start_of_second_pass, :delete("in", mail_b)),
+      (start_of_second_pass, :delete("clients", mail_b)),
+    ]
     run = mailmove(max_size: 1000, passes: each(2, 10))
     expect run.exit_code == 4 and notices_in(run.stderr) == size_notices[2..]
   })
@@ -1641,7 +1662,7 @@ test "whatever staff do, and whatever an earlier limit was, just what's left beh
   with_servers(() => {
     Peers.source.has_etags = has_etags
     if earlier is some(first) { expect_finished(mailmove(max_size: size_limits[first])) }
-    Peers.script = steps.map(step => (Peers.old_calls + step.call, step.action()))
+    Peers.script = steps.map(step => (at_call("old", step.call), step.action()))
     expect_finished(mailmove(max_size: size_limits[limit], passes: 30))
   })
 }
@@ -1669,7 +1690,7 @@ test "a slow run doesn't delete large mail that a run with no limit has just cop
   with_servers(() => {
     set_up_sizes()
     expect mailmove(max_size: 1000).exit_code == 4
-    Peers.slow_call = Peers.old_calls + each(0..9)
+    Peers.slow_call = at_call("old", skip: each(0..Peers.calls_in_first_pass()))
     since = checkpoint()
     _ = tasks.map([true, false], is_slow => {
       if not is_slow { _ = tasks.sleep(10s) }

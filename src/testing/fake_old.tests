@@ -92,11 +92,16 @@ pub fn FakeOld.apply(edit self, action: Action) {
   }
 }
 
-// Answers with one page of a list. Pages are tiny, so that most lists have several.
+// Pages are tiny, so that most lists have several.
+const page_size = 2
+
+pub fn pages_for(items: Int) -> Int { max(items.ceil_div(page_size), 1) }
+
+// Answers with one page of a list.
 pub fn page(items: [Text], request: PeerRequest) -> FakeResponse {
   cursor = request.query.get("after") else "at 0"
   start = min(cursor.trim_prefix("at ").to_int() else panic("a cursor was changed"), items.size)
-  end = min(start + 2, items.size)
+  end = min(start + page_size, items.size)
   next = if end < items.size { `,"next":` + json.quote("at {end}") } else { "" }
   FakeResponse { body: "\{\"items\":[{items[start..end].join(",")}]{next}}" }
 }

@@ -1,31 +1,33 @@
 // Both fake servers together. They check the rules that must always hold, at every call.
 import codec
 import server/scenarios { FakeResponse, PeerRequest, Peers }
+import ./cues { Cue }
 import ./fake_new { Edit, FakeNew, NewMessage }
-import ./fake_old { Action, FakeOld }
+import ./fake_old { Action, FakeOld, pages_for }
 import ./map_model { Goal, MapRule }
 import ./troubles { Trouble }
 
-// Staff take each action in `script` just before the old server answers its call of that number.
-// The answer to `slow_call` takes 30 s to arrive.
-// Each of `edits` comes just before the new server answers the call with that method and number.
-// `made_for` says which old mailbox each label and message was created for, by its id.
-// `rules` is the map that the program is being run with, and `max_size` its size limit.
-// `deleted` counts the messages that have been deleted since a pass last listed the folders.
-// `waits` has the time when each call that was told to wait may come back.
+// A test sets these:
+// - `script` has what staff do on the old server, and `edits` what others do on the new one.
+// - The answer to `slow_call` takes 30 s to arrive.
+// - `troubles` has the calls that fail. Those don't count toward a cue.
+//
+// `rules`, `max_size` and `allows_deletions` are the options of the latest run. The rest is for the
+// checks:
+// - `made_for` says which old mailbox each label and message was created for, by its id.
+// - `deleted` counts the messages that have been deleted since a pass last listed the folders.
+// - `waits` has the time when each call that was told to wait may come back.
 pub shared data Servers {
   source: FakeOld = FakeOld {},
   target: FakeNew = FakeNew {},
-  script: List<(Int, Action)> = [],
-  old_calls: Int = 0,
-  slow_call: Int? = none,
+  script: List<(Cue, Action)> = [],
+  edits: List<(Cue, Edit)> = [],
+  slow_call: Cue? = none,
   troubles: List<Trouble> = [],
-  edits: List<(Text, Int, Edit)> = [],
-  new_calls: Map<Text, Int> = Map(),
-  made_for: Map<Text, Text> = Map(),
   rules: List<MapRule> = [],
   max_size: Int? = none,
   allows_deletions: Bool = false,
+  made_for: Map<Text, Text> = Map(),
   deleted: Int = 0,
   waits: Map<Text, Moment> = Map(),
 }
@@ -57,6 +59,17 @@ pub fn Servers.kept(self) -> FakeOld {
   var kept = @source
   kept.folders.retain((_, folder) => @goal_of(folder.path) is not :left_out)
   kept
+}
+
+// How many calls a run's first pass would make to the old server, if nothing changed or failed. It
+// reads the state twice, lists the folders and their messages, and fetches those within the limit.
+pub fn Servers.calls_in_first_pass(self) -> Int {
+  folders = @kept().folders.values()
+  fetches = folders
+    .flat_map(folder => folder.messages)
+    .count(message => not (@max_size is some(most) and message.contents.size > most))
+  lists = pages_for(@source.folders.size) + folders.sum(folder => pages_for(folder.messages.size))
+  2 + lists + fetches
 }
 
 pub fn Servers.is_moved(self, id: Str) -> Bool { @made_for.get(id) == @source.mailbox_id }
@@ -120,13 +133,7 @@ fn Servers.count_deletion(edit self) {
 }
 
 fn Servers.respond_as_new(edit self, request: PeerRequest) -> FakeResponse {
-  method = request.route[0]
-  for (cue, call, action) in @edits {
-    if cue == method and call == (@new_calls.get(method) else 0) { @target.apply(action) }
-  }
-
-  @new_calls.increment(method)
-  if method == "GET" { return @target.respond(request) }
+  if request.route[0] == "GET" { return @target.respond(request) }
 
   before = @target
   response = @target.respond(request)
@@ -144,15 +151,23 @@ fn Servers.respond_to(edit self, call: Str, request: PeerRequest) -> FakeRespons
     if trouble.response(call, Clock.now()) is some(response) { return response }
   }
 
-  if request.peer == "new" { return @respond_as_new(request) }
-  for (number, action) in @script {
-    if number == @old_calls { @source.apply(action) }
+  for edit line in @script {
+    if line.0.is_reached_by(call) { @source.apply(line.1) }
+  }
+
+  for edit line in @edits {
+    if line.0.is_reached_by(call) { @target.apply(line.1) }
   }
 
   if request.route == ["GET", "folders"] { @deleted = 0 }
-  delay_ms = if @slow_call == @old_calls { 30_000 } else { 0 }
-  @old_calls += 1
-  FakeResponse { ..@source.respond(request), delay_ms }
+  var response = if request.peer == "new" {
+    @respond_as_new(request)
+  } else {
+    @source.respond(request)
+  }
+
+  if edit @slow_call is some(cue) and cue.is_reached_by(call) { response.delay_ms = 30_000 }
+  response
 }
 
 pub Servers is Peers {
@@ -165,7 +180,7 @@ pub Servers is Peers {
       expect (request.binary_body?.size else request.body.size) <= most
     }
 
-    response = @respond_to(call, request)
+    response = @respond_to(if request.query.has("after") { "{call}?after" } else { call }, request)
     if response.headers is [("retry-after", text)] and response.status is 429 | 503 {
       @waits[call] = now + 1s * (text.to_int() else panic("it's in seconds"))
     }

@@ -66,10 +66,10 @@ fn Trouble.wait(self, now: Moment) -> Int? {
   }
 }
 
-// The server answers only this many calls in each period, and the others get a 429.
-pub fn rate_limit(server: Str, calls: Int, period: Duration, has_retry_after: Bool) -> Trouble {
+// Only this many of these calls are answered in each period, and the others get a 429.
+pub fn rate_limit(prefix: Str, calls: Int, period: Duration, has_retry_after: Bool) -> Trouble {
   Trouble {
-    prefix: server,
+    prefix,
     status: 429,
     spared: calls,
     lasts: :each_period(period),
