@@ -11,27 +11,14 @@ import ./testing/cues {
 }
 import ./testing/fake_new { Edit, FakeNew, NewMessage }
 import ./testing/fake_old { Action, FakeOld, day }
-import ./testing/map_model { MapRule }
+import ./testing/mailboxes {
+  fill, firm_map, firm_summary, held_under, march_1, march_2, move_and_then_change, no, office_mail,
+  set_up_firm, set_up_folders, written_dates, yes,
+}
+import ./testing/map_model { MapRule, rule }
 import ./testing/model { expect_finished, expect_in_step, names_on_server, notices_in }
 import ./testing/servers { Servers }
 import ./testing/troubles { RetryAfter, Trouble, failing_writes, rate_limit }
-
-const yes = "Message-ID: <1@x>\r\n\r\nyes"
-const no = "Message-ID: <1@x>\r\n\r\nno!"
-
-// The invoice is filed three times. The two letters have the same Message-ID, and the same size.
-fn office_mail() -> FakeOld {
-  var source = FakeOld {}
-  source.put_folder("in", ["Inbox"])
-  source.put_folder("acme", ["Clients", "Acme"])
-  source.put_folder("empty", ["100% done"])
-  source.add("in", "invoice", day(3))
-  source.add("in", yes, day(4), is_read: true)
-  source.add("in", no, day(5))
-  source.add("acme", "invoice", day(2), is_read: true)
-  source.add("acme", "invoice", day(6))
-  source
-}
 
 with scenarios
 with Peers = Servers { source: office_mail() }
@@ -673,16 +660,6 @@ test "whatever staff do meanwhile, it ends with each label matching its folder" 
   })
 }
 
-// Leaves every kind of change for the next run to make.
-fn move_and_then_change() {
-  expect mailmove().exit_code == 0
-  Peers.source.apply(:move("in", no, "empty"))
-  Peers.source.apply(:delete("in", yes))
-  Peers.source.apply(:deliver("in", "memo", day(7)))
-  Peers.source.apply(:put_folder("empty", ["INBOX"]))
-  Peers.source.apply(:delete_folder("acme"))
-}
-
 // The memo is to be stored, one letter refiled and the other deleted. The invoice has to be refiled
 // too.
 test "however the writes of one message fail, it's named, and all other changes are made" {
@@ -758,14 +735,6 @@ type EditSteps = List<EditStep> where it.size <= 6
 
 const label_names: List<Text> = ["Inbox", "INBOX (2)", "100_ done", "Starred"]
 
-// None of these is written as the program would write it.
-const written_dates: List<Text> = [
-  "1970-01-10T00:00:00Z",
-  "2026-11-05T09:30:00.123456789+01:00",
-  "2016-12-31T23:59:60Z",
-  "0000-01-01T00:00:00+14:00",
-]
-
 fn EditStep.action(self) -> Edit {
   match @kind {
     :star => :star(["invoice", yes, no, "welcome"][@message])
@@ -839,10 +808,6 @@ test "a slow run doesn't delete new mail that another run has just copied" {
 }
 
 // ## With a map
-
-fn rule(folder: [Text], take action: map_model.MapAction) -> MapRule {
-  MapRule { folder: copy folder, action }
-}
 
 fn run_without_settings(story: fn()) { scenarios.run(main, autostart: false, story) }
 
@@ -1012,38 +977,6 @@ test "two rules may name one label, as far as the file goes" {
 
 // ## Into the new server's own labels
 
-const march_1 = 20_513
-const march_2 = 20_514
-
-// The id of the new server's Inbox has to be escaped in an upload's address.
-fn set_up_firm() {
-  var source = FakeOld {}
-  source.put_folder("in", ["INBOX"])
-  source.put_folder("receipts", ["INBOX", "Receipts"])
-  source.put_folder("sent items", ["Sent Items"])
-  source.put_folder("clients", ["Clients"])
-  source.put_folder("acme", ["Clients", "Acme"])
-  source.put_folder("junk", ["Junk"])
-  source.add("in", "A")
-  source.add("in", "B", day(march_2))
-  source.add("receipts", "C")
-  source.add("sent items", "D")
-  source.add("acme", "A")
-  source.add("junk", "B", day(march_1), is_read: true)
-  source.add("junk", "J")
-  Peers.source = source
-  Peers.target.labels = Map.of_pairs([("sys/in&box +1", "Inbox"), ("sent", "Sent")])
-  Peers.target.apply(:write("N", "Inbox", written_dates[0]))
-}
-
-const firm_map: List<MapRule> = [
-  rule(["INBOX"], :into("inbox")),
-  rule(["Sent Items"], :into("Sent")),
-  rule(["Sent"], :into("Sent")),
-  rule(["Clients"], :label("Customers")),
-  rule(["Junk"], :skip),
-]
-
 const firm_table = """
   Folder            Label           Copies  Distinct  In label
   INBOX             Inbox                2         2         2
@@ -1056,14 +989,6 @@ const firm_table = """
   Done. Every label matches its folder.
 
   """
-
-const firm_summary: List<Text> = [
-  "A: day 1, unread, Customers/Acme + Inbox",
-  "B: day {march_2}, unread, Inbox",
-  "C: day 1, unread, Inbox/Receipts",
-  "D: day 1, unread, Sent",
-  "N: day 9, unread, Inbox",
-]
 
 test "the firm's map files mail under the new server's Inbox and Sent" {
   with_servers(() => {
@@ -1703,25 +1628,6 @@ test "a slow run doesn't delete large mail that a run with no limit has just cop
 }
 
 // ## A pass that would delete most of the moved mail
-
-// Delivers this many different messages, which are "{word} 0", "{word} 1" and so on.
-fn fill(folder_id: Str, count: Int, word: Str) {
-  for i in 0..count { Peers.source.add(folder_id, "{word} {i}") }
-}
-
-// Each folder comes with the number of its messages, and its name is also its id.
-fn set_up_folders(sizes: [(Str, Int)]) {
-  Peers.source = FakeOld {}
-  for (name, count) in sizes {
-    Peers.source.put_folder(name, [copy name])
-    fill(name, count, name)
-  }
-}
-
-fn held_under(name: Str) -> Int {
-  target = Peers.target
-  target.messages.count((_, message) => message.labels.any(label => target.labels[label] == name))
-}
 
 test "an old mailbox that has been emptied doesn't wipe the moved mail" {
   set_time_limit(120s)

@@ -20,7 +20,7 @@ pub fn mailmove(
 
   var arguments = List<Text>()
   if map is some(rules) {
-    write_file("firm.json", "[{rules.map(rule => rule.written()).join(", ")}]")
+    write_file("firm.json", "[{rules.map(entry => entry.written()).join(", ")}]")
     arguments.push("--map firm.json")
   }
 

@@ -4,12 +4,16 @@ import json
 pub type MapAction = label(Text) | into(Text) | skip
 pub data MapRule { folder: List<Text>, action: MapAction }
 
+pub fn rule(folder: [Text], take action: MapAction) -> MapRule {
+  MapRule { folder: copy folder, action }
+}
+
 pub fn MapRule.written(self) -> Text {
-  rule = json.object().put("folder", @folder)
+  object = json.object().put("folder", @folder)
   match @action {
-    :label(name) => rule.put("label", name).finish()
-    :into(name) => rule.put("into", name).finish()
-    :skip => rule.put("skip", true).finish()
+    :label(name) => object.put("label", name).finish()
+    :into(name) => object.put("into", name).finish()
+    :skip => object.put("skip", true).finish()
   }
 }
 
@@ -21,10 +25,10 @@ pub type Goal = own(List<Text>) | shared(Text) | left_out | stuck
 
 // `labels` has the names of the labels that no move created, by id. They have to be ASCII.
 pub fn goal_of(rules: [MapRule], labels: Map<Text, Text>, path: [Text]) -> Goal {
-  covering = rules.filter(rule => rule.covers(path))
-  rule = covering.max_by(rule => rule.folder.size) else return :own(copy path)
-  below = copy path[rule.folder.size..]
-  match rule.action {
+  covering = rules.filter(entry => entry.covers(path))
+  deepest = covering.max_by(entry => entry.folder.size) else return :own(copy path)
+  below = copy path[deepest.folder.size..]
+  match deepest.action {
     :label(name) => :own([name] + below)
     :into(name) => {
       label =
@@ -40,6 +44,6 @@ pub fn goal_of(rules: [MapRule], labels: Map<Text, Text>, path: [Text]) -> Goal 
 pub fn ancestor_of(rules: [MapRule], listed: [List<Text>], path: [Text]) -> Int? {
   above = listed.filter(other => 0 < other.size < path.size and path[..other.size] == other)
   nearest = try above.max_by(other => other.size)
-  if rules.any(rule => rule.covers(path) and rule.folder.size > nearest.size) { return none }
+  if rules.any(entry => entry.covers(path) and entry.folder.size > nearest.size) { return none }
   listed.find(nearest)
 }
