@@ -18,6 +18,7 @@ import ./testing/mailboxes {
 import ./testing/map_model { MapRule, rule }
 import ./testing/model { expect_finished, expect_in_step, names_on_server, notices_in }
 import ./testing/servers { Servers }
+import ./testing/staff { Index, Steps, in_firm, in_office, script_of }
 import ./testing/troubles { RetryAfter, Trouble, failing_writes, rate_limit }
 
 with scenarios
@@ -622,29 +623,6 @@ test "it isn't done if the new server changes after the quiet pass, even if the 
 
 // ## Whatever staff do, and whatever fails
 
-// With so few of each, steps often meet at the same folder, name or message.
-type Index = Int where 0 <= it <= 3
-type Call = Int where 0 <= it <= 40
-data Step { call: Call, kind: StepKind, folder: Index, other: Index, message: Index }
-type StepKind = put_folder | delete_folder | deliver | mark | move | delete
-type Steps = List<Step> where it.size <= 12
-
-const folder_ids: List<Text> = ["in", "acme", "empty", "new folder"]
-const folder_paths: List<List<Text>> = [["Inbox"], ["INBOX"], ["Inbox (2)"], ["100* done"]]
-const texts: List<Text> = ["invoice", yes, no, ""]
-
-fn Step.action(self) -> Action {
-  folder = folder_ids[@folder]
-  match @kind {
-    :put_folder => :put_folder(folder, folder_paths[@other])
-    :delete_folder => :delete_folder(folder)
-    :deliver => :deliver(folder, texts[@message], day(@other))
-    :mark => :mark(folder, texts[@message], @other > 1)
-    :move => :move(folder, texts[@message], folder_ids[@other])
-    :delete => :delete(folder, texts[@message])
-  }
-}
-
 test "whatever staff do meanwhile, it ends with each label matching its folder" (
   steps: Steps,
   has_etags: Bool,
@@ -654,7 +632,7 @@ test "whatever staff do meanwhile, it ends with each label matching its folder" 
   with_servers(() => {
     Peers.source.has_etags = has_etags
     if is_second_run { expect mailmove().exit_code == 0 }  // That leaves mail to be lost.
-    Peers.script = steps.map(step => (at_call("old", step.call), step.action()))
+    Peers.script = script_of(steps, in_office)
     expect mailmove(passes: 30).exit_code == 0
     expect_in_step()
   })
@@ -1272,24 +1250,6 @@ test "from any map to any other, a run is refused or ends in step, and a preview
   })
 }
 
-const firm_folders: List<Text> = ["in", "sent items", "acme", "junk"]
-const firm_homes: List<List<Text>> = [["INBOX"], ["Sent Items"], ["Clients", "Acme"], ["Junk"]]
-
-// A folder may be renamed into or out of any rule, but never so that the map has to be refused.
-fn Step.action_in_firm(self) -> Action {
-  folder = firm_folders[@folder]
-  contents: Text = ["A", "B", "D", "J"][@message]
-  paths: List<List<Text>> = [firm_homes[@folder], ["Junk", folder], ["INBOX", folder], [folder]]
-  match @kind {
-    :put_folder => :put_folder(folder, paths[@other])
-    :delete_folder => :delete_folder(folder)
-    :deliver => :deliver(folder, contents, day(@other))
-    :mark => :mark(folder, contents, @other > 1)
-    :move => :move(folder, contents, firm_folders[@other])
-    :delete => :delete(folder, contents)
-  }
-}
-
 type EarlierRun = no_run | with_map | without_map
 
 fn set_up_firm_after(earlier: EarlierRun) {
@@ -1308,7 +1268,7 @@ test "whatever staff do meanwhile, a run with a map ends in step" (
   set_time_limit(120s)
   with_servers(() => {
     set_up_firm_after(earlier)
-    Peers.script = steps.map(step => (at_call("old", step.call), step.action_in_firm()))
+    Peers.script = script_of(steps, in_firm)
     expect mailmove(map: firm_map, passes: 30).exit_code == 0
     expect_in_step()
   })
@@ -1587,7 +1547,7 @@ test "whatever staff do, and whatever an earlier limit was, just what's left beh
   with_servers(() => {
     Peers.source.has_etags = has_etags
     if earlier is some(first) { expect_finished(mailmove(max_size: size_limits[first])) }
-    Peers.script = steps.map(step => (at_call("old", step.call), step.action()))
+    Peers.script = script_of(steps, in_office)
     expect_finished(mailmove(max_size: size_limits[limit], passes: 30))
   })
 }
