@@ -1,7 +1,7 @@
 // These tests run the real main against fakes of the two servers.
 import tasks
 import server/scenarios {
-  Behavior, FakeResponse, PeerRequest, Peers, checkpoint, peer_address, run_command, set_peer,
+  Behavior, CommandResult, PeerResponse, Peers, checkpoint, peer_address, run_command, set_peer,
   set_peer_behavior, write_file,
 }
 import ./ids { Owner }
@@ -9,13 +9,13 @@ import ./testing/command { mailmove }
 import ./testing/cues {
   at_call, in_pass, once_state_is_noted, start_of_final_count, start_of_second_pass,
 }
-import ./testing/fake_new { Edit, FakeNew, NewMessage }
-import ./testing/fake_old { Action, FakeOld, day }
+import ./testing/fake_new { Edit }
+import ./testing/fake_old { FakeOld, day }
 import ./testing/mailboxes {
-  fill, firm_map, firm_summary, held_under, march_1, march_2, move_and_then_change, no, office_mail,
-  set_up_firm, set_up_folders, written_dates, yes,
+  fill, firm_map, firm_summary, held_under, move_and_then_change, no, office_mail, set_up_firm,
+  set_up_folders, written_dates, yes,
 }
-import ./testing/map_model { MapRule, rule }
+import ./testing/map_model { MapAction, MapRule, rule }
 import ./testing/model { expect_finished, expect_in_step, names_on_server, notices_in }
 import ./testing/servers { Servers }
 import ./testing/staff { Index, Steps, in_firm, in_office, script_of }
@@ -24,7 +24,7 @@ import ./testing/troubles { RetryAfter, Trouble, failing_writes, rate_limit }
 with scenarios
 with Peers = Servers { source: office_mail() }
 
-fn with_servers(story: fn()) {
+pub fn with_servers(story: fn()) {
   variables: [Str] = [
     "OLD_URL={peer_address("old")}",
     "OLD_TOKEN=old-token",
@@ -32,44 +32,6 @@ fn with_servers(story: fn()) {
     "NEW_TOKEN=new-token",
   ]
   scenarios.run(main, autostart: false, settings: variables, story)
-}
-
-test "true copies are stored once, and it ends with a count for every folder" {
-  with_servers(() => {
-    run = mailmove()
-    expect run.exit_code == 0
-    expect run.stdout == """
-      Pass 1: 3 copied, 1 updated, 0 deleted, 3 labels changed.
-      Pass 2: 0 copied, 0 updated, 0 deleted, 0 labels changed.
-
-      Folder          Label         Copies  Distinct  In label
-      Inbox           Inbox              3         3         3
-      Clients > Acme  Clients/Acme       2         1         1
-      100% done       100_ done          0         0         0
-
-      Done. Every label matches its folder.
-
-      """
-    expect run.stderr == "copied 3 from Inbox\n"
-    expect Peers.target.summary() == [
-      "{no}: day 5, unread, Inbox",
-      "{yes}: day 4, read, Inbox",
-      "invoice: day 2, read, Clients/Acme + Inbox",
-    ]
-  })
-}
-
-test "true copies in one folder make one message, with the earliest date and any read mark" {
-  with_servers(() => {
-    set_up_folders([("Inbox", 0)])
-    Peers.source.add("Inbox", "memo", day(march_2))
-    Peers.source.add("Inbox", "memo", day(march_1))
-    Peers.source.add("Inbox", "memo", day(march_2 + 1), is_read: true)
-    run = mailmove()
-    expect run.exit_code == 0 and run.stdout.contains("Done")
-    expect run.stdout.contains("\nInbox   Inbox       3         1         1\n")
-    expect Peers.target.summary() == ["memo: day {march_1}, read, Inbox"]
-  })
 }
 
 test "a bad setting or a refused token is reported" {
@@ -86,130 +48,6 @@ test "a list of folders that can't be right stops the run" {
     body = each(`{"items":[]}`, `{}`, `<html>`, `{"items":[{"id":"in","path":[]}],"next":"at 2"}`)
     set_peer_behavior("old", Behavior { path: "/folders", body })
     expect mailmove().exit_code == 3
-  })
-}
-
-test "a second run changes nothing" {
-  with_servers(() => {
-    expect mailmove().exit_code == 0
-    writes = Peers.target.writes
-    expect mailmove(passes: 1).exit_code == 0 and Peers.target.writes == writes
-  })
-}
-
-test "later moves, deletions, read marks and changes to folders are picked up" {
-  with_servers(() => {
-    expect mailmove().exit_code == 0
-    Peers.source.apply(:move("in", no, "empty"))
-    Peers.source.apply(:mark("empty", no, true))
-    Peers.source.apply(:delete("in", yes))
-    Peers.source.apply(:put_folder("empty", ["Done"]))
-    Peers.source.apply(:delete_folder("acme"))
-    expect mailmove().exit_code == 0
-    expect Peers.target.summary() == ["{no}: day 5, read, Done", "invoice: day 3, unread, Inbox"]
-    expect Peers.target.labels.values().sorted() == ["Done", "Inbox"]
-  })
-}
-
-test "a message that moves at any point in a pass is never deleted" {
-  with_servers(() => {
-    Peers.source.add("acme", "contract")
-    expect mailmove().exit_code == 0
-    cue = at_call("old", skip: each(0..Peers.calls_in_first_pass()))
-    Peers.script = [(cue, :move("acme", "contract", "in"))]
-    since = checkpoint()
-    expect mailmove().exit_code == 0
-    expect Peers.target.summary().has("contract: day 1, unread, Inbox")
-    expect since.outgoing_calls("DELETE").is_empty()
-  })
-}
-
-test "a folder that slips between two pages keeps its label" {
-  with_servers(() => {
-    expect mailmove().exit_code == 0
-    Peers.script = [(at_call("old GET /folders?after"), :delete_folder("in"))]
-    since = checkpoint()
-    expect mailmove().exit_code == 0
-    expect since.outgoing_calls("DELETE /labels").size == 1
-    expect_in_step()
-  })
-}
-
-// The deletion leaves the Inbox's second page empty.
-test "a copy that slips between two pages keeps its label, read mark and date" {
-  with_servers(() => {
-    Peers.source.apply(:mark("in", no, true))
-    Peers.source.add("acme", no, day(8))
-    Peers.script = [(in_pass(2, "old GET /folders/in/messages?after"), :delete("in", yes))]
-    expect mailmove(passes: 2).exit_code == 1
-    expect Peers.target.summary()[0] == "{no}: day 5, read, Clients/Acme + Inbox"
-  })
-}
-
-test "odd dates and folder ids are carried over" {
-  with_servers(() => {
-    date = each(day(-30_000), day(1) + 1us, day(2_900_000))
-    Peers.source.put_folder("a/b?c=%2F#é", ["Odd"])
-    Peers.source.add("a/b?c=%2F#é", "memo", date + 1us)
-    Peers.source.add("a/b?c=%2F#é", "memo", date)
-    expect mailmove().exit_code == 0
-    expect_in_step()
-  })
-}
-
-test "the last second of the year 9999 in New York is carried over" {
-  with_servers(() => {
-    Peers.source.zone = -5 * 60
-    Peers.source.add("empty", "memo", day(2_932_897) + 5h - 1s)
-    expect mailmove().exit_code == 0
-    memo = Peers.target.messages.values().last() else panic("it was copied")
-    expect memo.date == "9999-12-31T23:59:59.000-05:00"
-  })
-}
-
-type Zone = Int where -1440 < it < 1440
-type MicrosInTwoDays = Int where 0 <= it < 172_800_000_000
-
-// The second copy makes it send the date in a PATCH too.
-test "a date near either end of the calendar is carried over from any time zone" (
-  zone: Zone,
-  from_end: MicrosInTwoDays,
-  is_late: Bool,
-) {
-  set_time_limit(120s)
-  with_servers(() => {
-    local = if is_late {
-      day(2_932_897) - 1us * (from_end + 1)
-    } else {
-      day(-719_528) + 1us * from_end
-    }
-
-    Peers.source.zone = zone
-    for folder in ["acme", "empty"] { Peers.source.add(folder, "memo", local - 1m * zone) }
-    expect mailmove(passes: 2).exit_code == 0
-    expect_in_step()
-  })
-}
-
-test "a mailbox that never stands still is copied and counted, but isn't called done" {
-  with_servers(() => {
-    Peers.script = List.filled_by(100, skip => (at_call("old", skip), Action.mark("in", yes, true)))
-    run = mailmove(passes: 3)
-    expect run.exit_code == 1 and run.stderr.contains("no pass was quiet")
-    expect run.stdout.count("The old server changed meanwhile.") == 3
-    expect run.stdout.contains("Clients/Acme") and not run.stdout.contains("Done")
-    expect Peers.target.messages.size == 3
-  })
-}
-
-test "while the mailbox keeps changing, a moved copy is under both labels" {
-  with_servers(() => {
-    expect mailmove().exit_code == 0
-    Peers.script = [(once_state_is_noted, :move("in", no, "empty"))]
-    expect mailmove(passes: 1).exit_code == 1
-    expect Peers.target.summary()[0] == "{no}: day 5, unread, 100_ done + Inbox"
-    expect mailmove().exit_code == 0
-    expect_in_step()
   })
 }
 
@@ -394,249 +232,7 @@ test "it waits as long as Retry-After asks" {
   })
 }
 
-test "a copy is fetched once in a run if it has an ETag, and otherwise in every pass" {
-  with_servers(() => {
-    Peers.source.has_etags = each(true, false)
-    since = checkpoint()
-    expect mailmove().exit_code == 0
-    fetches = since.outgoing_calls("GET /folders/in/messages/").size
-    expect fetches == if Peers.source.has_etags { 3 } else { 6 }
-  })
-}
-
-// A pass reads the state and two pages of folders before it lists the Inbox.
-const calls_before_first_list = 3
-
-test "an id that's used again, with the same size and date, isn't taken for the same message" {
-  with_servers(() => {
-    Peers.source.has_etags = each(true, false)
-    cue = if each(true, false) {
-      in_pass(1, skip: each(0..Peers.calls_in_first_pass()))
-    } else {
-      in_pass(2, skip: each(0..calls_before_first_list))
-    }
-
-    Peers.script = [(cue, :delete("in", "invoice")), (cue, :deliver("in", "receipt", day(3)))]
-    expect mailmove().exit_code == 0
-    expect Peers.target.summary()[2..]
-      == ["invoice: day 2, read, Clients/Acme", "receipt: day 3, unread, Inbox"]
-  })
-}
-
-test "two folders' messages with the same id and ETag aren't taken for one" {
-  with_servers(() => {
-    Peers.source.add("empty", "receipt", day(3))
-    firsts = ["in", "empty"].map(id => Peers.source.folders[id].messages[0])
-    expect firsts[0].id == firsts[1].id and firsts[0].version == firsts[1].version
-    expect mailmove().exit_code == 0
-    expect_in_step()
-  })
-}
-
-// If the swap comes between the list and the fetch, the receipt arrives under the invoice's ETag.
-test "a message that's swapped for another and back isn't remembered as the other" {
-  with_servers(() => {
-    call = each(0..Peers.calls_in_first_pass())
-    (swap, back) = (at_call("old", skip: call), at_call("old", skip: call + each(1, 4)))
-    Peers.script = [
-      (swap, :delete("in", "invoice")),
-      (swap, :deliver("in", "receipt", day(3))),
-      (back, :delete("in", "receipt")),
-      (back, :deliver("in", "invoice", day(3))),
-    ]
-    expect mailmove().exit_code == 0
-    expect_in_step()
-  })
-}
-
-// The letter gets the address and the ETag that the invoice was fetched under.
-test "mail in a folder that's deleted and made again isn't taken for what was there before" {
-  with_servers(() => {
-    last_fetch = at_call("old GET /folders/in/messages/3")
-    Peers.script = [
-      (last_fetch, :delete_folder("in")),
-      (last_fetch, :put_folder("in", ["Inbox"])),
-      (at_call("old GET /folders/acme"), :deliver("in", yes, day(0))),
-    ]
-    expect mailmove().exit_code == 0
-    expect_in_step()
-  })
-}
-
-test "a copy with another size or date is fetched again, even if it has the same ETag" {
-  with_servers(() => {
-    Peers.source.history = Map()  // So the ETags start again.
-    (contents, date) = each(("memo", day(3)), ("receipt", day(8)), ("memo", day(8)))
-    Peers.script = [
-      (start_of_second_pass, :delete("in", "invoice")),
-      (start_of_second_pass, :deliver("in", contents, date)),
-    ]
-    expect mailmove().exit_code == 0
-    expect Peers.source.copies_of(contents)[0].version == 1
-    expect_in_step()
-  })
-}
-
-// The second pass finds the letter gone, and it's back before the third has listed the Inbox.
-test "a message that's deleted and later restored, with its old ETag, is copied again" {
-  with_servers(() => {
-    restored = in_pass(3, skip: each(0..=calls_before_first_list))
-    Peers.script = [
-      (start_of_second_pass, :delete("in", no)),
-      (restored, :deliver("in", no, day(5))),
-    ]
-    since = checkpoint()
-    expect mailmove().exit_code == 0
-    expect since.outgoing_calls("DELETE /messages").size == 1
-    expect_in_step()
-  })
-}
-
-// ## Mail that isn't the move's
-
-test "mail and labels that were already on the new server are left alone" {
-  with_servers(() => {
-    Peers.target.labels["system"] = "INBOX"
-    Peers.target.messages["n1"] = NewMessage {
-      contents: copy "welcome".bytes,
-      labels: ["system"],
-      date: "1970-01-10T00:00:00.000Z",
-      is_read: false,
-      version: 0,
-    }
-
-    expect mailmove().exit_code == 0
-    expect Peers.target.summary()[2..]
-      == ["invoice: day 2, read, Clients/Acme + Inbox (2)", "welcome: day 9, unread, INBOX"]
-  })
-}
-
-test "a folder isn't renamed to another label's name, when only a no-break space told them apart" {
-  with_servers(() => {
-    Peers.target.labels["system"] = "Other"
-    Peers.source.put_folder("empty", ["Tax\u{a0}"])
-    expect mailmove().exit_code == 0
-    Peers.target.labels["system"] = "Tax"
-    Peers.source.put_folder("empty", ["Tax"])
-    expect mailmove().exit_code == 0
-    expect Peers.target.labels.values().sorted() == ["Clients/Acme", "Inbox", "Tax", "Tax (2)"]
-  })
-}
-
-test "moving a second mailbox to the same place takes nothing from the first" {
-  with_servers(() => {
-    expect mailmove().exit_code == 0
-    before = Peers.target.summary()
-    Peers.source = FakeOld { mailbox_id: "bo" }
-    Peers.source.put_folder("in", ["Inbox"])
-    Peers.source.add("in", "memo")
-    expect mailmove().exit_code == 0
-    expect Peers.target.summary() == before + ["memo: day 1, unread, Inbox (2)"]
-  })
-}
-
-test "other mail under a folder's label loses that label and nothing else" {
-  with_servers(() => {
-    expect mailmove().exit_code == 0
-    Peers.target.apply(:write("welcome", "Inbox", written_dates[0]))
-    Peers.target.apply(:star("welcome"))
-    expect mailmove().exit_code == 0
-    expect Peers.target.summary().last() == "welcome: day 9, unread, Starred"
-  })
-}
-
-test "other mail keeps its time zone and nanoseconds when it loses a folder's label" {
-  with_servers(() => {
-    expect mailmove().exit_code == 0
-    date = "2026-11-05T09:30:00.123456789+01:00"
-    Peers.target.messages["n1"] = NewMessage {
-      contents: copy "welcome".bytes,
-      labels: Peers.target.labels.keys(),
-      date,
-      is_read: false,
-      version: 0,
-    }
-
-    expect mailmove().exit_code == 0
-    expect Peers.target.messages["n1"].date == date
-  })
-}
-
-// ## A message that changes on the new server after it was listed
-
-test "a message that's starred just before it's refiled keeps its star, and is refiled later" {
-  with_servers(() => {
-    Peers.edits = [(at_call("new PATCH"), :star("invoice"))]
-    run = mailmove()
-    expect run.exit_code == 0 and run.stdout.contains("Pass 2: 0 copied, 1 updated")
-    expect Peers.target.summary().last() == "invoice: day 2, read, Clients/Acme + Inbox + Starred"
-  })
-}
-
-test "a message that's starred just before it's deleted is kept" {
-  with_servers(() => {
-    expect mailmove().exit_code == 0
-    Peers.source.apply(:delete("in", yes))
-    Peers.edits = [(at_call("new DELETE /messages"), :star(yes))]
-    expect mailmove().exit_code == 0
-    expect Peers.target.summary().has("{yes}: day 4, read, Starred")
-  })
-}
-
-test "a message that's deleted just before it's refiled is copied again" {
-  with_servers(() => {
-    Peers.edits = [(at_call("new PATCH"), :delete("invoice"))]
-    run = mailmove()
-    expect run.exit_code == 0 and run.stdout.contains("Pass 2: 1 copied")
-    expect_in_step()
-  })
-}
-
-test "a message or a label that someone else deletes first is no failure" {
-  with_servers(() => {
-    expect mailmove().exit_code == 0
-    Peers.source.apply(:delete("in", yes))
-    Peers.source.apply(:delete_folder("empty"))
-    Peers.edits = [
-      (at_call("new DELETE /messages"), :delete(yes)),
-      (at_call("new DELETE /labels"), :delete_label("100_ done")),
-    ]
-    expect mailmove().exit_code == 0
-    expect_in_step()
-  })
-}
-
-test "it isn't done if the new server changes after the quiet pass, even if the counts agree" {
-  with_servers(() => {
-    expect mailmove().exit_code == 0
-    cases: List<List<Edit>> = [
-      [:delete(yes)],
-      [:delete(yes), :write("welcome", "Inbox", written_dates[0])],
-      [:delete_label("100_ done")],
-    ]
-    Peers.edits = cases[each(0..3)].map(action => (start_of_final_count, action))
-    run = mailmove()
-    expect run.exit_code == 1 and run.stderr.contains("some labels don't match their folders")
-    expect mailmove().exit_code == 0
-  })
-}
-
 // ## Whatever staff do, and whatever fails
-
-test "whatever staff do meanwhile, it ends with each label matching its folder" (
-  steps: Steps,
-  has_etags: Bool,
-  is_second_run: Bool,
-) {
-  set_time_limit(120s)
-  with_servers(() => {
-    Peers.source.has_etags = has_etags
-    if is_second_run { expect mailmove().exit_code == 0 }  // That leaves mail to be lost.
-    Peers.script = script_of(steps, in_office)
-    expect mailmove(passes: 30).exit_code == 0
-    expect_in_step()
-  })
-}
 
 // The memo is to be stored, one letter refiled and the other deleted. The invoice has to be refiled
 // too.
@@ -706,39 +302,6 @@ test "whatever a server's rate limit, one run makes every kind of change" (
   })
 }
 
-type Method = get | put | patch | delete
-type EditKind = star | delete | write | delete_label
-data EditStep { method: Method, call: Index, kind: EditKind, message: Index, label: Index }
-type EditSteps = List<EditStep> where it.size <= 6
-
-const label_names: List<Text> = ["Inbox", "INBOX (2)", "100_ done", "Starred"]
-
-fn EditStep.action(self) -> Edit {
-  match @kind {
-    :star => :star(["invoice", yes, no, "welcome"][@message])
-    :delete => :delete(["invoice", yes, no, "memo"][@message])
-    :write => :write("welcome", label_names[@label], written_dates[@message])
-    :delete_label => :delete_label(label_names[@label])
-  }
-}
-
-// The first run may be left unfinished.
-test "whatever others do on the new server, nothing of theirs is harmed" (steps: EditSteps) {
-  set_time_limit(120s)
-  with_servers(() => {
-    move_and_then_change()
-    Peers.edits = steps.map(step => {
-      call = if step.method is :get { 3 * step.call } else { step.call }
-      (at_call("new {step.method.name.upper_ascii()}", skip: call), step.action())
-    })
-
-    expect mailmove().exit_code <= 1
-    Peers.edits = []
-    expect mailmove().exit_code == 0
-    expect_in_step()
-  })
-}
-
 test "whatever fails, it's done only if it's right, and running it again finishes the move" {
   set_time_limit(120s)
   with_servers(() => {
@@ -791,12 +354,10 @@ fn run_without_settings(story: fn()) { scenarios.run(main, autostart: false, sto
 
 test "a map that's missing, or has an illegal name, is refused before any setting" {
   run_without_settings(() => {
-    expect run_command("--map firm.json") == scenarios.CommandResult {
-      exit_code: 2,
-      stderr: "mailmove: \"firm.json\": no such file or folder\n",
-    }
+    expect run_command("--map firm.json")
+      == CommandResult { exit_code: 2, stderr: "mailmove: \"firm.json\": no such file or folder\n" }
 
-    expect mailmove(map: [rule(["Done"], :label("100% done"))]) == scenarios.CommandResult {
+    expect mailmove(map: [rule(["Done"], :label("100% done"))]) == CommandResult {
       exit_code: 2,
       stderr: "mailmove: firm.json: rule 1: \"100% done\" isn't a legal name for a label\n",
     }
@@ -869,7 +430,7 @@ test "a rule with two actions, or with an earlier rule's folder, is refused" {
       ],
       preview: each(false, true),
     )
-    expect again == scenarios.CommandResult {
+    expect again == CommandResult {
       exit_code: 2,
       stderr: "mailmove: firm.json: rule 3: an earlier rule has the same folder\n",
     }
@@ -1014,7 +575,7 @@ test "two folders that would go into one label are refused, until one gets a lab
     set_up_firm()
     Peers.source.put_folder("sent", ["Sent"])
     before = Peers.target
-    expect mailmove(map: firm_map, preview: each(false, true)) == scenarios.CommandResult {
+    expect mailmove(map: firm_map, preview: each(false, true)) == CommandResult {
       exit_code: 2,
       stderr: "mailmove: folders \"Sent Items\" and Sent would both go into the label Sent\n",
     }
@@ -1061,7 +622,7 @@ test "a label that this mailbox's move or another's created can't be shared" {
     expect mailmove().exit_code == 0
     Peers.source.mailbox_id = each("ann", "bo")
     before = Peers.target
-    expect mailmove(map: [rule(["Inbox"], :into("INBOX"))]) == scenarios.CommandResult {
+    expect mailmove(map: [rule(["Inbox"], :into("INBOX"))]) == CommandResult {
       exit_code: 2,
       stderr: "mailmove: folder Inbox needs the label Inbox, which a move created\n",
     }
@@ -1141,7 +702,7 @@ test "a preview shows each folder's label and the notes, and only lists folders 
   with_servers(() => {
     set_up_firm()
     since = checkpoint()
-    expect mailmove(map: firm_map, preview: true) == scenarios.CommandResult {
+    expect mailmove(map: firm_map, preview: true) == CommandResult {
       exit_code: 0,
       stdout: """
         Folder            Label
@@ -1348,7 +909,7 @@ test "copies over the size limit are left behind and named, and one of just that
   with_servers(() => {
     set_up_sizes()
     since = checkpoint()
-    expect mailmove(max_size: 1000) == scenarios.CommandResult {
+    expect mailmove(max_size: 1000) == CommandResult {
       exit_code: 4,
       stdout: """
         Pass 1: 2 copied, 0 updated, 0 deleted, 3 labels changed.
@@ -1872,7 +1433,7 @@ test "a 503 that asks for ten minutes is waited out" {
 test "a 503 uses up a try, even with a Retry-After" {
   with_servers(() => {
     Peers.troubles = [Trouble { prefix: "old GET /mailbox", status: 503, retry_after: :seconds(2) }]
-    expect mailmove() == scenarios.CommandResult {
+    expect mailmove() == CommandResult {
       exit_code: 3,
       stderr: "mailmove: can't read the mailbox on the old server: the peer responded with 503\n",
     }
@@ -1902,7 +1463,7 @@ test "a 429 is waited out even if its error page is larger than the message" {
 test "a wait is seen even if its error page only claims to be gzipped" {
   with_servers(() => {
     headers: List<(Text, Text)> = [("retry-after", "900"), ("content-encoding", "gzip")]
-    response: scenarios.PeerResponse = :status(each(429, 503))
+    response: PeerResponse = :status(each(429, 503))
     set_peer_behavior("old", Behavior { path: "/folders", response, headers, body: "Busy" })
     run = mailmove()
     expect run.exit_code == 3 and run.stderr.contains("a wait of 900 seconds")
@@ -2183,12 +1744,7 @@ data TreeRule { folder: Index, depth: Index, kind: Index }
 type TreeRules = List<TreeRule> where it.size <= 2
 
 fn TreeRule.in_tree(self, paths: [List<Text>]) -> MapRule {
-  actions: List<map_model.MapAction> = [
-    :label("Inbox"),
-    :label("inbox (2)/Bills"),
-    :into("Inbox"),
-    :skip,
-  ]
+  actions: List<MapAction> = [:label("Inbox"), :label("inbox (2)/Bills"), :into("Inbox"), :skip]
   rule(paths[@folder % paths.size].first_items(@depth % 3 + 1), actions[@kind])
 }
 
