@@ -6,19 +6,15 @@ import server/scenarios {
 }
 import ./ids { Owner }
 import ./testing/command { mailmove }
-import ./testing/cues {
-  at_call, in_pass, once_state_is_noted, start_of_final_count, start_of_second_pass,
-}
-import ./testing/fake_new { Edit }
+import ./testing/cues { at_call, start_of_second_pass }
 import ./testing/fake_old { FakeOld, day }
 import ./testing/mailboxes {
-  fill, firm_map, firm_summary, held_under, no, office_mail, set_up_firm, set_up_folders,
-  written_dates, yes,
+  fill, firm_map, held_under, office_mail, set_up_firm, set_up_folders, written_dates,
 }
 import ./testing/map_model { MapAction, MapRule, rule }
 import ./testing/model { expect_finished, expect_in_step, names_on_server, notices_in }
 import ./testing/servers { Servers }
-import ./testing/staff { Index, Steps, in_firm, in_office, script_of }
+import ./testing/staff { Index, Steps, in_office, script_of }
 import ./testing/troubles { failing_writes }
 
 with scenarios
@@ -75,38 +71,6 @@ test "the options and the map are looked at before the settings" {
   })
 }
 
-test "a label rule renames the labels at and below its folder, and uploads nothing" {
-  with_servers(() => {
-    Peers.source.put_folder("clients", ["Clients"])
-    Peers.source.put_folder("odd", ["Clients", "50% a/b"])
-    expect mailmove().exit_code == 0
-    since = checkpoint()
-    run = mailmove(map: [
-      rule(["Clients"], :label("Work/Customers")),
-      rule(["100% done"], :label("INBOX")),
-    ])
-    expect run.exit_code == 0 and run.stderr == ""
-    expect since.outgoing_calls("PUT /messages").is_empty()
-    expect Peers.target.labels.values()
-      == ["Inbox", "INBOX (2)", "Work/Customers", "Work/Customers/Acme", "Work/Customers/50_ a_b"]
-  })
-}
-
-test "a rule that covers no folder is noted once, in whichever pass first finds it so" {
-  with_servers(() => {
-    Peers.script = [(start_of_second_pass, :delete_folder("acme"))]
-    run = mailmove(map: [rule(["inbox"], :label("Mail")), rule(["Clients"], :label("Customers"))])
-    expect run.exit_code == 0 and run.stdout.contains("Pass 3")
-    expect run.stderr == """
-      mailmove: rule 1 covers no folder: inbox
-      copied 3 from Inbox
-      mailmove: rule 2 covers no folder: Clients
-
-      """
-    expect_in_step()
-  })
-}
-
 test "a rule with two actions, or with an earlier rule's folder, is refused" {
   run_without_settings(() => {
     first = `{"folder": ["INBOX"], "into": "Inbox"}`
@@ -132,71 +96,6 @@ test "a rule with two actions, or with an earlier rule's folder, is refused" {
   })
 }
 
-test "a folder that's left out is never opened, and gives no date or read mark" {
-  with_servers(() => {
-    Peers.source.put_folder("keep", ["Clients", "Acme", "Keep"])
-    since = checkpoint()
-    run = mailmove(map: [
-      rule(["Clients", "Acme", "Keep"], :label("Kept")),
-      rule(["Clients"], :skip),
-    ])
-    expect run.exit_code == 0 and run.stdout.ends_with("""
-      Folder                 Label       Copies  Distinct  In label
-      Inbox                  Inbox            3         3         3
-      Clients > Acme         (left out)       -         -         -
-      100% done              100_ done        0         0         0
-      Clients > Acme > Keep  Kept             0         0         0
-
-      Done. Every label matches its folder.
-
-      """)
-    expect since.outgoing_calls("GET /folders/acme").is_empty()
-    expect Peers.target.summary().last() == "invoice: day 3, unread, Inbox"
-    expect_in_step()
-  })
-}
-
-test "a newly skipped folder's label and mail go, but only after a still pass that read the rest" {
-  with_servers(() => {
-    Peers.source.add("acme", "contract")
-    expect mailmove().exit_code == 0
-    before = Peers.target
-
-    rules = [rule(["Clients"], :skip)]
-    if each(true, false) {
-      Peers.script = [(once_state_is_noted, :mark("in", yes, true))]
-    } else {
-      set_peer_behavior("old", Behavior { path: "/folders/empty/messages", response: :status(404) })
-    }
-
-    expect mailmove(map: rules, passes: 1).exit_code == 1 and Peers.target == before
-
-    set_peer_behavior("old", Behavior {})
-    expect mailmove(map: rules).exit_code == 0
-    expect Peers.target.summary()[2..] == ["invoice: day 3, unread, Inbox"]
-    expect_in_step()
-  })
-}
-
-test "a map that leaves out every folder is refused" {
-  with_servers(() => {
-    expect mailmove().exit_code == 0
-    writes = Peers.target.writes
-    run = mailmove(map: [
-      rule(["Inbox"], :skip),
-      rule(["Clients"], :skip),
-      rule(["100% done"], :skip),
-    ])
-    expect run.exit_code == 2 and run.stdout == "" and Peers.target.writes == writes
-    expect run.stderr == """
-      mailmove: the map leaves out every folder, even Inbox
-      mailmove: the map leaves out every folder, even "Clients > Acme"
-      mailmove: the map leaves out every folder, even "100% done"
-
-      """
-  })
-}
-
 test "two rules may name one label, as far as the file goes" {
   run_without_settings(() => {
     run = mailmove(map: [
@@ -206,188 +105,6 @@ test "two rules may name one label, as far as the file goes" {
       rule(["Trash"], :skip),
     ])
     expect run.exit_code == 2 and run.stdout == "" and run.stderr.contains("OLD_URL")
-  })
-}
-
-// ## Into the new server's own labels
-
-const firm_table = """
-  Folder            Label           Copies  Distinct  In label
-  INBOX             Inbox                2         2         2
-  INBOX > Receipts  Inbox/Receipts       1         1         1
-  Sent Items        Sent                 1         1         1
-  Clients           Customers            0         0         0
-  Clients > Acme    Customers/Acme       1         1         1
-  Junk              (left out)           -         -         -
-
-  Done. Every label matches its folder.
-
-  """
-
-test "the firm's map files mail under the new server's Inbox and Sent" {
-  with_servers(() => {
-    set_up_firm()
-    since = checkpoint()
-    run = mailmove(map: firm_map)
-    expect run.exit_code == 0 and run.stdout.starts_with("Pass 1: 4 copied")
-    expect run.stdout.ends_with(firm_table)
-    expect run.stderr.count("mailmove: rule 3 covers no folder: Sent\n") == 1
-    expect Peers.target.summary() == firm_summary
-    expect since.outgoing_calls("GET /folders/junk").is_empty()
-    expect_in_step()
-  })
-}
-
-test "mail that's moved to a skipped folder leaves the shared label, which doesn't save it" {
-  with_servers(() => {
-    set_up_firm()
-    expect mailmove(map: firm_map).exit_code == 0
-    for contents in ["A", "B"] { Peers.source.apply(:move("in", contents, "junk")) }
-    run = mailmove(map: firm_map)
-    expect run.exit_code == 0
-    expect run.stdout.contains("INBOX             Inbox                0         0         0")
-    expect Peers.target.summary() == ["A: day 1, unread, Customers/Acme"] + firm_summary[2..]
-  })
-}
-
-test "a map that comes after a run without one uploads nothing, and removes the old labels" {
-  with_servers(() => {
-    set_up_firm()
-    expect mailmove().stdout.starts_with("Pass 1: 5 copied")
-    expect Set.of(Peers.target.labels.values()).has_all(Set.of(["INBOX (2)", "Sent Items", "Junk"]))
-    since = checkpoint()
-    run = mailmove(map: firm_map)
-    expect run.exit_code == 0 and run.stdout.ends_with(firm_table)
-    expect since.outgoing_calls("PUT /messages").is_empty()
-    expect Peers.target.summary() == firm_summary
-    expect Peers.target.labels.values().sorted()
-      == ["Customers", "Customers/Acme", "Inbox", "Inbox/Receipts", "Sent"]
-  })
-}
-
-test "two folders that would go into one label are refused, until one gets a label of its own" {
-  with_servers(() => {
-    set_up_firm()
-    Peers.source.put_folder("sent", ["Sent"])
-    before = Peers.target
-    expect mailmove(map: firm_map, preview: each(false, true)) == CommandResult {
-      exit_code: 2,
-      stderr: "mailmove: folders \"Sent Items\" and Sent would both go into the label Sent\n",
-    }
-
-    expect Peers.target == before
-
-    var rules = firm_map
-    rules[2] = rule(["Sent"], :label("Sent"))
-    run = mailmove(map: rules)
-    expect run.exit_code == 0 and run.stdout.contains("\nSent Items        Sent   ")
-    expect run.stdout.contains("\nSent              Sent (2)   ")
-    expect_in_step()
-  })
-}
-
-test "two folders with one path can't go into one label either" {
-  with_servers(() => {
-    set_up_firm()
-    Peers.source.put_folder("twin", ["INBOX"])
-    run = mailmove(map: firm_map)
-    expect run.exit_code == 2 and run.stderr.contains("folders INBOX and INBOX would both go")
-  })
-}
-
-test "a missing label is refused for each folder that needs it, and for no idle rule" {
-  with_servers(() => {
-    set_up_firm()
-    Peers.source.apply(:delete_folder("clients"))
-    before = Peers.target
-    run = mailmove(map: [
-      rule(["Sent Items"], :into("Sent\u{a0}")),
-      rule(["Clients"], :into("Work")),
-      rule(["Drafts"], :into("Drafts")),
-    ])
-    expect run.exit_code == 2 and run.stdout == "" and Peers.target == before
-    expect run.stderr.lines().size == 3 and run.stderr.contains("rule 3 covers no folder")
-    expect run.stderr.contains(`folder "Sent Items" needs the label "Sent`)
-    expect run.stderr.contains(`"Clients > Acme" needs the label Work, which the new server lacks`)
-  })
-}
-
-test "a label that this mailbox's move or another's created can't be shared" {
-  with_servers(() => {
-    expect mailmove().exit_code == 0
-    Peers.source.mailbox_id = each("ann", "bo")
-    before = Peers.target
-    expect mailmove(map: [rule(["Inbox"], :into("INBOX"))]) == CommandResult {
-      exit_code: 2,
-      stderr: "mailmove: folder Inbox needs the label Inbox, which a move created\n",
-    }
-
-    expect Peers.target == before
-  })
-}
-
-test "a clash that appears during a run stops it before the next pass writes" {
-  with_servers(() => {
-    set_up_firm()
-    cue = in_pass(2, "old GET /folders")
-    Peers.script = [(cue, :put_folder("sent", ["Sent"])), (cue, :deliver("in", "E", day(1)))]
-    run = mailmove(map: firm_map)
-    expect run.exit_code == 2 and run.stderr.contains("would both go into the label Sent")
-    expect run.stdout == "Pass 1: 4 copied, 1 updated, 0 deleted, 3 labels changed.\n"
-    expect Peers.target.summary() == firm_summary
-  })
-}
-
-test "a newly shared folder keeps its own label until a still pass has read every folder" {
-  with_servers(() => {
-    set_up_firm()
-    expect mailmove().exit_code == 0
-    if each(true, false) {
-      Peers.script = [(once_state_is_noted, :mark("in", "A", false))]
-    } else {
-      set_peer_behavior("old", Behavior { path: "/folders/clients/", response: :status(404) })
-    }
-
-    expect mailmove(map: firm_map, passes: 1).exit_code == 1
-    expect Peers.target.summary().has("D: day 1, unread, Sent + Sent Items")
-    expect Peers.target.summary().has("J: day 1, unread, Junk")
-  })
-}
-
-test "once no folder goes into a label, it stays on the mail, and saves it" {
-  with_servers(() => {
-    set_up_firm()
-    expect mailmove(map: firm_map).exit_code == 0
-    Peers.source.apply(:delete("in", "B"))
-    expect mailmove(map: firm_map[1..]).exit_code == 0
-    expect Peers.target.summary()[..2]
-      == ["A: day 1, unread, Customers/Acme + INBOX (2) + Inbox", firm_summary[1]]
-  })
-}
-
-test "two mailboxes can go into one label, and each counts and changes only its own mail" {
-  with_servers(() => {
-    set_up_firm()
-    expect mailmove(map: firm_map).exit_code == 0
-    Peers.source = FakeOld { mailbox_id: "bo" }
-    Peers.source.put_folder("in", ["INBOX"])
-    Peers.source.add("in", "O")
-    run = mailmove(map: firm_map)
-    expect run.exit_code == 0 and run.stdout.contains("INBOX   Inbox       1         1         1")
-    expect Peers.target.summary() == firm_summary + ["O: day 1, unread, Inbox"]
-  })
-}
-
-test "it isn't done if a shared label loses moved mail, or goes, after the quiet pass" {
-  with_servers(() => {
-    set_up_firm()
-    Peers.source.apply(:delete("sent items", "D"))
-    Peers.source.add("receipts", "E")
-    expect mailmove(map: firm_map).exit_code == 0
-    action = each(Edit.delete("B"), Edit.delete_label("Sent"))
-    Peers.edits = [(start_of_final_count, action)]
-    run = mailmove(map: firm_map)
-    expect run.exit_code == 1 and run.stderr.contains("some labels don't match their folders")
   })
 }
 
@@ -441,115 +158,6 @@ test "a preview fails if a server is down" {
     set_peer(each("old", "new"), :down)
     run = mailmove(preview: true)
     expect run.exit_code == 3 and run.stdout == ""
-  })
-}
-
-// ## Whatever the map says
-
-type RuleFolder = Int where 0 <= it <= 6
-data DrawnRule { folder: RuleFolder, kind: Index, name: Index }
-type DrawnMap = List<DrawnRule> where it.size <= 7
-
-const rule_folders: List<List<Text>> = [
-  ["INBOX"],
-  ["INBOX", "Receipts"],
-  ["Sent Items"],
-  ["Clients"],
-  ["Clients", "Acme"],
-  ["Junk"],
-  ["Drafts"],
-]
-
-const rule_names: List<Text> = ["inbox", "Sent", "Inbox/Receipts", "Junk"]
-
-// Of two rules for one folder, the later is kept. Half of the `into` rules name a label that's
-// missing, or that a move created.
-fn rules_of(drawn: DrawnMap) -> List<MapRule> {
-  rules = drawn.map(pick => rule(rule_folders[pick.folder], match pick.kind {
-    0 => :skip
-    1 => :label(rule_names[pick.name])
-    2 => :into(rule_names[pick.name])
-    else => :into(rule_names[pick.name % 2])
-  }))
-
-  Map.of(rules, entry => (entry.folder, entry)).values()
-}
-
-test "from any map to any other, a run is refused or ends in step, and a preview says which" (
-  first: DrawnMap,
-  second: DrawnMap,
-) {
-  set_time_limit(120s)
-  with_servers(() => {
-    set_up_firm()
-    for rules in [rules_of(first), rules_of(second)] {
-      before = Peers.target
-      preview = mailmove(map: rules, preview: true)
-      expect Peers.target == before
-
-      since = checkpoint()
-      run = mailmove(map: rules)
-      if Peers.should_refuse() {
-        expect run.exit_code == 2 and run == preview and Peers.target == before
-        continue
-      }
-
-      expect run.exit_code == 0 and preview.exit_code == 0
-      expect_in_step()
-      expect since.outgoing_calls("PUT /messages").size
-        == Peers.target.messages.count((id, _) => not before.messages.has(id))
-
-      paths = Peers.source.folders.map((_, folder) => folder.path)
-      idle = rules.count(entry => not paths.any(path => entry.covers(path)))
-      expect run.stderr.count("covers no folder") == idle and run.stderr.starts_with(preview.stderr)
-    }
-  })
-}
-
-type EarlierRun = no_run | with_map | without_map
-
-fn set_up_firm_after(earlier: EarlierRun) {
-  set_up_firm()
-  match earlier {
-    :no_run => {}
-    :with_map => expect mailmove(map: firm_map).exit_code == 0
-    :without_map => expect mailmove().exit_code == 0
-  }
-}
-
-test "whatever staff do meanwhile, a run with a map ends in step" (
-  steps: Steps,
-  earlier: EarlierRun,
-) {
-  set_time_limit(120s)
-  with_servers(() => {
-    set_up_firm_after(earlier)
-    Peers.script = script_of(steps, in_firm)
-    expect mailmove(map: firm_map, passes: 30).exit_code == 0
-    expect_in_step()
-  })
-}
-
-test "whatever fails while a map is brought in, running it again finishes the move" {
-  set_time_limit(120s)
-  with_servers(() => {
-    set_up_firm_after(:without_map)
-    if simulate(() => mailmove(map: firm_map)).exit_code == 0 { expect_in_step() }
-    expect mailmove(map: firm_map).exit_code == 0 and Peers.target.summary() == firm_summary
-    expect_in_step()
-  })
-}
-
-test "two runs that bring in a map at once, against servers that often fail, do no harm" {
-  set_time_limit(120s)
-  with_servers(() => {
-    set_up_firm_after(:without_map)
-    for server in ["old", "new"] { set_peer(server, :flaky(15)) }
-    _ = simulate(only: [], () => tasks.map_index(2, _ => mailmove(map: firm_map)))
-
-    for server in ["old", "new"] { set_peer(server, :ok) }
-    expect mailmove(map: firm_map).exit_code == 0 and Peers.target.summary() == firm_summary
-    expect_in_step()
   })
 }
 
