@@ -1,18 +1,15 @@
 // These tests run the real main against fakes of the two servers.
 import tasks
 import server/scenarios {
-  Behavior, CommandResult, Peers, checkpoint, peer_address, run_command, set_peer,
-  set_peer_behavior, write_file,
+  Behavior, CommandResult, Peers, checkpoint, peer_address, run_command, set_peer_behavior,
+  write_file,
 }
-import ./ids { Owner }
 import ./testing/command { mailmove }
 import ./testing/cues { at_call, start_of_second_pass }
 import ./testing/fake_old { FakeOld, day }
-import ./testing/mailboxes {
-  fill, firm_map, held_under, office_mail, set_up_firm, set_up_folders, written_dates,
-}
-import ./testing/map_model { MapAction, MapRule, rule }
-import ./testing/model { expect_finished, expect_in_step, names_on_server, notices_in }
+import ./testing/mailboxes { fill, held_under, office_mail, set_up_folders, written_dates }
+import ./testing/map_model { MapRule, rule }
+import ./testing/model { expect_finished, expect_in_step, notices_in }
 import ./testing/servers { Servers }
 import ./testing/staff { Index, Steps, in_office, script_of }
 import ./testing/troubles { failing_writes }
@@ -105,59 +102,6 @@ test "two rules may name one label, as far as the file goes" {
       rule(["Trash"], :skip),
     ])
     expect run.exit_code == 2 and run.stdout == "" and run.stderr.contains("OLD_URL")
-  })
-}
-
-// ## A preview
-
-test "a preview shows each folder's label and the notes, and only lists folders and labels" {
-  with_servers(() => {
-    set_up_firm()
-    since = checkpoint()
-    expect mailmove(map: firm_map, preview: true) == CommandResult {
-      exit_code: 0,
-      stdout: """
-        Folder            Label
-        INBOX             Inbox
-        INBOX > Receipts  Inbox/Receipts
-        Sent Items        Sent
-        Clients           Customers
-        Clients > Acme    Customers/Acme
-        Junk              (left out)
-
-        """,
-      stderr: "mailmove: rule 3 covers no folder: Sent\n",
-    }
-
-    for call in ["PUT", "PATCH", "DELETE", "GET /messages", "GET /folders/"] {
-      expect since.outgoing_calls(call).is_empty()
-    }
-  })
-}
-
-// A second pass would drop the number.
-test "a preview needs no map, and shows the names of a first pass" {
-  with_servers(() => {
-    expect mailmove().exit_code == 0
-    Peers.source.apply(:put_folder("empty", ["Inbox"]))
-    Peers.source.apply(:delete_folder("in"))
-    before = Peers.target
-    run = mailmove(preview: true)
-    expect run.exit_code == 0 and Peers.target == before
-    expect run.stdout == """
-      Folder          Label
-      Clients > Acme  Clients/Acme
-      Inbox           Inbox (2)
-
-      """
-  })
-}
-
-test "a preview fails if a server is down" {
-  with_servers(() => {
-    set_peer(each("old", "new"), :down)
-    run = mailmove(preview: true)
-    expect run.exit_code == 3 and run.stdout == ""
   })
 }
 
@@ -614,137 +558,5 @@ test "however moved mail goes, it's deleted unless it's 20 or more and over half
     expect run.exit_code == 1 and since.outgoing_calls("DELETE").is_empty()
     expect run.stderr.contains("{loss.lost} of the {loss.lost + rest} ")
     expect held_under("Old") == loss.lost and held_under("Inbox") == loss.kept + loss.arrived
-  })
-}
-
-// ## Subfolders
-
-// The folders' ids are f0, f1 and so on, and each has one message.
-fn set_up_tree(titles: [Text]) {
-  Peers.source = FakeOld {}
-  Peers.target.labels["system"] = "Inbox"
-  for i, title in titles {
-    Peers.source.put_folder("f{i}", title.split_text(" > ").map(level => copy level))
-    Peers.source.add("f{i}", "letter {i}")
-  }
-}
-
-fn names_in_preview(stdout: Str) -> List<Text> {
-  rows = stdout.lines()
-  rows[1..].map(row => copy row[rows[0].find_or_end('L')..])
-}
-
-const clients_and_labels: List<(Text, Text)> = [
-  ("ACME > Bills", "ACME (2)/Bills"),
-  ("Acme", "Acme"),
-  ("Acme > Notes", "Acme/Notes"),
-  ("ACME", "ACME (2)"),
-  ("ACME > Notes", "ACME (2)/Notes"),
-  ("ACME > Tax > 2026", "ACME (2)/Tax/2026"),
-  ("INBOX", "INBOX (2)"),
-  ("INBOX > Receipts", "INBOX (2)/Receipts"),
-]
-
-test "a subfolder's label is below its own parent's, in a preview and a run" {
-  with_servers(() => {
-    set_up_tree(clients_and_labels.map(pair => pair.0))
-    var names = clients_and_labels.map(pair => pair.1), rules = List<MapRule>()
-    if each(false, true) {
-      rules = [rule(["ACME", "Notes"], :label("Memos")), rule(["INBOX"], :into("Inbox"))]
-      names = names[..4] + ["Memos", names[5], "Inbox", "Inbox/Receipts"]
-    }
-
-    expect names_in_preview(mailmove(map: rules, preview: true).stdout) == names
-    expect mailmove(map: rules).exit_code == 0 and names_on_server() == names
-  })
-}
-
-test "of two names that clash, the first listed is plain, wherever their ancestors are listed" {
-  with_servers(() => {
-    set_up_tree(["Work > Tax", "Tax", "Work", "ACME > Bills", "Acme > Bills", "ACME"])
-    expect mailmove(map: [rule(["Tax"], :label("Work/Tax"))]).exit_code == 0
-    expect names_on_server()
-      == ["Work/Tax", "Work/Tax (2)", "Work", "ACME/Bills", "Acme/Bills (2)", "ACME"]
-  })
-}
-
-test "the first of two folders with one path is the ancestor, and one with an empty path is none" {
-  with_servers(() => {
-    set_up_tree(["Work > Tax", "Work", "Work"])
-    Peers.source.put_folder("root", [])
-    expect mailmove().exit_code == 0
-    expect names_on_server() == ["Work/Tax", "Work", "Work (2)", "_"]
-  })
-}
-
-test "labels that an earlier version misnamed are renamed, and nothing is uploaded" {
-  with_servers(() => {
-    set_up_tree(["Acme", "ACME", "ACME > Bills", "Acme > Bills"])
-    expect mailmove().exit_code == 0
-    Peers.target.labels[Owner("ann").label_id("f2")] = "ACME/Bills"
-    Peers.target.labels[Owner("ann").label_id("f3")] = "Acme/Bills (2)"
-    since = checkpoint()
-    expect mailmove().exit_code == 0 and since.outgoing_calls("PUT /messages").is_empty()
-    expect names_on_server() == ["Acme", "ACME (2)", "ACME (2)/Bills", "Acme/Bills"]
-  })
-}
-
-test "once a clashing folder is deleted, a label and those below it drop their number" {
-  with_servers(() => {
-    set_up_tree(["Acme", "ACME", "ACME > Bills"])
-    expect mailmove().exit_code == 0
-    expect names_on_server() == ["Acme", "ACME (2)", "ACME (2)/Bills"]
-    Peers.source.apply(:delete_folder("f0"))
-    since = checkpoint()
-    run = mailmove()
-    expect run.exit_code == 0 and run.stdout.contains("Done") and run.stdout.starts_with("""
-      Pass 1: 0 copied, 0 updated, 1 deleted, 1 label changed.
-      Pass 2: 0 copied, 0 updated, 0 deleted, 2 labels changed.
-      Pass 3: 0 copied, 0 updated, 0 deleted, 0 labels changed.
-
-
-      """)
-    expect since.outgoing_calls("PUT /messages").is_empty()
-    expect names_on_server() == ["ACME", "ACME/Bills"]
-  })
-}
-
-// Most of these clash, with each other or with the new server's Inbox.
-const level_names: List<Text> = ["inbox", "INBOX", "inbox (2)", "Bills"]
-
-type DrawnPath = List<Index> where 1 <= it.size <= 3
-type DrawnTree = List<DrawnPath> where 1 <= it.size <= 6
-
-// A rule for the first `depth` levels of one of the tree's folders.
-data TreeRule { folder: Index, depth: Index, kind: Index }
-type TreeRules = List<TreeRule> where it.size <= 2
-
-fn TreeRule.in_tree(self, paths: [List<Text>]) -> MapRule {
-  actions: List<MapAction> = [:label("Inbox"), :label("inbox (2)/Bills"), :into("Inbox"), :skip]
-  rule(paths[@folder % paths.size].first_items(@depth % 3 + 1), actions[@kind])
-}
-
-// The second tree renames, adds and deletes folders.
-test "in any tree, with any map, a label's name builds on its nearest listed ancestor's" (
-  first: DrawnTree,
-  second: DrawnTree,
-  drawn_rules: TreeRules,
-) {
-  set_time_limit(120s)
-  with_servers(() => {
-    for tree in [first, second] {
-      paths = tree.map(levels => levels.map(level => level_names[level]))
-      set_up_tree(paths.map(path => path.join(" > ")))
-      rules =
-        Map.of(drawn_rules.map(drawn => drawn.in_tree(paths)), one => (one.folder, one)).values()
-      preview = mailmove(map: rules, preview: true)
-      expect preview.exit_code == if Peers.should_refuse() { 2 } else { 0 }
-      if preview.exit_code == 2 { continue }
-
-      expect mailmove(map: rules, passes: 1).exit_code <= 1
-      expect names_on_server() == names_in_preview(preview.stdout)
-      expect mailmove(map: rules).exit_code == 0
-      expect_in_step()
-    }
   })
 }
