@@ -5,7 +5,6 @@ import concurrent.futures
 import os
 import random
 import socket
-import subprocess
 import sys
 import threading
 import time
@@ -55,10 +54,7 @@ def move(sizes, rate, slow_urls):
     settings = servers.settings(old, new)
     settings |= {name: line.to(settings[name]) for name in slow_urls}
 
-    began = time.monotonic()
-    command = [os.environ["PROGRAM"]]
-    run = subprocess.run(command, env=settings, capture_output=True, text=True, timeout=300)
-    print(f"{time.monotonic() - began:.0f} s at {rate} bytes a second to {slow_urls}")
+    run = servers.timed_run(f"At {rate} bytes a second to {slow_urls}", settings, timeout=300)
     assert run.returncode == 0 and run.stderr == f"copied {len(sizes)} from Inbox\n", run
     assert set(new.contents.values()) == set(messages)
 

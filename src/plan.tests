@@ -1,11 +1,6 @@
-const ann = Owner("ann")
-const inbox = ann.label_id("inbox")
-const archive = ann.label_id("archive")
-const moved = ann.message_id("hello")
+import ./testing/filings { ann, archive, filed, inbox }
 
-fn filed(labels: [Text], is_read: Bool = false) -> Filing {
-  Filing { labels: Set.of(labels), date: Moment.epoch(), is_read }
-}
+const moved = ann.message_id("hello")
 
 fn seen(filing: Filing) -> Wanted {
   Wanted { messages: Map.of_pairs([(moved, filing)]), read_in_full: Set(), is_complete: true }

@@ -21,43 +21,35 @@ for i in range(copies):
     old.add(folders[0] if i % 2 else rng.choice(folders), rng.choice(messages))
 old.add(folders[1], b"")
 old.add(folders[1], rng.randbytes(50 << 20))
-command, settings = [os.environ["PROGRAM"]], servers.settings(old, new)
+program, settings = os.environ["PROGRAM"], servers.settings(old, new)
 
 
-def move_and_check():
-    began = time.monotonic()
-    run = subprocess.run(command, env=settings, stdout=subprocess.PIPE, text=True, check=True)
-    print(f"{time.monotonic() - began:.1f} s", run.stdout.split("\n\n")[0], sep="\n")
+def move_and_check(title):
+    run = servers.timed_run(title, settings)
+    assert run.returncode == 0, run.stderr
 
-    in_folders = {
-        "/".join(path): {contents for contents, _ in old.messages[folder].values()}
-        for folder, path in old.paths.items()
-    }
-    in_labels = {name: set() for name in new.names.values()}
+    in_folders = {"/".join(path): old.contents_of(folder) for folder, path in old.paths.items()}
+    new.expect_holds(in_folders)
     sent = datetime.datetime(2026, 11, 5, 8, 30, tzinfo=datetime.timezone.utc)
-    for id, filing in new.filings.items():
+    for filing in new.filings.values():
         assert datetime.datetime.fromisoformat(filing["date"].replace("Z", "+00:00")) == sent
-        for label in filing["labels"]:
-            in_labels[new.names[label]].add(new.contents[id])
-    assert in_labels == in_folders
-    assert len(new.contents) == len(set().union(*in_folders.values()))
 
     rows = [row.split() for row in run.stdout.split("\n\n")[1].splitlines()[1:]]
     assert [row[-2:] for row in rows] == [[str(len(held))] * 2 for held in in_folders.values()]
 
 
-with subprocess.Popen(command, env=settings) as first:
+with subprocess.Popen([program], env=settings) as first:
     while len(new.contents) < copies // 10 and first.poll() is None:
         time.sleep(0.01)
     first.kill()
-move_and_check()
+move_and_check("After a kill")
 
 for i, message in enumerate(rng.sample(list(old.messages[folders[0]]), copies // 10)):
     contents = old.remove(folders[0], message)
     if i % 2:
         old.add(rng.choice(folders), contents, read=True)
 del old.paths[folders[2]]
-move_and_check()
+move_and_check("Catching up")
 
 # The largest folder goes into the new server's Inbox, a third are left out and the rest renamed.
 new.names["inbox"], new.contents["welcome"] = "Inbox", b"Welcome"
@@ -72,26 +64,18 @@ names |= {folders[0]: "Inbox"} | {folder: "(left out)" for folder in skipped}
 with tempfile.NamedTemporaryFile("w") as file:
     json.dump(rules, file)
     file.flush()
-    command += ["--map", file.name]
+    options = ["--map", file.name]
     before = new.writes, dict(new.names)
-    preview = subprocess.check_output(command + ["--preview"], env=settings, text=True)
+    preview = subprocess.check_output([program, *options, "--preview"], env=settings, text=True)
     assert (new.writes, new.names) == before
     assert [row.split("  ")[-1].strip() for row in preview.splitlines()[1:]] == list(names.values())
 
-    began = time.monotonic()
-    passes = subprocess.check_output(command, env=settings, text=True).split("\n\n")[0]
-    print(f"{time.monotonic() - began:.1f} s", passes, sep="\n")
-    assert all(": 0 copied" in line for line in passes.splitlines())
+    run = servers.timed_run("With a map", settings, *options)
+    assert run.returncode == 0, run.stderr
+    assert all(": 0 copied" in line for line in run.stdout.split("\n\n")[0].splitlines())
 
 expected = {
-    name: {contents for contents, _ in old.messages[folder].values()}
-    for folder, name in names.items()
-    if folder not in skipped
+    name: old.contents_of(folder) for folder, name in names.items() if folder not in skipped
 }
 expected["Inbox"].add(b"Welcome")
-held = {name: set() for name in new.names.values()}
-for id, filing in new.filings.items():
-    for label in filing["labels"]:
-        held[new.names[label]].add(new.contents[id])
-assert held == expected
-assert len(new.contents) == len(set().union(*expected.values()))
+new.expect_holds(expected)

@@ -1,4 +1,4 @@
-# Stand-ins for the two servers of API.md, on loopback. The scripts here import them, and
+# Stand-ins for the two servers of API.md, on loopback, and the helpers that the scripts share.
 # `python3 test/servers.py PROGRAM` runs the program against a small sample mailbox.
 import gzip
 import http.server
@@ -7,6 +7,7 @@ import os
 import subprocess
 import sys
 import threading
+import time
 import urllib.parse
 
 PAGE_SIZE = 500
@@ -40,6 +41,9 @@ class Old:
         self.state += 1
         return self.messages[folder].pop(message)[0]
 
+    def contents_of(self, folder):
+        return {contents for contents, _ in self.messages[folder].values()}
+
     def respond(self, route, query, headers, body):
         match route:
             case ["GET", "mailbox"]:
@@ -61,6 +65,15 @@ class New:
     def file(self, id, filing):
         self.writes += 1
         self.filings[id] = {**filing, "etag": f'"{self.writes}"'}
+
+    def expect_holds(self, expected):
+        """`expected` has the set of contents under each label, by its name. Each is stored once."""
+        held = {name: set() for name in self.names.values()}
+        for id, filing in self.filings.items():
+            for label in filing["labels"]:
+                held[self.names[label]].add(self.contents[id])
+        assert held == expected
+        assert len(self.contents) == len(set().union(*expected.values()))
 
     def respond(self, route, query, headers, body):
         match route:
@@ -135,6 +148,15 @@ def serve(service):
 def settings(old, new):
     urls = {"OLD_URL": serve(old), "NEW_URL": serve(new)}
     return {**os.environ, **urls, "OLD_TOKEN": "placeholder", "NEW_TOKEN": "placeholder"}
+
+
+def timed_run(title, settings, *options, timeout=None):
+    """Runs $PROGRAM, and prints how long it took and what its passes did."""
+    began = time.monotonic()
+    command = [os.environ["PROGRAM"], *options]
+    run = subprocess.run(command, env=settings, capture_output=True, text=True, timeout=timeout)
+    print(f"{title}: {time.monotonic() - began:.1f} s", run.stdout.split("\n\n")[0], sep="\n")
+    return run
 
 
 if __name__ == "__main__":

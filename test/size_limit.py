@@ -5,8 +5,6 @@
 import os
 import random
 import re
-import subprocess
-import time
 
 import servers
 
@@ -25,25 +23,18 @@ settings = servers.settings(old, new)
 
 def move_and_check(limit):
     had = set(new.contents.values())
-    began = time.monotonic()
-    command = [os.environ["PROGRAM"], "--max-size", str(limit)]
-    run = subprocess.run(command, env=settings, capture_output=True, text=True)
-    print(f"{time.monotonic() - began:.1f} s", run.stdout.split("\n\n")[0], sep="\n")
+    run = servers.timed_run(f"With a limit of {limit}", settings, "--max-size", str(limit))
 
-    moved, left_behind = set(), []
+    moved, left_behind = {}, []
     for folder, [name] in old.paths.items():
+        moved[name] = set()
         for id, (contents, _) in old.messages[folder].items():
             if len(contents) <= limit or contents in had:
-                moved.add((name, contents))
+                moved[name].add(contents)
             else:
                 left_behind.append((id, name, str(len(contents))))
 
-    assert moved == {
-        (new.names[label], new.contents[id])
-        for id, filing in new.filings.items()
-        for label in filing["labels"]
-    }
-    assert len(new.contents) == len({contents for _, contents in moved})
+    new.expect_holds(moved)
     notice = r"message (\d+) of (\w+), dated 2026-11-05T08:30:00.000Z, (\d+) bytes"
     assert re.findall(notice, run.stderr) == left_behind
     count = "1 copy" if len(left_behind) == 1 else f"{len(left_behind)} copies"

@@ -4,7 +4,7 @@ import server/scenarios { Behavior, Peers, checkpoint, set_peer, set_peer_behavi
 import ../main { with_servers }
 import ../testing/command { mailmove }
 import ../testing/cues { once_state_is_noted, start_of_second_pass }
-import ../testing/mailboxes { firm_map, firm_summary, no, office_mail, set_up_firm, yes }
+import ../testing/mailboxes { firm_map, firm_summary, office_mail, set_up_firm, yes }
 import ../testing/map_model { MapRule, rule }
 import ../testing/model { expect_in_step }
 import ../testing/servers { Servers }
