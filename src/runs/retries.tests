@@ -78,6 +78,32 @@ test "a 503 uses up a try, even with a Retry-After" {
   })
 }
 
+// A 507 is only tried again if it asks for a wait.
+test "another error's Retry-After is waited out if it's short, and ends the tries if it's long" {
+  with_servers(() => {
+    status = each(500, 502, 504, 507)
+    (wait, tries) = each((20, 5), (600, 1))
+    Peers.troubles = [Trouble { prefix: "old GET /mailbox", status, retry_after: :seconds(wait) }]
+    began = Clock.monotonic()
+    expect mailmove().exit_code == 3 and Peers.troubles[0].seen == tries
+    expect (Clock.monotonic() - began).seconds() == wait * (tries - 1)
+  })
+}
+
+// These waits come to 400 s. Five tries have 360 s with the smaller message, and 510 s with the
+// larger. Others beside it add to an upload's time limit, but not to this.
+test "such waits may add up to the time that five tries would have, alone on the line" {
+  with_servers(() => {
+    (size, moved) = each((100_000, 7), (400_000, 8))
+    set_up_folders([("Inbox", 0)])
+    for i in 0..8 { Peers.source.add("Inbox", "{i}".pad_end(size, 'x')) }
+    id = Owner("ann").message_id("0".pad_end(size, 'x'))
+    prefix: Text = each("{any_fetch}1", "{any_upload}{id}")
+    Peers.troubles = [Trouble { prefix, status: 500, lasts: :times(4), retry_after: :seconds(100) }]
+    expect mailmove(passes: 1).exit_code == 1 and held_under("Inbox") == moved
+  })
+}
+
 // ## Rate limits
 
 test "a move finishes from an old server that takes ten calls a minute" {
