@@ -4,7 +4,9 @@ pub const calls_at_once = 8
 
 // The slowest line that has to be enough.
 const bytes_per_second = 10_000
-const grace = 60s
+
+// What any call gets, whatever its size.
+pub const grace = 60s
 
 // The time limit for a call that has the line to itself.
 pub fn time_for(bytes: Size) -> Duration { grace + 1s * (bytes / bytes_per_second) }
@@ -31,9 +33,9 @@ pub fn time_to_send(bytes: Size) -> Duration {
 // doesn't excuse a stall.
 pub type Pace { alone_until: MonotonicTime, sharing_until: MonotonicTime }
 
-// `bytes` is the size that's expected, or 0 if that isn't known.
-pub fn Pace.new(bytes: Size, now: MonotonicTime) -> Pace {
-  Pace { alone_until: now + time_for(bytes), sharing_until: now + grace }
+// `time_alone` is the limit that the call would have with the line to itself.
+pub fn Pace.new(time_alone: Duration, now: MonotonicTime) -> Pace {
+  Pace { alone_until: now + time_alone, sharing_until: now + grace }
 }
 
 pub fn Pace.add(edit self, bytes: Size, now: MonotonicTime) {

@@ -1,12 +1,13 @@
 // mailmove: moves one mailbox from a server with folders to one with labels. See README.md.
 import cli
 import io
-import ./calls { CallFailure, LongWait, Server }
+import ./calls { CallFailure, Server }
 import ./folder_map { FolderMap, Refusal }
 import ./new_server { NewServer }
 import ./old_server { OldServer }
 import ./passes { Comparison, Move, Oversized, Pass }
 import ./report
+import ./retries { LongWait }
 
 // The first only sends a GET, so every write is one of NewServer's.
 claim never uses network except [

@@ -62,7 +62,7 @@ pub fn OldServer.download(self, folder: Folder, entry: Entry) -> List<u8> {
 
   action: LogLine = "fetch message {entry.id} of {folder.title()}"
   path: Url = "/folders/{folder.id}/messages/{entry.id}"
-  response = @api.get(path, entry.size) catch error.Error(e) { fail explain(action, e) }
+  response = @api.get(path, :message(entry.size)) catch error.Error(e) { fail explain(action, e) }
 
   // A body with no length of its own looks whole even when it was cut off.
   if response.body.size != entry.size {
