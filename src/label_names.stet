@@ -122,28 +122,47 @@ fn Registry.choose(edit self, label: Str, path: [Text]) -> Name {
 
 pub fn levels_of(name: Str) -> List<Text> { name.split('/').map(level => copy level) }
 
-// The `levels` that a label is named after. If it has a `parent`, they begin with that label's, and
-// the name that the parent gets takes their place.
-pub data NamePath { levels: List<Text>, parent: Text? = none }
+// What a label is named after: the name that the `ancestor` label gets, if there is one, and then
+// these `levels`. The ancestor is the nearest that's listed, so there may be several levels.
+pub data NamePath { ancestor: Text? = none, levels: List<Text> }
 
-// Shallow names come first. Names that clash are equally deep, so those keep the order that they're
-// listed in. A name that's cut may be no deeper than its parent's, and then waits for it.
-fn naming_order(paths: Map<Text, NamePath>) -> List<Text> {
-  labels = paths.keys()
-  var turns = Map<Text, (Int, Int)>()
-  for at, label in labels {
-    turns[label] = (candidate(paths[label].levels, 1).count("/"), at)
+// The levels of a label's name as it would be if no ancestor's name were cut or numbered.
+fn all_levels(paths: Map<Text, NamePath>, label: Text) -> List<Text> {
+  var lineage: List<Text> = [label], above = paths[label].ancestor
+  while above is some(ancestor) {
+    lineage.push(ancestor)
+    above = paths[ancestor].ancestor
   }
 
-  labels.sorted_by(label => {
-    var turn = turns[label], above = paths[label].parent
-    while above is some(parent) {
-      turn = max(turn, turns[parent])
-      above = paths[parent].parent
-    }
+  lineage.reversed().flat_map(member => paths[member].levels)
+}
 
-    (turn, paths[label].levels.size)
-  })
+// Of the labels that want one name, the first to be named gets it. Turns compare field by field:
+// - Shallow names go first, by their `depth` once they're cut. So an ancestor is never in a later
+//   round than those below it, and names that clash are in the same one.
+// - Within a round, labels go by their `position` in the list of folders.
+// - A name that's cut back to its ancestor's depth has to wait for it. It takes the ancestor's
+//   position if that's later, and then follows it by its greater `uncut_depth`.
+data Turn is Ordered { depth: Size, position: Size, uncut_depth: Size }
+
+// Every label comes after its ancestor.
+fn naming_order(paths: Map<Text, NamePath>) -> List<Text> {
+  labels = paths.keys()
+  var turns = Map<Text, Turn>()
+  for position, label in labels {
+    levels = all_levels(paths, label)
+    depth = levels_of(candidate(levels, 1)).size
+    turns[label] = Turn { depth, position, uncut_depth: levels.size }
+  }
+
+  // This goes from the top down, so that an ancestor's own position is settled first.
+  for label in labels.sorted_by(label => turns[label].uncut_depth) {
+    ancestor = turns[paths[label].ancestor else continue]
+    edit turn = turns[label]
+    if turn.depth == ancestor.depth { turn.position = max(turn.position, ancestor.position) }
+  }
+
+  labels.sorted_by(label => turns[label])
 }
 
 // Names each folder's label. `paths` and the result are by label id, as `existing` is.
@@ -169,12 +188,9 @@ pub fn assign(paths: Map<Text, NamePath>, existing: Map<Text, Text>) -> Map<Text
     invariant every named, name in names { registry.reserves(named, name) }
     invariant every other, taken in existing { registry.reserves(other, taken) }
 
-    var path = paths[label].levels
-    if paths[label].parent is some(parent) {
-      path = levels_of(names[parent]) + path[paths[parent].levels.size..]
-    }
-
-    name = registry.choose(label, path)
+    NamePath { ancestor, levels } = paths[label]
+    start: List<Text> = if ancestor is some(above) { levels_of(names[above]) } else { [] }
+    name = registry.choose(label, start + levels)
     registry.reserve(label, name)
     names[label] = name
   }

@@ -33,11 +33,11 @@ test "a long path is cut between characters, with room for its number" {
   expect names_for([["x".repeat(199), "y"]]) == ["x".repeat(199)]
 }
 
-test "a name that builds on a parent's is cut and numbered like any other" {
+test "a name that builds on an ancestor's is cut and numbered like any other" {
   long = "x".repeat(194)
   paths: Map<Text, NamePath> = Map.of_pairs([
-    ("a", NamePath { parent: "parent", levels: [long, "a*"] }),
-    ("b", NamePath { parent: "parent", levels: [long, "ab"] }),
+    ("a", NamePath { ancestor: "parent", levels: ["a*"] }),
+    ("b", NamePath { ancestor: "parent", levels: ["ab"] }),
     ("parent", NamePath { levels: [long] }),
   ])
   names = assign(paths, Map.of_pairs([("system", long)]))
@@ -45,11 +45,11 @@ test "a name that builds on a parent's is cut and numbered like any other" {
   expect names["b"] == "{long} ( (3)"
 }
 
-test "names that are cut to one are numbered as they're listed, but a parent goes first" {
+test "names that are cut to one are numbered as they're listed, but an ancestor goes first" {
   long = "x".repeat(200)
   paths: Map<Text, NamePath> = Map.of_pairs([
     ("deep", NamePath { levels: [long, "a", "b"] }),
-    ("child", NamePath { levels: [long, "c", "d"], parent: "parent" }),
+    ("child", NamePath { ancestor: "parent", levels: ["d"] }),
     ("parent", NamePath { levels: [long, "c"] }),
   ])
   names = assign(paths, Map())

@@ -13,24 +13,30 @@ pub data Layout {
   shared: Set<Text> = Set(),
 }
 
-// Where one folder goes. `own` has the levels that its label is named after, and `shared` a label's
-// id.
-type Place = own(List<Text>) | shared(Text) | left_out | nowhere(LogLine)
+// Where one folder goes. `own` has what its label is named after, and `shared` a label's id.
+type Place = own(NamePath) | shared(Text) | left_out | nowhere(LogLine)
 
+// A name starts with the nearest listed ancestor's, unless a deeper rule gives its start. `listed`
+// has the id that a folder's own label would have, for each listed path.
 fn place_of(
   map: FolderMap,
   existing: Map<Text, Text>,
   directory: Directory,
+  listed: Map<List<Text>, Text>,
   folder: Folder,
 ) -> Place {
   claim (result is :left_out) == map.leaves_out(folder.path)
   claim if result is :own(_) { not map.shares(folder.path) }
   claim if result is :shared(label) { map.shares(folder.path) and not ids.is_from_a_move(label) }
 
-  rule = map.rule_for(folder.path) else return :own(folder.path)
-  below = folder.path[rule.folder.size..]
+  path = folder.path
+  rule = map.rule_for(path)
+    else return :own(below_ancestor(listed, path, min_depth: 1) else NamePath { levels: path })
+
+  depth = rule.folder.size
   match rule.action {
-    :label(name) => :own(levels_of(name) + below)
+    :label(name) => :own(below_ancestor(listed, path, min_depth: depth)
+      else NamePath { levels: levels_of(name) + path[depth..] })
     :skip => :left_out
     :into(name) => {
       label = directory.find(name) else return :nowhere(
@@ -44,20 +50,22 @@ fn place_of(
         )
       }
 
-      if below.is_empty() { :shared(label) } else { :own(levels_of(existing[label]) + below) }
+      if path.size == depth { return :shared(label) }
+
+      // The rule's own folder has no label of its own to build on.
+      :own(below_ancestor(listed, path, min_depth: depth + 1)
+        else NamePath { levels: levels_of(existing[label]) + path[depth..] })
     }
   }
 }
 
-// Returns the label of the nearest listed ancestor of the folder at `path`. That's none if a rule
-// gives the start of the name instead: one below that ancestor, or one that puts it into a shared
-// label. `listed` has a folder's id for each path.
-fn parent_of(map: FolderMap, owner: Owner, listed: Map<List<Text>, Text>, path: [Text]) -> Text? {
-  for depth in reverse 1..path.size {
-    if map.rules.has(path[..depth + 1]) { return none }
-    ancestor = listed.get(path[..depth]) else continue
-    if map.rules.get(path[..depth])?.action is some(:into(_)) { return none }
-    return owner.label_id(ancestor)
+// Names the folder at `path` after its nearest listed ancestor. Returns none unless that has at
+// least `min_depth` levels.
+fn below_ancestor(listed: Map<List<Text>, Text>, path: [Text], min_depth: Size) -> NamePath? {
+  for depth in reverse min_depth..path.size {
+    if listed.get(path[..depth]) is some(ancestor) {
+      return NamePath { ancestor, levels: copy path[depth..] }
+    }
   }
 
   none
@@ -89,7 +97,7 @@ pub fn arrange(
   directory = Directory(existing)
 
   // Of two folders with one path, the first is the ancestor.
-  listed = Map.of(folders.reversed(), folder => (folder.path, folder.id))
+  listed = Map.of(folders.reversed(), folder => (folder.path, owner.label_id(folder.id)))
   var layout = Layout {}, sharers = Map<Text, Folder>(), problems = List<LogLine>()
   for at, folder in folders {
     invariant if problems.is_empty() { places_each(layout, map, folders[..at]) }
@@ -104,25 +112,22 @@ pub fn arrange(
     invariant every label in layout.shared { sharers.has(label) and folders.has(sharers[label]) }
     invariant every label, sharer in sharers {
       layout.labels.get(sharer) == label
-        and place_of(map, existing, directory, sharer) == :shared(label)
+        and place_of(map, existing, directory, listed, sharer) == :shared(label)
     }
 
     invariant every placed, label in layout.labels {
       label == owner.label_id(placed.id) or sharers.get(label) == placed
     }
 
-    match place_of(map, existing, directory, folder) {
-      :own(levels) => {
+    match place_of(map, existing, directory, listed, folder) {
+      :own(name_path) => {
         label = owner.label_id(folder.id)
         prove every other, taken in layout.labels { other.id == folder.id or taken != label } by {
           ids.folders_never_share_a_label(owner, other.id, folder.id)
         }
 
         layout.labels[folder] = label
-        layout.paths[label] = NamePath {
-          levels,
-          parent: parent_of(map, owner, listed, folder.path),
-        }
+        layout.paths[label] = name_path
       }
       :shared(label) => if sharers.get(label) is some(first) {
         both: LogLine = "folders {first.title()} and {folder.title()}"
