@@ -1,4 +1,4 @@
-// Terms for the claims in passes.stet. Most are about the calls that a function has made so far.
+// Terms for the claims about a pass. Most are about the calls that a function has made so far.
 part of passes
 
 // All that the map doesn't leave out was listed, all of it that's within the size limit was read,
