@@ -147,6 +147,8 @@ data Turn is Ordered { depth: Size, position: Size, uncut_depth: Size }
 
 // Every label comes after its ancestor.
 fn naming_order(paths: Map<Text, NamePath>) -> List<Text> {
+  claim every label: Text { result.has(label) == paths.has(label) }
+
   labels = paths.keys()
   var turns = Map<Text, Turn>()
   for position, label in labels {
