@@ -12,6 +12,7 @@ pub const grace = 60s
 pub fn time_for(bytes: Size) -> Duration { grace + 1s * (bytes / bytes_per_second) }
 
 // The copies that are being moved together. Each may have a call on the line until it's finished.
+// `Move.copy_batch` keeps this up to date.
 pub shared port Copying = Batch { start, finish_one, unfinished }
 
 pub type Batch { left: Int = 0 }

@@ -5,7 +5,7 @@ import ./calls { CallFailure, Server }
 import ./folder_map { FolderMap, Refusal }
 import ./new_server { NewServer }
 import ./old_server { OldServer }
-import ./passes { Comparison, Move, Oversized, Pass }
+import ./passes { Comparison, Move, ListedCopy, Pass }
 import ./report
 import ./retries { LongWait }
 
@@ -85,7 +85,7 @@ fn why_unfinished(last: Pass, comparison: Comparison) -> LogLine? {
   }
 }
 
-fn name_left_behind(oversized: Oversized) { Log.line("mailmove: {oversized.notice()}") }
+fn name_left_behind(oversized: ListedCopy) { Log.line("mailmove: {oversized.size_notice()}") }
 
 fn run(edit move: Move, limit: PassLimit) -> u8 {
   claim if succeeds and result is 0 | 4 {

@@ -63,7 +63,7 @@ pub type Pass {
   unread: List<LogLine> = [],
   refused: List<LogLine> = [],
   read_in_full: Set<Text> = Set(),
-  pub readonly left_behind: Set<Oversized> = Set(),
+  pub readonly left_behind: Set<ListedCopy> = Set(),
   pub readonly work: Work = Work {},
   pub readonly is_steady: Bool = false,
   pub readonly held_back: Wipe? = none,

@@ -1,6 +1,9 @@
 // Fetches a folder's copies from the old server, and uploads those that the new one lacks.
 part of passes
 
+// A copy as it was listed, in the folder that `label` stands for.
+pub data ListedCopy { folder: Folder, label: Text, entry: Entry }
+
 fn Move.copy_folder(edit self, edit pass: Pass, folder: Folder, label: Text) {
   claim if succeeds and pass.unread.is_empty() {
     (old pass.unread).is_empty() and no_read_failed() and OldServer.mailbox never called
@@ -25,7 +28,12 @@ fn Move.copy_folder(edit self, edit pass: Pass, folder: Folder, label: Text) {
     (old pass.left_behind).has(left) or not fits(left.entry.size, @max_size)
   }
 
-  claim every Move.copy_message returned outcome { outcome is not :oversized(_) }
+  // The copies that are over the limit are only noted here.
+  claim before Move.copy_message(_, _, _, _, entry) { fits(entry.size, old @max_size) }
+  claim if succeeds {
+    every Move.copy_message returned outcome { outcome is not :oversized(_) }
+  }
+
   claim every found in old pass.copies { pass.copies.has(found) }
   claim if succeeds {
     every found in pass.copies { (old pass.copies).has(found) or was_found(found) }
@@ -44,20 +52,41 @@ fn Move.copy_folder(edit self, edit pass: Pass, folder: Folder, label: Text) {
   }
 
   pass.tallies.push(FolderTally { folder, label, copies: listed.size })
-  for entry in listed {
-    if @is_over_limit(entry) {
-      pass.left_behind.add(Oversized { folder: copy folder, label, entry })
+  var batch = List<ListedCopy>()
+  for at, entry in listed {
+    invariant every within in batch {
+      within.folder == folder and within.label == label and fits(within.entry.size, @max_size)
+    }
+
+    invariant every earlier in listed[..at] {
+      if fits(earlier.size, @max_size) {
+        batch.has(ListedCopy { folder, label, entry: earlier })
+      } else {
+        pass.left_behind.has(ListedCopy { folder, label, entry: earlier })
+      }
+    }
+
+    one = ListedCopy { folder, label, entry }
+    if @is_over_limit(entry) { pass.left_behind.add(one) } else { batch.push(one) }
+  }
+
+  outcomes = @copy_batch(edit pass, batch)
+  if not outcomes.any(outcome => outcome is :unread(_)) { pass.read_in_full.add(label) }
+}
+
+// Copies several at a time, and records what it finds. Returns each copy's outcome, in order.
+fn Move.copy_batch(edit self, edit pass: Pass, batch: [ListedCopy]) -> List<CopyOutcome> {
+  claim if succeeds {
+    every listed in batch {
+      Move.copy_message(folder: listed.folder, entry: listed.entry) returned _
     }
   }
 
-  prove every entry in listed {
-    fits(entry.size, @max_size) or pass.left_behind.has(Oversized { folder, label, entry })
-  }
-
-  entries = listed.filter(entry => not @is_over_limit(entry))
-  Copying.start(entries.size)
-  outcomes = tasks.map(entries, max_tasks: calls_at_once, entry => {
-    outcome = @copy_message(pass, folder, label, entry)
+  // The unfinished copies share the line, so their number decides each upload's time limit (see
+  // line.time_to_send).
+  Copying.start(batch.size)
+  outcomes = tasks.map(batch, max_tasks: calls_at_once, listed => {
+    outcome = @copy_message(pass, listed.folder, listed.label, listed.entry)
     Copying.finish_one()
     outcome
   })
@@ -69,13 +98,12 @@ fn Move.copy_folder(edit self, edit pass: Pass, folder: Folder, label: Text) {
     if outcome is :stored(found) | :refused(found, _) { was_found(found) }
   }
 
-  prove every entry in entries { Move.copy_message(folder: folder, entry: entry) returned _ }
   prove if outcomes.all(outcome => outcome is not :unread(_)) { OldServer.download never failed }
   prove if outcomes.all(outcome => outcome is not :unread(_)) { OldServer.mailbox never called }
 
-  for i, outcome in outcomes { @remember(folder, entries[i], outcome) }
+  for i, listed in batch { @remember(listed.folder, listed.entry, outcomes[i]) }
   pass.record(outcomes)
-  if not outcomes.any(outcome => outcome is :unread(_)) { pass.read_in_full.add(label) }
+  outcomes
 }
 
 type CopyOutcome = stored(Found) | refused(Found, LogLine) | oversized(Found) | unread(LogLine)

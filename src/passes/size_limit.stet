@@ -3,10 +3,7 @@ part of passes
 
 fn Move.is_over_limit(self, entry: Entry) -> Bool { @max_size is some(most) and entry.size > most }
 
-// A copy that's over the size limit, in the folder that `label` stands for.
-pub data Oversized { folder: Folder, label: Text, entry: Entry }
-
-pub fn Oversized.notice(self) -> LogLine {
+pub fn ListedCopy.size_notice(self) -> LogLine {
   details: LogLine = "dated {dates.format(@entry.date)}, {@entry.size} bytes"
   "over the size limit: message {@entry.id} of {@folder.title()}, {details}"
 }
@@ -50,17 +47,7 @@ fn Move.recognize_oversized(edit self, edit pass: Pass, listing: Listing) {
   // The plan is made from this listing, so it has to count even what another run has just stored.
   pass.stored = Set.of(listing.filings.keys())
   candidates = pass.left_behind.keys()
-  outcomes = tasks.map(candidates, max_tasks: calls_at_once, oversized => {
-    @copy_message(pass, oversized.folder, oversized.label, oversized.entry)
-  })
-
-  prove every Move.copy_message returned outcome { outcomes.has(outcome) }
-  prove every outcome in outcomes {
-    if outcome is :stored(found) | :refused(found, _) { was_found(found) }
-  }
-
-  prove if outcomes.all(outcome => outcome is not :unread(_)) { OldServer.download never failed }
-  prove if outcomes.all(outcome => outcome is not :unread(_)) { OldServer.mailbox never called }
+  outcomes = @copy_batch(edit pass, candidates)
   prove every i, left in candidates {
     if outcomes[i] is :stored(_) {
       Move.copy_message(folder: left.folder, entry: left.entry) returned :stored(_)
@@ -73,12 +60,9 @@ fn Move.recognize_oversized(edit self, edit pass: Pass, listing: Listing) {
       outcomes[at] is :stored(_) or pass.left_behind.has(candidates[at])
     }
 
-    @remember(oversized.folder, oversized.entry, outcomes[i])
     if outcomes[i] is not :stored(_) { pass.left_behind.add(oversized) }
     if outcomes[i] is :unread(_) { pass.read_in_full.swap_remove(oversized.label) }
   }
-
-  pass.record(outcomes)
 }
 
 // Whether the pass has found a copy of every moved message that's listed.

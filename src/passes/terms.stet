@@ -39,7 +39,7 @@ spec fn looked_at_copies_within(max_size: Int?) -> Bool {
 }
 
 // Each listed copy that's over the limit is one of these, or was found to be on the new server.
-spec fn has_all_left_behind(copies: Set<Oversized>, max_size: Int?) -> Bool {
+spec fn has_all_left_behind(copies: Set<ListedCopy>, max_size: Int?) -> Bool {
   after OldServer.entries(_, folder) returned entries {
     every entry in entries {
       fits(entry.size, max_size)
