@@ -32,7 +32,7 @@ pub spec fn holds_exactly(
   held: Map<Text, Filing>,
 ) -> Bool {
   (every found in copies {
-    mail.accounts_for(held, found)
+    mail.includes_copy(held, found)
       and mail.has_marks_of_copies(copies, found.message_id, held[found.message_id])
   })
     and every id, filing in held {

@@ -11,7 +11,8 @@ pub spec fn is_in_folder(copies: [Found], id: Text, label: Text) -> Bool {
   any found in copies { found.message_id == id and found.label == label }
 }
 
-pub spec fn accounts_for(messages: Map<Text, Filing>, found: Found) -> Bool {
+// Whether this copy's message has its label, is no later than it, and is read if it is.
+pub spec fn includes_copy(messages: Map<Text, Filing>, found: Found) -> Bool {
   messages.get(found.message_id) is some(filing)
     and filing.labels.has(found.label)
     and filing.date <= found.date
@@ -27,7 +28,7 @@ pub spec fn has_marks_of_copies(copies: [Found], id: Text, filing: Filing) -> Bo
 // Returns each distinct message's filing, by its id.
 pub fn combine(copies: [Found]) -> Map<Text, Filing> {
   // No copy is lost.
-  claim every found in copies { accounts_for(result, found) }
+  claim every found in copies { includes_copy(result, found) }
 
   // Nothing is made up: each label, date and read mark comes from a copy of that same message.
   claim every id, filing in result {
@@ -37,7 +38,7 @@ pub fn combine(copies: [Found]) -> Map<Text, Filing> {
 
   var messages = Map<Text, Filing>()
   for at, found in copies {
-    invariant every earlier in copies[..at] { accounts_for(messages, earlier) }
+    invariant every earlier in copies[..at] { includes_copy(messages, earlier) }
 
     first = Filing { labels: Set(), date: found.date, is_read: found.is_read }
     edit filing = messages.get_or_insert(found.message_id, first)

@@ -19,13 +19,17 @@ claim never uses network except [
   NewServer.delete,
 ]
 
-// Each write comes from one place, so the claims there cover the whole program.
+// Each write is only made inside the function that's named here, so that function's claims cover
+// the whole program.
 claim never uses NewServer.refile except [Move.change_messages]
 claim never uses NewServer.put_label except [Move.run_pass]
 claim never uses NewServer.upload except [Move.copy_message]
+claim never uses NewServer.delete_label except [Move.run_pass]
+
+// A message is only deleted inside both of these, since the first calls the second. The first has
+// the claims about what was read beforehand, and the second those about the plan.
 claim never uses NewServer.delete except [Move.run_pass]
 claim never uses NewServer.delete except [Move.change_messages]
-claim never uses NewServer.delete_label except [Move.run_pass]
 
 // Moves the mailbox at OLD_URL to NEW_URL, signing in with OLD_TOKEN and NEW_TOKEN.
 data Options {

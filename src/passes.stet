@@ -93,10 +93,12 @@ pub fn Move.run_pass(edit self) -> Pass {
   // Rule 11: messages are deleted in one go, and labels only if that wasn't held back.
   claim Move.change_messages.calls.size <= 1
   claim if succeeds {
-    last Move.change_messages returned (_, wipe) and result.held_back == wipe
+    last Move.change_messages returned unchanged and result.held_back == unchanged.held_back
   }
 
-  claim before NewServer.delete_label(_, _) { last Move.change_messages returned (_, none) }
+  claim before NewServer.delete_label(_, _) {
+    last Move.change_messages returned unchanged and unchanged.held_back is none
+  }
 
   // Rule 5: it never renames a label that isn't a folder's.
   claim before NewServer.put_label(_, id, _) { is_own_label_of_listed_folder(old @map, id) }
@@ -235,11 +237,11 @@ pub fn Move.run_pass(edit self) -> Pass {
 
   prove if not has_all_moved(owner, pass.copies, listing) { looked_at_every_copy() }
   prove every id, _ in listing.filings { wanted.messages.has(id) or was_never_found(id) }
-  (refusals, held_back) = @change_messages(edit pass.work, owner, wanted, listing)
-  pass.refused.append(refusals)
-  pass.held_back = held_back
+  unchanged = @change_messages(edit pass.work, owner, wanted, listing)
+  pass.refused.append(unchanged.refused)
+  pass.held_back = unchanged.held_back
   prove if is_complete { saw_whole_mailbox(old @map, old @max_size) }
-  if is_complete and held_back is none {
+  if is_complete and pass.held_back is none {
     @delete_labels(edit pass.work, owner, places.paths, labels)
   }
 

@@ -13,15 +13,18 @@ fn Move.name_labels(self, edit work: Work, paths: Map<Text, NamePath>, labels: M
   }
 }
 
-// Returns a line for each change that the new server wouldn't make. Those don't count as work, so
-// that they don't call for another pass. Also returns any wipe that it held back from.
+// What was left undone of a plan. `refused` has a line for each change that the new server wouldn't
+// make. Those don't count as work, so that they don't call for another pass. `held_back` is set if
+// no message was deleted because too many would have been.
+data Unchanged { refused: List<LogLine>, held_back: Wipe? }
+
 fn Move.change_messages(
   self,
   edit work: Work,
   owner: Owner,
   wanted: Wanted,
   listing: Listing,
-) -> (List<LogLine>, Wipe?) {
+) -> Unchanged {
   claim before NewServer.delete(_, _, id) {
     owner.owns(id)
       and wanted.is_complete
@@ -40,7 +43,7 @@ fn Move.change_messages(
 
   claim if succeeds {
     any plan.changes returned planned {
-      (result.1 is not none)
+      (result.held_back is not none)
         == (not @allows_deletions and plan.deletes_most(planned, owner, listing.filings))
     }
   }
@@ -67,10 +70,10 @@ fn Move.change_messages(
     :delete => @target.delete(listing, id)
   })
 
-  var refusals = List<LogLine>()
+  var refused = List<LogLine>()
   for i, id in ids {
     if problems[i] is some(problem) {
-      refusals.push(problem)
+      refused.push(problem)
     } else if changes[id] is :delete {
       work.deleted += 1
     } else {
@@ -78,7 +81,7 @@ fn Move.change_messages(
     }
   }
 
-  (refusals, held_back)
+  Unchanged { refused, held_back }
 }
 
 fn Move.delete_labels(

@@ -42,7 +42,7 @@ fn Move.recognize_oversized(edit self, edit pass: Pass, listing: Listing) {
     }
   }
 
-  if pass.left_behind.is_empty() or pass.accounts_for(listing) { return }
+  if pass.left_behind.is_empty() or pass.accounts_for_moved_mail(listing) { return }
 
   // The plan is made from this listing, so it has to count even what another run has just stored.
   pass.stored = Set.of(listing.filings.keys())
@@ -66,7 +66,7 @@ fn Move.recognize_oversized(edit self, edit pass: Pass, listing: Listing) {
 }
 
 // Whether the pass has found a copy of every moved message that's listed.
-fn Pass.accounts_for(self, listing: Listing) -> Bool {
+fn Pass.accounts_for_moved_mail(self, listing: Listing) -> Bool {
   claim result == has_all_moved(@owner, @copies, listing)
 
   messages = mail.combine(@copies)
