@@ -89,7 +89,7 @@ pub fn arrange(
   // Rule 2 of NOTES.md, whatever the map says.
   claim if succeeds { keeps_folders_apart(result.labels) }
 
-  // Rule 7: a move only renames and deletes labels that it owns.
+  // Rule 5: a move only renames and deletes labels that it owns.
   claim if succeeds {
     every label in result.shared { not ids.is_from_a_move(label) and not owner.owns(label) }
   }

@@ -103,7 +103,7 @@ fn run(edit move: Move, limit: PassLimit) -> u8 {
       }
   }
 
-  // Rule 10 of NOTES.md.
+  // Rule 8 of NOTES.md.
   claim if succeeds {
     last Move.run_pass returned pass
       and every left in pass.left_behind { name_left_behind(left) called }

@@ -90,7 +90,7 @@ pub fn Move.run_pass(edit self) -> Pass {
     is_ours(id) and not is_own_label_of_listed_folder(old @map, id)
   }
 
-  // Rule 11: messages are deleted in one go, and labels only if that wasn't held back.
+  // Rule 9: messages are deleted in one go, and labels only if that wasn't held back.
   claim Move.change_messages.calls.size <= 1
   claim if succeeds {
     last Move.change_messages returned unchanged and result.held_back == unchanged.held_back
@@ -134,7 +134,7 @@ pub fn Move.run_pass(edit self) -> Pass {
     saw_whole_mailbox(old @map, old @max_size)
   }
 
-  // Rule 10: it has every copy that was left behind, and none that's within the limit.
+  // Rule 8: it has every copy that was left behind, and none that's within the limit.
   claim if succeeds { has_all_left_behind(result.left_behind, old @max_size) }
   claim if succeeds {
     every left in result.left_behind { not fits(left.entry.size, old @max_size) }

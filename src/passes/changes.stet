@@ -32,7 +32,7 @@ fn Move.change_messages(
       and listing.filings.has(id)
   }
 
-  // Rule 11. All that it deletes is in one plan, which spares most of the moved mail.
+  // Rule 9. All that it deletes is in one plan, which spares most of the moved mail.
   claim plan.changes.calls.size <= 1
   claim before NewServer.delete(_, _, id) {
     any plan.changes returned planned {

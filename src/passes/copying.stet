@@ -126,7 +126,7 @@ fn Move.copy_message(self, pass: Pass, folder: Folder, label: Text, entry: Entry
       and any OldServer.download returned fetched { fetched == contents }
   }
 
-  // Rule 9, by the bytes that are sent. A copy is left behind only if it's over the limit.
+  // Rule 8, by the bytes that are sent. A copy is left behind only if it's over the limit.
   claim before NewServer.upload(_, _, contents) { fits(contents.size, @max_size) }
   claim if succeeds and result is :oversized(found) {
     not fits(entry.size, @max_size) and not pass.stored.has(found.message_id)

@@ -4,7 +4,7 @@ part of passes
 // Returns each folder's title, and the name that a first pass would give its label. That's none if
 // the folder is left out.
 pub fn Move.preview(edit self) -> List<(Text, Text?)> {
-  // Rule 8 of NOTES.md. The first only sends a GET, and the second ends one.
+  // Rule 7 of NOTES.md. The first only sends a GET, and the second ends one.
   claim never uses network except [Server.get, web.Http.close]
   claim OldServer.entries never called and NewServer.messages never called
 

@@ -87,7 +87,7 @@ pub fn Servers.should_refuse(self) -> Bool {
     or goals.any(goal => goal is :shared(_) and goals.count(other => other == goal) > 1)
 }
 
-// Checks rules 4, 5 and 7 of NOTES.md on every write, since the end state can't show mail that was
+// Checks rules 4 and 5 of NOTES.md on every write, since the end state can't show mail that was
 // deleted and copied again.
 fn Servers.expect_no_harm_since(self, before: FakeNew) {
   for id, name in before.labels {
@@ -125,7 +125,7 @@ fn Servers.expect_live_copies_kept(self, was: NewMessage, now: NewMessage) {
   }
 }
 
-// Checks rule 11 of NOTES.md on every deletion.
+// Checks rule 9 of NOTES.md on every deletion.
 fn Servers.count_deletion(edit self) {
   @deleted += 1
   kept = @target.messages.count((id, _) => @is_moved(id))
@@ -171,7 +171,7 @@ fn Servers.respond_to(edit self, call: Str, request: PeerRequest) -> FakeRespons
 }
 
 pub Servers is Peers {
-  // Checks rules 9 and 12 of NOTES.md on every call.
+  // Checks rules 8 and 10 of NOTES.md on every call.
   fn respond(edit self, request: PeerRequest) -> FakeResponse {
     call = "{request.peer} {request.route[0]} /{request.route[1..].join("/")}"
     now = Clock.now()
