@@ -184,14 +184,14 @@ say what a run never does, but not that it finishes. `stet prove --list-claims` 
 - A message is deleted only if this move brought it and the pass found no copy of it. A label is
   renamed or deleted only if this move created it.
 - The changes that a pass plans never take someone else's label off a message, or change the date or
-  read mark of mail that this move didn't bring.
+  read mark of mail that this move didn't bring. On moved mail, a shared label counts as a folder's.
 - Without `--allow-deletions`, a pass deletes nothing if it would delete at least 20 messages and more
   than half of the moved mail.
 - No upload is over the size limit, and a run that prints its counts names each copy that it left
   behind.
-- A run chooses exit code 0 or 4 only after a quiet pass with no problems, and only if the new server
-  then lists just the messages that this pass found and didn't leave behind, under their folders'
-  labels and with their dates and read marks.
+- A run chooses exit code 0 or 4 only after a quiet pass with no problems, and only if each folder's
+  label then holds exactly the messages that this pass found in it and didn't leave behind, with their
+  dates and read marks. A shared label may hold other mail too.
 - A preview writes to neither server.
 
 **One rule is checked on every run:** each label's name is legal before it's sent.
